@@ -1,0 +1,47 @@
+// The time that one person needs between an exit and their next entrance.
+import ./play { Appearance, Play, RoleId, Seconds }
+
+pub data Change {
+  from: Appearance,
+  to: Appearance,
+  undress: Seconds,
+  walk: Seconds,
+  dress: Seconds,
+}
+
+pub fn Change.between(play: Play, from: Appearance, to: Appearance) -> Change {
+  walk = play.doors[from.exit.door].walk_to[to.entrance.door]
+  worn = play.roles[from.role].costume
+  wanted = play.roles[to.role].costume
+  if worn == wanted { return Change { from, to, undress: 0, walk, dress: 0 } }
+  Change { from, to, undress: play.costumes[worn].off, walk, dress: play.costumes[wanted].on }
+}
+
+// The time off stage, which is negative if the two appearances overlap.
+pub fn Change.gap(self) -> Int { @to.entrance.time - @from.exit.time }
+
+pub fn Change.needed(self) -> Size { @undress + @walk + @dress }
+
+pub fn Change.spare(self) -> Int { @gap() - @needed() }
+
+pub fn Change.is_clash(self) -> Bool { @spare() < 0 }
+
+pub fn Change.involves(self, role: RoleId) -> Bool { @from.role == role or @to.role == role }
+
+// A *track* is all that one person does on stage, in order of entrance. Only neighbors in it need
+// time for a change: someone who crosses the stage as one role needn't also walk around it.
+pub fn along(play: Play, track: [Appearance]) -> List<Change> {
+  var changes = List<Change>()
+  for at in 1..track.size { changes.push(Change.between(play, track[at - 1], track[at])) }
+  changes
+}
+
+// Returns the first change that there isn't time for, or none if one person can play the track.
+pub fn first_clash(play: Play, track: [Appearance]) -> Change? {
+  for at in 1..track.size {
+    change = Change.between(play, track[at - 1], track[at])
+    if change.is_clash() { return change }
+  }
+
+  none
+}

@@ -1,0 +1,44 @@
+// What the director knows before casting: the building, the people and the running order.
+
+// A length of time, or a time since the play began. The bound only keeps sums from overflowing.
+pub type Seconds = Int where 0 <= it <= 1_000_000_000
+
+// Each is a position in one of the Play's lists.
+pub type DoorId = Size
+pub type CostumeId = Size
+pub type RoleId = Size
+pub type PerformerId = Size
+
+pub data Door { name: Text, walk_to: List<Seconds> }
+pub data Costume { name: Text, on: Seconds, off: Seconds }
+pub data Role { name: Text, costume: CostumeId }
+pub data Performer { name: Text, willing: Set<RoleId> }
+pub data Scene { name: Text, start: Seconds, end: Seconds }
+pub data Fix { role: RoleId, performer: PerformerId }
+
+// An entrance or an exit.
+pub data Cue { time: Seconds, door: DoorId }
+
+// One unbroken stretch that a role spends on stage.
+pub data Appearance { role: RoleId, entrance: Cue, exit: Cue } where entrance.time < exit.time
+
+pub data Play {
+  title: Text,
+  doors: List<Door>,
+  costumes: List<Costume>,
+  roles: List<Role>,
+  performers: List<Performer>,
+  scenes: List<Scene>,
+  appearances: List<Appearance>,  // These are in order of entrance.
+  fixes: List<Fix>,
+}
+
+pub fn Play.is_willing(self, performer: PerformerId, role: RoleId) -> Bool {
+  @performers[performer].willing.has(role)
+}
+
+// Formats a time as minutes and seconds.
+pub fn clock(seconds: Size) -> Text { "{seconds / 60}:{(seconds % 60).zero_pad(2)}" }
+
+expect clock(0) == "0:00"
+expect clock(3725) == "62:05"
