@@ -1,0 +1,243 @@
+// Turns the text that a director writes into a Play, or says what's wrong with it.
+import unicode
+import ./play {
+  Appearance, Costume, Cue, Door, Fix, Performer, Play, Role, RoleId, Scene, Seconds, clock,
+}
+import ./statements { Direction, Line, Mistake }
+
+// Each kind of line is read in a pass of its own, so a name may be used above its definition.
+pub fn read(text: Str) -> Play {
+  lines = statements.read(text)
+  var names = Names {}
+  doors = read_doors(lines, edit names)
+  costumes = read_costumes(lines, edit names)
+  roles = read_roles(lines, edit names)
+  performers = read_performers(lines, edit names)
+  (scenes, appearances) = read_scenes(lines, names)
+  if scenes.is_empty() { fail Mistake { line: 1, message: "the play has no scenes" } }
+  Play {
+    title: read_title(lines),
+    doors,
+    costumes,
+    roles,
+    performers,
+    scenes,
+    appearances,
+    fixes: List<Fix>(),
+  }
+}
+
+data Definition { name: Text, line: Size }
+
+// The names of one kind of thing, whose ids count up in the order of their definitions.
+type Register { kind: Text, ids: Map<Text, Size> = Map(), definitions: List<Definition> = [] }
+
+type Names {
+  doors: Register = Register { kind: "door" },
+  costumes: Register = Register { kind: "costume" },
+  roles: Register = Register { kind: "role" },
+  performers: Register = Register { kind: "performer" },
+}
+
+fn Register.define(edit self, name: Str, line: Size) {
+  key = unicode.name_key(name)
+  if @ids.get(key) is some(id) {
+    first = @definitions[id].line
+    fail Mistake { line, message: "the {@kind} {name} is already listed on line {first}" }
+  }
+
+  @ids[key] = @definitions.size
+  @definitions.push(Definition { name, line })
+}
+
+fn Register.find(self, name: Str, line: Size) -> Size {
+  @ids.get(unicode.name_key(name))
+    else fail Mistake { line, message: "no {@kind} is called {name}" }
+}
+
+fn read_title(lines: [Line]) -> Text {
+  var title: Text? = none
+  for line in lines {
+    :title(text) = line.statement else continue
+    if title is not none {
+      fail Mistake { line: line.number, message: "there's already a title" }
+    }
+
+    title = text
+  }
+
+  title else "Doubling chart"
+}
+
+fn read_doors(lines: [Line], edit names: Names) -> List<Door> {
+  for line in lines {
+    :doors(listed) = line.statement else continue
+    for name in listed { names.doors.define(name, line.number) }
+  }
+
+  walks = read_walks(lines, names.doors)
+  var doors = List<Door>()
+  for from, door in names.doors.definitions {
+    var walk_to = List<Seconds>()
+    for to, other in names.doors.definitions {
+      // Guessing at a missing walk could send someone on late.
+      time = (if from == to { 0 } else { walks.get((from, to)) }) else {
+        message =
+          "the time between two doors is missing: add `walk {door.name}, {other.name}: 1:00`"
+        fail Mistake { line: other.line, message }
+      }
+
+      walk_to.push(time)
+    }
+
+    doors.push(Door { name: door.name, walk_to })
+  }
+
+  doors
+}
+
+fn read_walks(lines: [Line], doors: Register) -> Map<(Size, Size), Seconds> {
+  var walks = Map<(Size, Size), Seconds>()
+  for Line { number, statement } in lines {
+    :walk(from_name, to_name, time) = statement else continue
+    from = doors.find(from_name, number)
+    to = doors.find(to_name, number)
+    if from == to {
+      fail Mistake { line: number, message: "a walk needs two different doors" }
+    }
+
+    if walks.has((from, to)) {
+      fail Mistake { line: number, message: "this walk already has a time" }
+    }
+
+    walks[(from, to)] = time
+    walks[(to, from)] = time
+  }
+
+  walks
+}
+
+fn read_costumes(lines: [Line], edit names: Names) -> List<Costume> {
+  var costumes = List<Costume>()
+  for line in lines {
+    :costume(name, on, off) = line.statement else continue
+    names.costumes.define(name, line.number)
+    costumes.push(Costume { name, on, off })
+  }
+
+  costumes
+}
+
+fn read_roles(lines: [Line], edit names: Names) -> List<Role> {
+  var roles = List<Role>()
+  for line in lines {
+    :roles(costume_name, listed) = line.statement else continue
+    costume = names.costumes.find(costume_name, line.number)
+    for name in listed {
+      names.roles.define(name, line.number)
+      roles.push(Role { name, costume })
+    }
+  }
+
+  roles
+}
+
+fn read_performers(lines: [Line], edit names: Names) -> List<Performer> {
+  var performers = List<Performer>()
+  for Line { number, statement } in lines {
+    :performer(name, offer) = statement else continue
+    names.performers.define(name, number)
+    willing = match offer {
+      :only(listed) => names.roles.find_all(listed, number)
+      :any_except(listed) => {
+        everything = Set.of(List.filled_by(names.roles.definitions.size, role => RoleId(role)))
+        everything.difference(names.roles.find_all(listed, number))
+      }
+    }
+
+    performers.push(Performer { name, willing })
+  }
+
+  performers
+}
+
+fn Register.find_all(self, listed: [Text], line: Size) -> Set<Size> {
+  var ids = Set<Size>()
+  for name in listed { ids.add(@find(name, line)) }
+  ids
+}
+
+// One role's entrance or exit, with its time counted from the start of the play.
+data Movement { line: Size, role: RoleId, direction: Direction, cue: Cue }
+
+fn read_scenes(lines: [Line], names: Names) -> (List<Scene>, List<Appearance>) {
+  var scenes = List<Scene>(), movements = List<Movement>()
+  for Line { number, statement } in lines {
+    if statement is :scene(name, length) {
+      if length == 0 {
+        fail Mistake { line: number, message: "a scene has to take some time" }
+      }
+
+      start = scenes.last()?.end else 0
+      end = Seconds.of(start + length)
+        else fail Mistake { line: number, message: "the play is too long" }
+      scenes.push(Scene { name, start, end })
+    } else if statement is :cue(time, direction, door, roles) {
+      scene = scenes.last()
+        else fail Mistake { line: number, message: "a cue has to follow a scene" }
+      length = scene.end - scene.start
+      if time > length {
+        fail Mistake { line: number, message: "{scene.name} is over at {clock(length)}" }
+      }
+
+      cue = Cue { time: scene.start + time, door: names.doors.find(door, number) }
+      for role in roles {
+        movements.push(Movement {
+          line: number,
+          role: names.roles.find(role, number),
+          direction,
+          cue,
+        })
+      }
+    }
+  }
+
+  movements.sort_by(movement => movement.cue.time)
+  (scenes, pair_up(movements, names.roles))
+}
+
+// Matches each entrance with the role's next exit, which may be in a later scene.
+fn pair_up(movements: [Movement], roles: Register) -> List<Appearance> {
+  var on_stage = Map<RoleId, Movement>(), appearances = List<Appearance>()
+  for movement in movements {
+    Movement { line, role, direction, cue } = movement
+    name = roles.definitions[role].name
+    match (direction, on_stage.swap_remove(role)) {
+      (:enter, none) => on_stage[role] = movement
+      (:enter, some(earlier)) => {
+        fail Mistake { line, message: "{name} is still on stage, since line {earlier.line}" }
+      }
+      (:exit, none) => fail Mistake { line, message: "{name} exits without being on stage" }
+      (:exit, some(entered)) => {
+        if entered.cue.time == cue.time {
+          fail Mistake { line, message: "{name} exits at the moment of entering" }
+        }
+
+        appearances.push(Appearance { role, entrance: entered.cue, exit: cue })
+      }
+    }
+  }
+
+  seen = Set.of(appearances.map(appearance => appearance.role))
+  for role, Definition { name, line } in roles.definitions {
+    if on_stage.get(role) is some(entered) {
+      fail Mistake { line: entered.line, message: "{name} enters and never exits" }
+    }
+
+    if not seen.has(role) {
+      fail Mistake { line, message: "{name} never comes on stage" }
+    }
+  }
+
+  appearances.sorted_by(appearance => (appearance.entrance.time, appearance.role))
+}

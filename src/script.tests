@@ -1,0 +1,68 @@
+const small = """
+  doors: Left, Right
+  walk Left, Right: 2:00
+  costume Cloak: on 0:30, off 0:10
+  roles in Cloak: Ox, Ass
+  performer Ann: any except ox
+  performer Bob: Ox
+  scene Field: 3:00
+    2:00 enter Right: Ass
+    0:10 enter Left: Ox
+    1:00 exit Right: Ox
+  scene Stable: 2:00
+    0:30 exit Left: ASS
+  """
+
+// Returns the complaint about the small play with these lines added, from line 13 on.
+fn complaint(more: Str) -> Text {
+  _ = read("{small}\n{more}") catch e { return "{e.line}: {e.message}" }
+  "accepted"
+}
+
+test "cues may be out of order, and a role may stay on into the next scene" {
+  expect read(small).appearances == [
+    Appearance { role: 0, entrance: Cue { time: 10, door: 0 }, exit: Cue { time: 60, door: 1 } },
+    Appearance { role: 1, entrance: Cue { time: 120, door: 1 }, exit: Cue { time: 210, door: 0 } },
+  ]
+}
+
+test "walks go both ways, and offers become sets of roles" {
+  play = read(small)
+  expect play.doors.map(door => door.walk_to) == [[0, 120], [120, 0]]
+  expect play.costumes == [Costume { name: "Cloak", on: 30, off: 10 }]
+  expect play.performers.map(performer => performer.willing.keys()) == [[1], [0]]
+  expect play.scenes.map(scene => (scene.start, scene.end)) == [(0, 180), (180, 300)]
+}
+
+test "a name has to be defined once" {
+  expect complaint("performer ann: any") == "13: the performer ann is already listed on line 5"
+  expect complaint("performer Cy: Camel") == "13: no role is called Camel"
+  expect complaint("roles in Hat: Page") == "13: no costume is called Hat"
+  expect complaint("1:00 enter Roof: Ox") == "13: no door is called Roof"
+  expect complaint("title: A\ntitle: B") == "14: there's already a title"
+}
+
+test "every pair of doors needs one walking time" {
+  expect complaint("doors: Porch\nwalk Porch, Left: 1:00")
+    == "13: the time between two doors is missing: add `walk Right, Porch: 1:00`"
+  expect complaint("walk Right, Left: 1:00") == "13: this walk already has a time"
+  expect complaint("walk Left, Left: 1:00") == "13: a walk needs two different doors"
+}
+
+test "entrances and exits have to pair up" {
+  expect complaint("0:10 enter Left: Ass") == "13: Ass is still on stage, since line 8"
+  expect complaint("1:00 exit Left: Ox") == "13: Ox exits without being on stage"
+  expect complaint("1:00 enter Left: Ox") == "13: Ox enters and never exits"
+  expect complaint("1:00 enter Left: Ox\n1:00 exit Left: Ox")
+    == "14: Ox exits at the moment of entering"
+  expect complaint("roles in Cloak: Camel") == "13: Camel never comes on stage"
+  expect complaint("0:30 enter Left: Ass\n2:00 exit Left: Ass") == "accepted"
+}
+
+test "a cue has to fall inside a scene" {
+  expect complaint("2:01 enter Left: Ox") == "13: Stable is over at 2:00"
+  expect complaint("scene Blink: 0:00") == "13: a scene has to take some time"
+  expect complaint("scene Eternity: 16666666:00") == "13: the play is too long"
+  expect read("0:00 enter Left: Ox") fails Mistake { message: "a cue has to follow a scene", .. }
+  expect read("") fails Mistake { message: "the play has no scenes", .. }
+}
