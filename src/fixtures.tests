@@ -1,0 +1,36 @@
+// Small plays for the other tests.
+import ./play { Play }
+import ./script
+
+// A building with two doors and two costumes, to which a test adds people and cues.
+pub const stage = """
+  doors: Left, Right
+  walk Left, Right: 2:00
+  costume Cloak: on 0:20, off 0:10
+  costume Wings: on 1:00, off 0:30
+  scene Night: 20:00
+  """
+
+pub fn staged(lines: Str) -> Play { script.read("{stage}\n{lines}") }
+
+// The Ox is on with the Angel, who has 0:10 to spare for becoming the Shepherd.
+pub const trio = """
+  roles in Wings: Angel
+  roles in Cloak: Ox, Shepherd
+  0:00 enter Left: Angel, Ox
+  1:00 exit Left: Angel
+  1:30 exit Right: Ox
+  4:00 enter Right: Shepherd
+  5:00 exit Right: Shepherd
+  """
+
+// The Guard has no time to walk around, so whoever plays him must cross the stage as the Page.
+pub const crossing = """
+  roles in Cloak: Guard, Page
+  0:00 enter Left: Guard
+  1:00 exit Left: Guard
+  1:05 enter Left: Page
+  1:20 exit Right: Page
+  1:30 enter Right: Guard
+  2:00 exit Right: Guard
+  """

@@ -1,0 +1,86 @@
+// A finished casting, checked against the rules. Everything that's printed or drawn comes from a
+// Plan, so the code that proposes castings needn't be trusted.
+import ./changes { Change }
+import ./play { Appearance, PerformerId, Play, RoleId }
+
+// Why a willing performer can't take a role on top of those that they have.
+pub data Obstacle { performer: PerformerId, clash: Change }
+
+pub data Uncast { role: RoleId, obstacles: List<Obstacle> }
+
+pub type Plan {
+  pub readonly play: Play,
+  pub readonly casting: List<PerformerId?>,  // Who plays each role.
+  pub readonly uncast: List<Uncast>,
+}
+
+// Panics if the casting breaks a rule, since only a bug could propose such a one.
+pub fn Plan.new(take play: Play, take casting: List<PerformerId?>) -> Plan {
+  if not is_valid(play, casting) { panic("the proposed casting breaks a rule") }
+  var uncast = List<Uncast>()
+  for role, performer in casting {
+    if performer is none {
+      uncast.push(Uncast { role, obstacles: obstacles(play, casting, role) })
+    }
+  }
+
+  Plan { play, casting, uncast }
+}
+
+pub fn is_valid(play: Play, casting: [PerformerId?]) -> Bool {
+  if casting.size != play.roles.size { return false }
+  for role, chosen in casting {
+    performer = chosen else continue
+    if performer >= play.performers.size or not play.is_willing(performer, role) { return false }
+  }
+
+  for performer in 0..play.performers.size {
+    if changes.first_clash(play, track_of(play, casting, performer)) is not none { return false }
+  }
+
+  true
+}
+
+fn track_of(play: Play, casting: [PerformerId?], performer: PerformerId) -> List<Appearance> {
+  play.appearances.filter(appearance => casting[appearance.role] == performer)
+}
+
+fn track_with(
+  play: Play,
+  casting: [PerformerId?],
+  performer: PerformerId,
+  role: RoleId,
+) -> List<Appearance> {
+  play.appearances.filter(
+    appearance => casting[appearance.role] == performer or appearance.role == role
+  )
+}
+
+fn obstacles(play: Play, casting: [PerformerId?], role: RoleId) -> List<Obstacle> {
+  var found = List<Obstacle>()
+  for performer in 0..play.performers.size {
+    if not play.is_willing(performer, role) { continue }
+    clash = changes.first_clash(play, track_with(play, casting, performer, role)) else {
+      panic("a role was left uncast although someone could play it")
+    }
+
+    found.push(Obstacle { performer, clash })
+  }
+
+  found
+}
+
+pub fn Plan.track(self, performer: PerformerId) -> List<Appearance> {
+  track_of(@play, @casting, performer)
+}
+
+pub fn Plan.changes(self, performer: PerformerId) -> List<Change> {
+  changes.along(@play, @track(performer))
+}
+
+// Returns a performer's roles in the order that they first come on.
+pub fn Plan.roles_of(self, performer: PerformerId) -> List<RoleId> {
+  Set.of(@track(performer).map(appearance => appearance.role)).keys()
+}
+
+pub fn Plan.is_complete(self) -> Bool { @uncast.is_empty() }

@@ -1,0 +1,33 @@
+import ./fixtures { crossing, staged, trio }
+
+const ann: PerformerId = 0
+const bob: PerformerId = 1
+
+fn two_performers() -> Play { staged("{trio}\nperformer Ann: any\nperformer Bob: Ox") }
+
+test "a casting is valid if everyone is willing and on time" {
+  expect is_valid(two_performers(), [ann, bob, ann])
+  expect is_valid(two_performers(), [none, none, none])
+}
+
+test "overlaps, unwilling or unknown performers and missing roles are refused" {
+  expect not is_valid(two_performers(), [ann, ann, none])
+  expect not is_valid(two_performers(), [ann, bob, bob])
+  expect not is_valid(two_performers(), [ann, 2, ann])
+  expect not is_valid(two_performers(), [ann, bob])
+}
+
+test "a role may be playable only along with another" {
+  play = staged("{crossing}\nperformer Ann: any")
+  expect is_valid(play, [ann, ann])
+  expect not is_valid(play, [ann, none])
+}
+
+test "an uncast role comes with what stops each willing performer" {
+  plan = Plan.new(staged("{trio}\nperformer Ann: any\nperformer Bob: Angel"), [ann, none, ann])
+  expect plan.roles_of(ann) == [0, 2]
+  expect plan.changes(ann).map(change => change.spare()) == [10]
+  expect plan.uncast.map(uncast => uncast.role) == [1]
+  expect plan.uncast[0].obstacles.map(obstacle => (obstacle.performer, obstacle.clash.gap()))
+    == [(ann, -60)]
+}
