@@ -1,0 +1,70 @@
+// A casting that's still being worked on, and may have clashes.
+import ./changes { Change }
+import ./play { Appearance, PerformerId, Play, RoleId }
+
+pub type Draft {
+  pub readonly play: read Play,
+  pub readonly casting: List<PerformerId?>,
+  pub readonly tracks: List<List<Appearance>>,  // What each performer does.
+  pub readonly uncast: Size,
+  parts: List<List<Appearance>>,  // What each role does.
+}
+
+// Starts with every role uncast.
+pub fn Draft.new(play: Play) -> Draft {
+  var parts = List.filled(play.roles.size, List<Appearance>())
+  for appearance in play.appearances { parts[appearance.role].push(appearance) }
+  Draft {
+    play,
+    casting: List.filled(play.roles.size, none),
+    tracks: List.filled(play.performers.size, List<Appearance>()),
+    uncast: play.roles.size,
+    parts,
+  }
+}
+
+pub fn Draft.assign(edit self, role: RoleId, performer: PerformerId) {
+  require @casting[role] is none
+
+  @tracks[performer] = @track_with(role, performer)
+  @casting[role] = performer
+  @uncast -= 1
+}
+
+pub fn Draft.release(edit self, role: RoleId) {
+  performer = @casting[role] else return
+  @tracks[performer].retain(appearance => appearance.role != role)
+  @casting[role] = none
+  @uncast += 1
+}
+
+fn Draft.track_with(self, role: RoleId, performer: PerformerId) -> List<Appearance> {
+  var track = @tracks[performer] + @parts[role]
+  track.sort_by(appearance => appearance.entrance.time)
+  track
+}
+
+pub fn Draft.first_clash(self, performer: PerformerId) -> Change? {
+  changes.first_clash(@play, @tracks[performer])
+}
+
+// Says whether a performer would take an uncast role, and then be on time for everything.
+pub fn Draft.fits(self, role: RoleId, performer: PerformerId) -> Bool {
+  @play.is_willing(performer, role)
+    and changes.first_clash(@play, @track_with(role, performer)) is none
+}
+
+// Hands out uncast roles until none fits anywhere. One pass isn't enough, as a role that crosses
+// the stage can put another within reach.
+pub fn Draft.fill(edit self) {
+  loop {
+    before = @uncast
+    for role in 0..@play.roles.size {
+      for performer in 0..@play.performers.size {
+        if @casting[role] is none and @fits(role, performer) { @assign(role, performer) }
+      }
+    }
+
+    if @uncast == before { return }
+  }
+}

@@ -1,0 +1,69 @@
+// The sentences that the cast sheet and the chart share.
+import ./changes { Change }
+import ./plan { Plan, Uncast }
+import ./play { Cue, Play, Seconds, clock }
+
+// Something that the director has to sort out.
+pub data Problem { headline: Text, reasons: List<Text> }
+
+pub fn problems(plan: Plan) -> List<Problem> {
+  plan.uncast.map(uncast => uncast_problem(plan.play, uncast))
+}
+
+pub fn summary(plan: Plan) -> Text {
+  play = plan.play
+  cast = play.roles.size - plan.uncast.size
+  roles = play.roles.size.with_noun("role", "roles")
+  performers = play.performers.size.with_noun("performer", "performers")
+  "{cast} of {roles} cast among {performers}"
+}
+
+fn uncast_problem(play: Play, uncast: Uncast) -> Problem {
+  headline = "{play.roles[uncast.role].name} is uncast"
+  if uncast.obstacles.is_empty() {
+    return Problem { headline, reasons: ["Nobody is willing to play it."] }
+  }
+
+  reasons = uncast.obstacles.map(obstacle => {
+    "{play.performers[obstacle.performer].name}: {clash(play, obstacle.clash)}."
+  })
+
+  Problem { headline, reasons }
+}
+
+fn clash(play: Play, change: Change) -> Text {
+  if change.gap() >= 0 {
+    return "{route(play, change)} needs {clock(change.needed())} and has {clock(change.gap())}"
+  }
+
+  first = play.roles[change.from.role].name
+  second = play.roles[change.to.role].name
+  "{first} and {second} are on stage together in {scene_at(play, change.to.entrance.time)}"
+}
+
+pub fn route(play: Play, change: Change) -> Text {
+  from = play.roles[change.from.role].name
+  if change.from.role == change.to.role { return "{from}'s return" }
+  "{from} → {play.roles[change.to.role].name}"
+}
+
+// Lists what has to be done in a change, in order.
+pub fn steps(play: Play, change: Change) -> Text {
+  var parts = List<Text>()
+  if change.undress > 0 { parts.push("undress {clock(change.undress)}") }
+  if change.walk > 0 {
+    doors = "{door(play, change.from.exit)} to {door(play, change.to.entrance)}"
+    parts.push("walk {doors} {clock(change.walk)}")
+  }
+
+  if change.dress > 0 { parts.push("dress {clock(change.dress)}") }
+  if parts.is_empty() { "nothing to do" } else { parts.join(", ") }
+}
+
+pub fn door(play: Play, cue: Cue) -> Text { play.doors[cue.door].name }
+
+// Names the scene in which someone enters at this time.
+pub fn scene_at(play: Play, time: Seconds) -> Text {
+  scene = play.scenes.first_where(scene => time < scene.end) else panic("an entrance is in a scene")
+  scene.name
+}
