@@ -1,0 +1,71 @@
+// Which roles can never be played by one person.
+//
+// Too little time between two roles doesn't settle that, since a third role may take the performer
+// across the stage faster than they could walk around it. Such a role is a *bridge*.
+import ./changes { Change }
+import ./play { Appearance, Play, RoleId, Seconds }
+
+// Returns the rivals of each role. A role that nobody could play is its own rival.
+pub fn of_each_role(play: Play) -> List<Set<RoleId>> {
+  worst_case = longest_change(play)
+  var rivals = List.filled(play.roles.size, Set<RoleId>())
+  for at, from in play.appearances {
+    safe_after = from.exit.time + worst_case
+    routes = routes_from(play, from, safe_after, _ => true)
+    for to in play.appearances[at + 1..] {
+      if to.entrance.time >= safe_after { break }
+      if routes.has(to) { continue }
+      rivals[from.role].add(to.role)
+      rivals[to.role].add(from.role)
+    }
+  }
+
+  rivals
+}
+
+// Returns the first of a chain of usable roles that would mend a clash, or none if there's none.
+pub fn bridge(play: Play, clash: Change, is_usable: fn(RoleId) -> Bool) -> RoleId? {
+  first_role_toward(
+    play,
+    routes_from(play, clash.from, clash.to.entrance.time, is_usable),
+    clash.to,
+  )
+}
+
+// Maps each appearance that someone could get to after `from` to the first role on the way there.
+fn routes_from(
+  play: Play,
+  from: Appearance,
+  until: Int,
+  is_usable: fn(RoleId) -> Bool,
+) -> Map<Appearance, RoleId> {
+  var routes = Map<Appearance, RoleId>()
+  start = play.appearances.partition_point(next => next.entrance.time < from.exit.time)
+  for next in play.appearances[start..] {
+    if next.entrance.time >= until { break }
+    if not is_usable(next.role) { continue }
+    if not Change.between(play, from, next).is_clash() {
+      routes[next] = next.role
+    } else if first_role_toward(play, routes, next) is some(first) {
+      routes[next] = first
+    }
+  }
+
+  routes
+}
+
+fn first_role_toward(play: Play, routes: Map<Appearance, RoleId>, next: Appearance) -> RoleId? {
+  for end, first in routes {
+    if not Change.between(play, end, next).is_clash() { return first }
+  }
+
+  none
+}
+
+fn longest_change(play: Play) -> Int {
+  longest(play.costumes.map(costume => costume.off))
+    + longest(play.doors.flat_map(door => door.walk_to))
+    + longest(play.costumes.map(costume => costume.on))
+}
+
+fn longest(times: [Seconds]) -> Seconds { times.max() else 0 }
