@@ -23,6 +23,15 @@ pub fn Draft.new(play: Play) -> Draft {
   }
 }
 
+pub fn Draft.of(play: Play, casting: [PerformerId?]) -> Draft {
+  var draft = Draft.new(play)
+  for role, chosen in casting {
+    if chosen is some(performer) { draft.assign(role, performer) }
+  }
+
+  draft
+}
+
 pub fn Draft.assign(edit self, role: RoleId, performer: PerformerId) {
   require @casting[role] is none
 

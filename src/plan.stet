@@ -12,10 +12,11 @@ pub type Plan {
   pub readonly play: Play,
   pub readonly casting: List<PerformerId?>,  // Who plays each role.
   pub readonly uncast: List<Uncast>,
+  pub readonly least_uncast: Size,  // As far as the search could tell, this few might be possible.
 }
 
 // Panics if the casting breaks a rule, since only a bug could propose such a one.
-pub fn Plan.new(take play: Play, take casting: List<PerformerId?>) -> Plan {
+pub fn Plan.new(take play: Play, take casting: List<PerformerId?>, least_uncast: Size) -> Plan {
   if not is_valid(play, casting) { panic("the proposed casting breaks a rule") }
   var uncast = List<Uncast>()
   for role, performer in casting {
@@ -24,7 +25,7 @@ pub fn Plan.new(take play: Play, take casting: List<PerformerId?>) -> Plan {
     }
   }
 
-  Plan { play, casting, uncast }
+  Plan { play, casting, uncast, least_uncast }
 }
 
 pub fn is_valid(play: Play, casting: [PerformerId?]) -> Bool {

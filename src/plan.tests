@@ -24,7 +24,7 @@ test "a role may be playable only along with another" {
 }
 
 test "an uncast role comes with what stops each willing performer" {
-  plan = Plan.new(staged("{trio}\nperformer Ann: any\nperformer Bob: Angel"), [ann, none, ann])
+  plan = Plan.new(staged("{trio}\nperformer Ann: any\nperformer Bob: Angel"), [ann, none, ann], 1)
   expect plan.roles_of(ann) == [0, 2]
   expect plan.changes(ann).map(change => change.spare()) == [10]
   expect plan.uncast.map(uncast => uncast.role) == [1]

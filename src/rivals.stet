@@ -23,6 +23,39 @@ pub fn of_each_role(play: Play) -> List<Set<RoleId>> {
   rivals
 }
 
+// Splits the roles into groups whose members are all rivals. A group that outnumbers its performers
+// shows that roles must go uncast, so the largest are formed first.
+pub fn crowds(rivals: [Set<RoleId>]) -> List<List<RoleId>> {
+  var overlapping = List<List<RoleId>>(), covered = Set<RoleId>()
+  for seed in 0..rivals.size {
+    if covered.has(seed) { continue }
+    crowd = crowd_around(seed, rivals, Set())
+    covered.extend(crowd)
+    overlapping.push(crowd)
+  }
+
+  var found = List<List<RoleId>>(), placed = Set<RoleId>()
+  for seed in overlapping.sorted_by(crowd => -crowd.size).flat_map(crowd => crowd) {
+    if placed.has(seed) { continue }
+    crowd = crowd_around(seed, rivals, placed)
+    placed.extend(crowd)
+    found.push(crowd)
+  }
+
+  found
+}
+
+fn crowd_around(seed: RoleId, rivals: [Set<RoleId>], placed: Set<RoleId>) -> List<RoleId> {
+  candidates = rivals[seed].keys().filter(role => role != seed and not placed.has(role))
+  ranked = candidates.map(role => (-candidates.count(other => rivals[role].has(other)), role))
+  var crowd: List<RoleId> = [seed]
+  for (_, role) in ranked.sorted() {
+    if crowd.all(member => rivals[role].has(member)) { crowd.push(role) }
+  }
+
+  crowd
+}
+
 // Returns the first of a chain of usable roles that would mend a clash, or none if there's none.
 pub fn bridge(play: Play, clash: Change, is_usable: fn(RoleId) -> Bool) -> RoleId? {
   first_role_toward(

@@ -20,3 +20,5 @@ test "a bridge has to be usable" {
   expect bridge(play, clash, _ => true) == 1
   expect bridge(play, clash, role => role != 1) is none
 }
+
+expect crowds(of_each_role(staged(trio))) == [[0, 1], [2]]

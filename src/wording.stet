@@ -7,7 +7,14 @@ import ./play { Cue, Play, Seconds, clock }
 pub data Problem { headline: Text, reasons: List<Text> }
 
 pub fn problems(plan: Plan) -> List<Problem> {
-  plan.uncast.map(uncast => uncast_problem(plan.play, uncast))
+  var found = plan.uncast.map(uncast => uncast_problem(plan.play, uncast))
+  if plan.uncast.size > plan.least_uncast {
+    most = (plan.uncast.size - plan.least_uncast).with_noun("more role", "more roles")
+    reason = "There were too many castings to try. Another might cover up to {most}."
+    found.push(Problem { headline: "The search was cut short", reasons: [reason] })
+  }
+
+  found
 }
 
 pub fn summary(plan: Plan) -> Text {
