@@ -37,7 +37,12 @@ performer Priya: any except Mary, Joseph, Donkey, Lamb, Herod, Caesar
 performer Dev: Town Crier, Census Clerk, Guard, Young Shepherd, Caspar, Balthazar, Donkey
 performer Edith: Elizabeth, Innkeeper's Wife, Anna, Scribe, Melchior, Old Shepherd
 performer Sam: Caesar, Innkeeper, Herod, Guard, Balthazar, Melchior, Census Clerk, Young Shepherd
-performer Poppy: Donkey, Lamb, Star, Herald Angel, Town Crier
+performer Poppy: Donkey, Lamb, Star, Herald Angel, Town Crier, Balthazar
+
+# Where two of these conflict, the first is kept.
+fix Mary: Ruth
+fix Herod: Walter
+fix Old Shepherd: Walter
 
 scene The Prophecy: 2:30
   0:00 enter Porch: Isaiah
@@ -83,10 +88,10 @@ scene Herod's Court: 6:00
   0:00 enter Organ: Herod
   0:15 enter Vestry: Guard
   1:00 enter Organ: Scribe
-  2:45 enter Porch: Caspar, Melchior, Balthazar
-  3:30 exit Organ: Scribe
-  4:00 exit Vestry: Guard
-  5:00 exit Organ: Herod
+  3:25 enter Porch: Caspar, Melchior, Balthazar
+  4:00 exit Organ: Scribe
+  4:30 exit Vestry: Guard
+  5:30 exit Organ: Herod
 
 scene The Gifts: 4:00
   0:00 enter Porch: Star

@@ -2,19 +2,23 @@
 import ./draft { Draft }
 import ./plan { Plan }
 import ./play { Play }
-import ./search
+import ./search { Search }
 
 // The search counts steps and not seconds, so that a play always gets the same casting. This is a
 // few seconds' worth, in steps times the size of the play.
 const search_effort = 800_000_000
 
-pub fn cast(play: Play) -> Plan {
+pub fn cast(play: Play) -> Plan { cast_within(play, step_limit(play)) }
+
+fn step_limit(play: Play) -> Size {
   size = 1 + play.roles.size * play.performers.size + 4 * play.appearances.size
-  cast_within(play, play.roles.size + search_effort / size)
+  play.roles.size + search_effort / size
 }
 
 fn cast_within(play: Play, steps: Size) -> Plan {
-  outcome = search.best(play, steps)
+  var search = Search.new(play)
+  for fix in play.fixes { search.pin(fix, step_limit(play)) }
+  outcome = search.finish(steps)
   var draft = Draft.of(play, outcome.casting)
   draft.fill()
   Plan.new(play, draft.casting, outcome.least_uncast)

@@ -1,4 +1,4 @@
-import ./fixtures { crossing, staged }
+import ./fixtures { crossing, staged, trio }
 import ./model { Sketch, gaps }
 import ./script
 import ./wording
@@ -10,6 +10,8 @@ test "the casting is one of the best that the model finds" (seed: u32) {
   expect castings.has(plan.casting)
   expect castings.map(gaps).min() == plan.uncast.size
   expect plan.least_uncast == plan.uncast.size
+  expect Set.of(plan.conflicts.map(conflict => (conflict.fix.role, conflict.fix.performer)))
+    == Set.of(sketch.fixes.filter(((role, performer)) => plan.casting[role] != performer))
 }
 
 test "a search that's cut short is still valid, and claims no more than is true" (seed: u32) {
@@ -45,3 +47,35 @@ test "a role that needs a bridge goes to someone who will play that too" {
 }
 
 test "a play may have no performers" { expect cast(staged(crossing)).uncast.size == 2 }
+
+test "a fixed assignment is kept even if it costs roles" {
+  expect cast(staged("{one_long_or_two_short}\nfix Narrator: Ann")).casting == [0, none, none]
+}
+
+test "a fixed role gets the bridge that it needs" {
+  plan = cast(staged("{crossing}\nperformer Ann: any\nperformer Bob: any\nfix Guard: Bob"))
+  expect plan.casting == [1, 1] and plan.is_complete()
+}
+
+fn first_problem(lines: Str) -> Text {
+  problem = wording.problems(cast(staged(lines)))[0]
+  "{problem.headline}. {problem.reasons.join(" ")}"
+}
+
+test "each kind of conflict is explained" {
+  pair = "{trio}\nperformer Ann: any\nperformer Bob: Ox"
+  expect first_problem("{pair}\nfix Angel: Bob")
+    == "Conflict: Bob can't be fixed as Angel. Bob hasn't offered to play it. Ann plays it instead."
+  expect first_problem("{pair}\nfix Ox: Bob\nfix Ox: Ann")
+    == "Conflict: Ann can't be fixed as Ox. It's also fixed to Bob. Bob plays it instead."
+  expect first_problem("{pair}\nfix Ox: Ann\nfix Angel: Ann")
+    == "Conflict: Ann can't be fixed as Angel. Angel and Ox are on stage together in Night."
+  expect first_problem("{crossing}\nperformer Ann: Guard\nfix Guard: Ann")
+    == "Conflict: Ann can't be fixed as Guard. Guard's return needs 2:00 and has 0:30."
+}
+
+test "a fixed role can't take away the bridge that an earlier one needs" {
+  people = "performer Ann: any\nperformer Bob: any\nfix Guard: Ann\nfix Page: Bob"
+  plan = cast(staged("{crossing}\n{people}"))
+  expect plan.conflicts.map(conflict => conflict.reason) == [:no_bridge]
+}

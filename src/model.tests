@@ -12,6 +12,7 @@ pub data Sketch {
   costume_of: List<Size>,
   willing: List<List<Bool>>,  // By performer, and then by role.
   stints: List<Stint>,
+  fixes: List<(Size, Size)>,  // A role and a performer.
 }
 
 // Times are only a few seconds, so that ties and near misses are common. Walks are long beside the
@@ -28,13 +29,15 @@ pub fn Sketch.new(seed: u32) -> Sketch {
     }
   }
 
+  performers = rng.between(1, 3)
   Sketch {
     walks: List.filled_by(3, _ => Size(rng.below(8))),
     on: List.filled_by(2, _ => Size(rng.below(3))),
     off: List.filled_by(2, _ => Size(rng.below(2))),
     costume_of: List.filled_by(roles, _ => Size(rng.below(2))),
-    willing: List.filled_by(rng.between(1, 3), _ => List.filled_by(roles, _ => rng.chance(0.8))),
+    willing: List.filled_by(performers, _ => List.filled_by(roles, _ => rng.chance(0.8))),
     stints,
+    fixes: List.filled_by(rng.below(5), _ => (Size(rng.below(roles)), Size(rng.below(performers)))),
   }
 }
 
@@ -61,6 +64,7 @@ pub fn Sketch.text(self) -> Text {
     lines.push("{clock(stint.off)} exit d{stint.out_door}: r{stint.role}")
   }
 
+  for (role, performer) in @fixes { lines.push("fix r{role}: p{performer}") }
   lines.join("\n")
 }
 
@@ -88,7 +92,8 @@ fn Sketch.can_play(self, casting: [Size?], performer: Size) -> Bool {
   true
 }
 
-// Returns every casting that keeps the rules.
+// Returns every casting that keeps the rules, and each fixed assignment that can be kept along with
+// the earlier ones.
 pub fn Sketch.castings(self) -> List<List<Size?>> {
   var all: List<List<Size?>> = [[]]
   options: List<Size?> = List.filled_by(@willing.size + 1, at => Size.of(at - 1))
@@ -97,6 +102,11 @@ pub fn Sketch.castings(self) -> List<List<Size?>> {
   }
 
   for performer in 0..@willing.size { all.retain(casting => @can_play(casting, performer)) }
+  for (role, performer) in @fixes {
+    keeping = all.filter(casting => casting[role] == performer)
+    if not keeping.is_empty() { all = keeping }
+  }
+
   all
 }
 

@@ -1,6 +1,7 @@
 // A finished casting, checked against the rules. Everything that's printed or drawn comes from a
 // Plan, so the code that proposes castings needn't be trusted.
 import ./changes { Change }
+import ./conflicts { Conflict }
 import ./play { Appearance, PerformerId, Play, RoleId }
 
 // Why a willing performer can't take a role on top of those that they have.
@@ -12,6 +13,7 @@ pub type Plan {
   pub readonly play: Play,
   pub readonly casting: List<PerformerId?>,  // Who plays each role.
   pub readonly uncast: List<Uncast>,
+  pub readonly conflicts: List<Conflict>,
   pub readonly least_uncast: Size,  // As far as the search could tell, this few might be possible.
 }
 
@@ -25,7 +27,7 @@ pub fn Plan.new(take play: Play, take casting: List<PerformerId?>, least_uncast:
     }
   }
 
-  Plan { play, casting, uncast, least_uncast }
+  Plan { conflicts: conflicts.find(play, casting), play, casting, uncast, least_uncast }
 }
 
 pub fn is_valid(play: Play, casting: [PerformerId?]) -> Bool {
@@ -84,4 +86,6 @@ pub fn Plan.roles_of(self, performer: PerformerId) -> List<RoleId> {
   Set.of(@track(performer).map(appearance => appearance.role)).keys()
 }
 
-pub fn Plan.is_complete(self) -> Bool { @uncast.is_empty() }
+pub fn Plan.is_fixed(self, role: RoleId) -> Bool { conflicts.is_fixed(@play, @casting, role) }
+
+pub fn Plan.is_complete(self) -> Bool { @uncast.is_empty() and @conflicts.is_empty() }

@@ -23,7 +23,7 @@ pub fn read(text: Str) -> Play {
     performers,
     scenes,
     appearances,
-    fixes: List<Fix>(),
+    fixes: read_fixes(lines, names),
   }
 }
 
@@ -165,6 +165,19 @@ fn Register.find_all(self, listed: [Text], line: Size) -> Set<Size> {
   var ids = Set<Size>()
   for name in listed { ids.add(@find(name, line)) }
   ids
+}
+
+fn read_fixes(lines: [Line], names: Names) -> List<Fix> {
+  var fixes = List<Fix>()
+  for Line { number, statement } in lines {
+    :fix(role, performer) = statement else continue
+    fixes.push_unique(Fix {
+      role: names.roles.find(role, number),
+      performer: names.performers.find(performer, number),
+    })
+  }
+
+  fixes
 }
 
 // One role's entrance or exit, with its time counted from the start of the play.

@@ -37,6 +37,7 @@ test "walks go both ways, and offers become sets of roles" {
 test "a name has to be defined once" {
   expect complaint("performer ann: any") == "13: the performer ann is already listed on line 5"
   expect complaint("performer Cy: Camel") == "13: no role is called Camel"
+  expect complaint("fix Ox: Cy") == "13: no performer is called Cy"
   expect complaint("roles in Hat: Page") == "13: no costume is called Hat"
   expect complaint("1:00 enter Roof: Ox") == "13: no door is called Roof"
   expect complaint("title: A\ntitle: B") == "14: there's already a title"

@@ -2,7 +2,7 @@
 // role and a performer, and tries the casting first with that pair and then without it.
 import ./choices { Choices }
 import ./draft { Draft }
-import ./play { PerformerId, Play, RoleId }
+import ./play { Fix, PerformerId, Play, RoleId }
 import ./rivals
 
 pub data Outcome {
@@ -11,28 +11,19 @@ pub data Outcome {
   least_uncast: Size,
 }
 
-pub fn best(play: Play, steps: Size) -> Outcome {
-  var search = Search.new(play, steps)
-  floor = search.least_uncast()
-  search.explore()
-  Outcome {
-    casting: search.best,
-    least_uncast: if search.gave_up { floor } else { search.best_uncast },
-  }
-}
-
-type Search {
+pub type Search {
   draft: Draft,
   choices: Choices,
   rivals: List<Set<RoleId>>,
   crowds: List<List<RoleId>>,
-  best: List<PerformerId?>,
+  best: List<PerformerId?>,  // This is always valid, and keeps every pinned assignment.
   best_uncast: Size,
-  steps_left: Size,
+  good_enough: Size = 0,  // The search stops at a casting that leaves no more than this uncast.
+  steps_left: Size = 0,
   gave_up: Bool = false,
 }
 
-fn Search.new(play: Play, steps: Size) -> Search {
+pub fn Search.new(play: Play) -> Search {
   all_rivals = rivals.of_each_role(play)
   var choices = Choices.new(play)
   for role, its_rivals in all_rivals {
@@ -48,8 +39,39 @@ fn Search.new(play: Play, steps: Size) -> Search {
     choices,
     crowds: rivals.crowds(all_rivals),
     rivals: all_rivals,
-    steps_left: steps,
   }
+}
+
+// Makes an assignment part of every later casting, if there's a valid casting that has both it and
+// those pinned before it. Otherwise it changes nothing.
+pub fn Search.pin(edit self, fix: Fix, steps: Size) {
+  if not @is_open(fix.role) or not @choices.allows(fix.role, fix.performer) { return }
+  mark = @choices.mark()
+  uncast_before = @best_uncast
+  @assign(fix.role, fix.performer)
+
+  // The best so far may lack the assignment, so any casting at all has to beat it.
+  roles = @rivals.size
+  @best_uncast = roles + 1
+  @run(steps, good_enough: roles)
+  if @best_uncast <= roles { return }
+
+  @draft.release(fix.role)
+  @choices.undo(mark)
+  @best_uncast = uncast_before
+}
+
+pub fn Search.finish(edit self, steps: Size) -> Outcome {
+  floor = @least_uncast()
+  @run(steps, good_enough: floor)
+  Outcome { casting: @best, least_uncast: if @gave_up { floor } else { @best_uncast } }
+}
+
+fn Search.run(edit self, steps: Size, good_enough: Size) {
+  @steps_left = steps
+  @good_enough = good_enough
+  @gave_up = false
+  @explore()
 }
 
 fn Search.explore(edit self) {
@@ -80,7 +102,7 @@ fn Search.assign(edit self, role: RoleId, performer: PerformerId) {
 // Keeps the draft if it's the best so far, and returns the pair to decide on next. Returns none if
 // nothing better can come of this draft.
 fn Search.next_pair(edit self) -> (RoleId, PerformerId)? {
-  if @gave_up or @least_uncast() >= @best_uncast { return none }
+  if @gave_up or @best_uncast <= @good_enough or @best_uncast <= @least_uncast() { return none }
   var repair: (RoleId, PerformerId)? = none
   for performer in 0..@draft.tracks.size {
     clash = @draft.first_clash(performer) else continue

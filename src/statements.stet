@@ -14,6 +14,7 @@ pub type Statement =
   | costume(name: Text, on: Seconds, off: Seconds)
   | roles(costume: Text, names: List<Text>)
   | performer(name: Text, offer: Offer)
+  | fix(role: Text, performer: Text)
   | scene(name: Text, length: Seconds)
   | cue(time: Seconds, direction: Direction, door: Text, roles: List<Text>)
 
@@ -70,12 +71,17 @@ fn read_statement(line: Str) -> Statement {
 
       :performer(name, offer)
     }
+    "fix" => {
+      (some([role]), some([performer])) =
+        (names(subject), names(body)) else fail expected("fix Mary: Ann")
+      :fix(role, performer)
+    }
     "scene" => read_scene(line[keyword.size..])
     else => fail Malformed { message: "no line begins with \"{keyword}\"; {line_kinds}" }
   }
 }
 
-const line_kinds = "use title, doors, walk, costume, roles, performer, scene or a time"
+const line_kinds = "use title, doors, walk, costume, roles, performer, fix, scene or a time"
 
 // Returns the names in a list that's separated by commas, or none if one is blank.
 fn names(list: Str) -> List<Text>? {

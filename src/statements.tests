@@ -20,6 +20,7 @@ test "each kind of line" {
   expect only_statement("performer Ann: Mary") == :performer("Ann", :only(["Mary"]))
   expect only_statement("performer Ann: any") == :performer("Ann", :any_except([]))
   expect only_statement("performer Ann: any except Ox") == :performer("Ann", :any_except(["Ox"]))
+  expect only_statement("fix Mary: Ann") == :fix("Mary", "Ann")
   expect only_statement("Scene Act 1: Dawn, cold: 4:00") == :scene("Act 1: Dawn, cold", 240)
   expect only_statement("\t0:30 exit Left: Ox, Ass ") == :cue(30, :exit, "Left", ["Ox", "Ass"])
 }
@@ -41,6 +42,7 @@ test "a malformed line is shown its proper form" {
     "roles: Ox",
     "performer Ann",
     "performer A, B: any",
+    "fix Mary: Ann, Bob",
     "scene 4:00",
     "scene : 4:00",
     "0:30",

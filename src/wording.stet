@@ -1,5 +1,6 @@
 // The sentences that the cast sheet and the chart share.
 import ./changes { Change }
+import ./conflicts { Conflict }
 import ./plan { Plan, Uncast }
 import ./play { Cue, Play, Seconds, clock }
 
@@ -7,7 +8,8 @@ import ./play { Cue, Play, Seconds, clock }
 pub data Problem { headline: Text, reasons: List<Text> }
 
 pub fn problems(plan: Plan) -> List<Problem> {
-  var found = plan.uncast.map(uncast => uncast_problem(plan.play, uncast))
+  var found = plan.conflicts.map(conflict => conflict_problem(plan, conflict))
+  for uncast in plan.uncast { found.push(uncast_problem(plan.play, uncast)) }
   if plan.uncast.size > plan.least_uncast {
     most = (plan.uncast.size - plan.least_uncast).with_noun("more role", "more roles")
     reason = "There were too many castings to try. Another might cover up to {most}."
@@ -23,6 +25,26 @@ pub fn summary(plan: Plan) -> Text {
   roles = play.roles.size.with_noun("role", "roles")
   performers = play.performers.size.with_noun("performer", "performers")
   "{cast} of {roles} cast among {performers}"
+}
+
+fn conflict_problem(plan: Plan, conflict: Conflict) -> Problem {
+  play = plan.play
+  role = play.roles[conflict.fix.role].name
+  performer = play.performers[conflict.fix.performer].name
+  var reasons: List<Text> = [
+    match conflict.reason {
+      :unwilling => "{performer} hasn't offered to play it."
+      :fixed_to(other) => "It's also fixed to {play.performers[other].name}."
+      :clash(change) => "{clash(play, change)}."
+      :no_bridge =>
+        "No way was found to keep it and get other fixed roles across the stage in time."
+    },
+  ]
+  if plan.casting[conflict.fix.role] is some(other) {
+    reasons.push("{play.performers[other].name} plays it instead.")
+  }
+
+  Problem { headline: "Conflict: {performer} can't be fixed as {role}", reasons }
 }
 
 fn uncast_problem(play: Play, uncast: Uncast) -> Problem {
