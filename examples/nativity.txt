@@ -33,7 +33,7 @@ performer Ruth: Mary, Elizabeth, Gabriel
 performer Tom: Joseph, Isaiah, Caesar, Herod
 performer Grace: Gabriel, Herald Angel, Star, Anna, Elizabeth, Innkeeper's Wife
 performer Walter: Isaiah, Caesar, Herod, Simeon, Old Shepherd, Innkeeper
-performer Priya: any except Mary, Joseph, Donkey, Lamb, Herod, Caesar
+performer Priya: any except Mary, Joseph, Donkey, Lamb, Herod, Caesar, Guard
 performer Dev: Town Crier, Census Clerk, Guard, Young Shepherd, Caspar, Balthazar, Donkey
 performer Edith: Elizabeth, Innkeeper's Wife, Anna, Scribe, Melchior, Old Shepherd
 performer Sam: Caesar, Innkeeper, Herod, Guard, Balthazar, Melchior, Census Clerk, Young Shepherd
@@ -73,7 +73,7 @@ scene No Room: 6:00
   5:30 exit Organ: Innkeeper, Innkeeper's Wife
   5:45 exit Vestry: Mary, Joseph, Donkey
 
-scene In the Fields: 5:00
+scene The Fields: 5:00
   0:00 enter Porch: Old Shepherd, Young Shepherd, Lamb
   1:30 enter Vestry: Gabriel
   2:15 enter Organ: Herald Angel

@@ -1,12 +1,14 @@
 // Decides who plays what.
+import ./comfort
 import ./draft { Draft }
 import ./plan { Plan }
 import ./play { Play }
 import ./search { Search }
 
-// The search counts steps and not seconds, so that a play always gets the same casting. This is a
-// few seconds' worth, in steps times the size of the play.
+// The search counts steps and not seconds, so that a play always gets the same casting. Each of
+// these is a second or two, in steps times the size of the play.
 const search_effort = 800_000_000
+const trade_effort = 100_000_000
 
 pub fn cast(play: Play) -> Plan { cast_within(play, step_limit(play)) }
 
@@ -15,11 +17,19 @@ fn step_limit(play: Play) -> Size {
   play.roles.size + search_effort / size
 }
 
+// Enough to try each role with each performer many times over.
+fn trade_limit(play: Play) -> Size {
+  size = 1 + play.roles.size + play.performers.size + play.appearances.size
+  min(200 * play.roles.size * play.performers.size, trade_effort / size)
+}
+
 fn cast_within(play: Play, steps: Size) -> Plan {
   var search = Search.new(play)
   for fix in play.fixes { search.pin(fix, step_limit(play)) }
   outcome = search.finish(steps)
   var draft = Draft.of(play, outcome.casting)
+  draft.fill()
+  comfort.improve(edit draft, trade_limit(play))
   draft.fill()
   Plan.new(play, draft.casting, outcome.least_uncast)
 }

@@ -26,6 +26,9 @@ pub fn Change.spare(self) -> Int { @gap() - @needed() }
 
 pub fn Change.is_clash(self) -> Bool { @spare() < 0 }
 
+// It's no effort to come back as the same role by the same door, however soon.
+pub fn Change.is_effort(self) -> Bool { @from.role != @to.role or @needed() > 0 }
+
 pub fn Change.involves(self, role: RoleId) -> Bool { @from.role == role or @to.role == role }
 
 // A *track* is all that one person does on stage, in order of entrance. Only neighbors in it need

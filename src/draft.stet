@@ -25,11 +25,16 @@ pub fn Draft.new(play: Play) -> Draft {
 
 pub fn Draft.of(play: Play, casting: [PerformerId?]) -> Draft {
   var draft = Draft.new(play)
-  for role, chosen in casting {
-    if chosen is some(performer) { draft.assign(role, performer) }
-  }
-
+  draft.restore(casting)
   draft
+}
+
+pub fn Draft.restore(edit self, casting: [PerformerId?]) {
+  for role, chosen in casting {
+    if chosen == @casting[role] { continue }
+    @release(role)
+    if chosen is some(performer) { @assign(role, performer) }
+  }
 }
 
 pub fn Draft.assign(edit self, role: RoleId, performer: PerformerId) {
