@@ -12,7 +12,7 @@ costume Homespun: on 0:30, off 0:15
 costume Wings: on 1:30, off 0:45
 costume Long beard: on 1:15, off 0:30
 costume Tabard: on 0:20, off 0:10
-costume Purple robe: on 1:00, off 0:20
+costume Royal robe: on 1:00, off 0:20
 costume Crown and silks: on 1:30, off 0:30
 costume Fur and ears: on 0:45, off 0:20
 costume Sheepskin: on 0:30, off 0:15
@@ -23,7 +23,7 @@ roles in Homespun: Joseph, Elizabeth, Innkeeper, Innkeeper's Wife, Anna
 roles in Wings: Gabriel, Herald Angel
 roles in Long beard: Isaiah, Scribe, Simeon
 roles in Tabard: Town Crier, Census Clerk, Guard
-roles in Purple robe: Caesar, Herod
+roles in Royal robe: Caesar, Herod
 roles in Crown and silks: Caspar, Melchior, Balthazar
 roles in Fur and ears: Donkey, Lamb
 roles in Sheepskin: Old Shepherd, Young Shepherd
@@ -33,7 +33,7 @@ performer Ruth: Mary, Elizabeth, Gabriel
 performer Tom: Joseph, Isaiah, Caesar, Herod
 performer Grace: Gabriel, Herald Angel, Star, Anna, Elizabeth, Innkeeper's Wife
 performer Walter: Isaiah, Caesar, Herod, Simeon, Old Shepherd, Innkeeper
-performer Priya: any except Mary, Joseph, Donkey, Lamb, Herod, Caesar, Guard
+performer Priya: any except Mary, Joseph, Donkey, Lamb, Herod, Caesar, Guard, Caspar, Melchior, Balthazar
 performer Dev: Town Crier, Census Clerk, Guard, Young Shepherd, Caspar, Balthazar, Donkey
 performer Edith: Elizabeth, Innkeeper's Wife, Anna, Scribe, Melchior, Old Shepherd
 performer Sam: Caesar, Innkeeper, Herod, Guard, Balthazar, Melchior, Census Clerk, Young Shepherd

@@ -1,15 +1,17 @@
-// doubling PLAY [-o FILE]
+// doubling PLAY [--sheet] [-o FILE]
 import cli
 import io
 import system
 import ./casting
+import ./chart
 import ./script
 import ./sheet
 
-// Shares a play's roles among a few performers.
+// Shares a play's roles among a few performers, and draws their paths as an SVG chart.
 data Options {
   play: cli.FileOrDash,  // the play's file, or - for standard input
   out: cli.File?,        // save to this file instead of printing
+  sheet: Bool,           // write a cast sheet in plain text instead of the chart
 }
 
 Options is cli.Cli { play as "PLAY", out as "-o --out FILE" }
@@ -35,7 +37,7 @@ fn run(options: Options) -> Bool {
   }
 
   plan = casting.cast(play)
-  output = sheet.write(plan)
+  output = if options.sheet { sheet.write(plan) } else { chart.draw(plan) }
   io.save_or_print(options.out?.path(), add => add(output)) catch e {
     fail Failure.write_failed("{e.unquoted()}")
   }

@@ -27,16 +27,25 @@ const pair_sheet = """
 
 test "the sheet is printed or saved" with scenarios {
   with_cast(pair, () => {
-    expect run_command("play") == CommandResult { stdout: pair_sheet }
-    expect run_command("-", input: "{stage}\n{trio}\n{pair}").stdout == pair_sheet
-    expect run_command("play -o sheet") == CommandResult {}
+    expect run_command("play --sheet") == CommandResult { stdout: pair_sheet }
+    expect run_command("- --sheet", input: "{stage}\n{trio}\n{pair}").stdout == pair_sheet
+    expect run_command("play --sheet -o sheet") == CommandResult {}
     expect read_file("sheet") == pair_sheet
+  })
+}
+
+test "the chart is printed or saved" with scenarios {
+  with_cast(pair, () => {
+    printed = run_command("play").stdout
+    expect printed.starts_with("<svg ") and printed.ends_with("</svg>\n")
+    expect run_command("play -o chart.svg") == CommandResult {}
+    expect read_file("chart.svg") == printed
   })
 }
 
 test "an uncast role is explained, and the exit code is 1" with scenarios {
   with_cast("performer Ann: Angel, Ox", () => {
-    result = run_command("play")
+    result = run_command("play --sheet")
     expect result.exit_code == 1
     expect result.stdout.contains(
       " is uncast\n  Ann: Angel and Ox are on stage together in Night.\n"

@@ -1,0 +1,59 @@
+// The plan as an SVG picture.
+import markup
+import ./lanes { Grid, Lane, margin }
+import ./lettering { Style }
+import ./plan { Plan }
+import ./play { Play, clock }
+import ./wording
+
+const scenes_top = 92
+const lanes_top = 144
+
+pub fn draw(plan: Plan) -> Text {
+  play = plan.play
+  grid = Grid.new(play)
+  var parts = List<Html>(), top = lanes_top
+  for performer in 0..play.performers.size {
+    lane = Lane { grid, top }
+    parts.append(lane.performer_frame(plan, performer))
+    parts.append(lane.segments(play, plan.track(performer)))
+    top += grid.lane_height()
+  }
+
+  document(plan, grid.width(), top + margin, scene_bands(play, grid, top) + parts)
+}
+
+fn document(plan: Plan, width: Int, height: Int, parts: [Html]) -> Text {
+  title = Style.title.shorten(plan.play.title, width - 2 * margin)
+  svg: Html = """
+    <svg xmlns="http://www.w3.org/2000/svg" width="{width}" height="{height}" viewBox="0 0 {width} {height}" font-family="Helvetica, Arial, sans-serif">
+    <title>{plan.play.title}</title>
+    <rect width="{width}" height="{height}" fill="#fffdf8"/>
+    {Style.title.draw(title, margin, 50)}{Style.body.draw(wording.summary(plan), margin, 72)}{parts}</svg>
+
+    """
+  svg.xml()
+}
+
+fn scene_bands(play: Play, grid: Grid, bottom: Int) -> List<Html> {
+  var parts = List<Html>()
+  for at, scene in play.scenes {
+    x = grid.x(scene.start)
+    width = grid.x(scene.end) - x
+    shade: Literal = if at % 2 == 0 { "#f6f0e3" } else { "#fbf8f0" }
+    parts.push("""
+      <rect x="{x}" y="{scenes_top}" width="{width}" height="{bottom - scenes_top}" fill="{shade}"><title>{scene.name}</title></rect>
+
+      """)
+    for row, text in Style.label.fit(scene.name, width - 8, 2) {
+      parts.push(Style.label.draw(text, x + 5, scenes_top + 17 + 14 * row))
+    }
+
+    start = clock(scene.start)
+    if Style.faint.width(start) <= width - 8 {
+      parts.push(Style.faint.draw(start, x + 5, lanes_top - 6))
+    }
+  }
+
+  parts
+}

@@ -1,0 +1,130 @@
+// One row of the chart. Time runs across it, and each door has a rail along it, so the height at
+// which a segment begins or ends shows the side of the stage.
+import markup
+import ./lettering { Style }
+import ./palette
+import ./plan { Plan }
+import ./play { Appearance, Cue, PerformerId, Play, Seconds, clock }
+import ./wording
+
+pub const margin = 32
+pub const time_left = 250
+
+// Above a lane's segments there's room for labels that don't fit inside, and below for callouts.
+const headroom = 18
+const footroom = 24
+
+// The sizes that all lanes share, in pixels.
+pub data Grid { duration: Seconds, time_width: Int, doors: Size, segment_height: Int }
+
+pub fn Grid.new(play: Play) -> Grid {
+  duration = (play.scenes.last() else panic("a play has a scene")).end
+  Grid {
+    duration,
+    time_width: (duration * 33 / 60).clamp(1100, 4400),
+    doors: play.doors.size,
+    segment_height: max(42, 14 * play.doors.size),
+  }
+}
+
+pub fn Grid.x(self, time: Int) -> Int { time_left + time * @time_width / @duration }
+
+pub fn Grid.width(self) -> Int { time_left + @time_width + margin }
+
+pub fn Grid.lane_height(self) -> Int { headroom + @segment_height + footroom }
+
+pub data Lane { grid: Grid, top: Int }
+
+pub fn Lane.segment_top(self) -> Int { @top + headroom }
+
+pub fn Lane.segment_bottom(self) -> Int { @segment_top() + @grid.segment_height }
+
+pub fn Lane.rail(self, door: Size) -> Int {
+  @segment_top() + (2 * door + 1) * @grid.segment_height / (2 * @grid.doors)
+}
+
+// Draws the line above the lane, its rails, and the name and caption at its left.
+pub fn Lane.frame(self, play: Play, name: Str, caption: Str) -> List<Html> {
+  right = @grid.x(@grid.duration)
+  room = 156
+  var parts: List<Html> = ["<path d='M{margin} {@top}H{right}' stroke='#d9d0bf'/>\n"]
+  parts.push(Style.heading.draw(Style.heading.shorten(name, room), margin, @top + 27))
+  for at, row in Style.faint.fit(caption, room, 3) {
+    parts.push(Style.faint.draw(row, margin, @top + 43 + 13 * at))
+  }
+
+  for door, place in play.doors {
+    y = @rail(door)
+    parts.push("<path d='M{time_left} {y}H{right}' stroke='#e6dfd0' stroke-dasharray='2 3'/>\n")
+    parts.push(Style.faint.draw(Style.faint.shorten(place.name, 50), time_left - 8, y + 3, :end))
+  }
+
+  parts
+}
+
+pub fn Lane.performer_frame(self, plan: Plan, performer: PerformerId) -> List<Html> {
+  roles = plan.roles_of(performer).map(role => {
+    name = plan.play.roles[role].name
+    if plan.is_fixed(role) { "{name} (fixed)" } else { "{name}" }
+  })
+
+  caption = if roles.is_empty() { "no role" } else { roles.join(", ") }
+  @frame(plan.play, plan.play.performers[performer].name, caption)
+}
+
+pub fn Lane.segments(self, play: Play, track: [Appearance]) -> List<Html> {
+  var parts = List<Html>()
+  for appearance in track { parts.push(@segment(play, appearance)) }
+
+  // A name that's too wide goes above its segment. Working backward shows how far it may run.
+  var limit = @grid.width() - 4
+  for appearance in reverse track {
+    if @label_inside(play, appearance) is some(label) {
+      parts.extend(label)
+      continue
+    }
+
+    x = @grid.x(appearance.entrance.time)
+    name = Style.label.shorten(play.roles[appearance.role].name, limit - x)
+    parts.push(Style.label.draw(name, x, @segment_top() - 4))
+    limit = x - 4
+  }
+
+  parts
+}
+
+fn Lane.segment(self, play: Play, appearance: Appearance) -> Html {
+  Appearance { role, entrance, exit } = appearance
+  x = @grid.x(entrance.time)
+  width = max(@grid.x(exit.time) - x, 1)
+  outline = palette.outline(play, role)
+  tip = "{play.roles[role].name}: on at {cue_text(play, entrance)}, off at {cue_text(play, exit)}"
+  """
+    <g class="role" stroke="{outline}"><title>{tip}</title>
+    <rect x="{x}" y="{@segment_top()}" width="{width}" height="{@grid.segment_height}" rx="5" fill="{palette.fill(play, role)}"/>
+    <circle cx="{x}" cy="{@rail(entrance.door)}" r="3" fill="#fff" stroke-width="1.5"/>
+    <circle cx="{x + width}" cy="{@rail(exit.door)}" r="3" fill="#fff" stroke-width="1.5"/></g>
+
+    """
+}
+
+fn cue_text(play: Play, cue: Cue) -> Text { "{clock(cue.time)} by {wording.door(play, cue)}" }
+
+// Returns the role's name, with its costume if there's room, or none if the name doesn't fit.
+fn Lane.label_inside(self, play: Play, appearance: Appearance) -> List<Html>? {
+  left = @grid.x(appearance.entrance.time)
+  right = @grid.x(appearance.exit.time)
+  room = right - left - 10
+  role = play.roles[appearance.role]
+  var rows = Style.label.wrap(role.name, room).map(row => (Style.label, row))
+  if rows.size > 2 or rows.any(((style, row)) => style.width(row) > room) { return none }
+  costume = play.costumes[role.costume].name
+  if Style.small.width(costume) <= room { rows.push((Style.small, costume)) }
+  first = @segment_top() + (@grid.segment_height - 12 * rows.size) / 2 + 10
+  var parts = List<Html>()
+  for at, (style, row) in rows {
+    parts.push(style.draw(row, (left + right) / 2, first + 12 * at, :middle))
+  }
+
+  parts
+}
