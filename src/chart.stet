@@ -1,5 +1,6 @@
 // The plan as an SVG picture.
 import markup
+import ./curves
 import ./lanes { Grid, Lane, margin }
 import ./lettering { Style }
 import ./plan { Plan }
@@ -16,6 +17,7 @@ pub fn draw(plan: Plan) -> Text {
   for performer in 0..play.performers.size {
     lane = Lane { grid, top }
     parts.append(lane.performer_frame(plan, performer))
+    for change in plan.changes(performer) { parts.push(curves.draw(play, lane, change)) }
     parts.append(lane.segments(play, plan.track(performer)))
     top += grid.lane_height()
   }

@@ -14,6 +14,15 @@ test "a segment is drawn at its time, in its performer's lane" {
   expect svg.contains(`<rect x="250" y="246" width="82" height="42"`)
 }
 
+test "a change undresses at the door it left by, walks, dresses and waits" {
+  svg = chart_of(pair)
+  expect svg.count("class='change'") == 1
+  expect svg.contains("M305 172C305 159 332 159 332 172")
+  expect svg.contains("M332 172C387 172 387 193 442 193")
+  expect svg.contains("M442 193C442 183 460 183 460 193")
+  expect svg.contains("M460 193H470")
+}
+
 test "names are escaped" {
   svg = chart_of("title: <Tom> & Co\n{pair.replace("Ox", "</title><b>")}")
   expect svg.contains("&lt;Tom&gt; &amp; Co") and not svg.contains("<b>")
