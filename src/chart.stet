@@ -1,28 +1,42 @@
 // The plan as an SVG picture.
 import markup
+import ./callouts { Callout }
 import ./curves
 import ./lanes { Grid, Lane, margin }
 import ./lettering { Style }
 import ./plan { Plan }
-import ./play { Play, clock }
+import ./play { PerformerId, Play, clock }
 import ./wording
 
 const scenes_top = 92
 const lanes_top = 144
 
-pub fn draw(plan: Plan) -> Text {
+pub fn draw(plan: Plan, tightest: Size) -> Text {
   play = plan.play
   grid = Grid.new(play)
+  var called_out = List<Callout>()
+  for at, tight in plan.tightest(tightest) { called_out.push(Callout { rank: at + 1, tight }) }
+
   var parts = List<Html>(), top = lanes_top
   for performer in 0..play.performers.size {
-    lane = Lane { grid, top }
-    parts.append(lane.performer_frame(plan, performer))
-    for change in plan.changes(performer) { parts.push(curves.draw(play, lane, change)) }
-    parts.append(lane.segments(play, plan.track(performer)))
+    parts.append(performer_lane(plan, Lane { grid, top }, performer, called_out))
     top += grid.lane_height()
   }
 
   document(plan, grid.width(), top + margin, scene_bands(play, grid, top) + parts)
+}
+
+fn performer_lane(
+  plan: Plan,
+  lane: Lane,
+  performer: PerformerId,
+  called_out: [Callout],
+) -> List<Html> {
+  theirs = called_out.filter(callout => callout.tight.performer == performer)
+  var parts = lane.performer_frame(plan, performer)
+  for callout in theirs { parts.push(callout.highlight(lane)) }
+  for change in plan.changes(performer) { parts.push(curves.draw(plan.play, lane, change)) }
+  parts + lane.segments(plan.play, plan.track(performer)) + callouts.badges(lane, theirs)
 }
 
 fn document(plan: Plan, width: Int, height: Int, parts: [Html]) -> Text {

@@ -5,7 +5,7 @@ import ./script
 
 const pair = "{trio}\nperformer Ann: Angel, Shepherd\nperformer Bob: Ox"
 
-fn chart_of(lines: Str) -> Text { draw(casting.cast(staged(lines))) }
+fn chart_of(lines: Str) -> Text { draw(casting.cast(staged(lines)), 5) }
 
 // The play takes 20:00 over 1,100 pixels, from x = 250. Lanes are 84 high, from y = 144.
 test "a segment is drawn at its time, in its performer's lane" {
@@ -30,6 +30,6 @@ test "names are escaped" {
 
 test "each appearance that's cast is drawn once" (seed: u32) {
   plan = casting.cast(script.read(Sketch.new(seed).text()))
-  expect draw(plan).count(`class="role"`)
+  expect draw(plan, 5).count(`class="role"`)
     == plan.play.appearances.count(appearance => plan.casting[appearance.role] is not none)
 }

@@ -1,4 +1,4 @@
-// doubling PLAY [--sheet] [-o FILE]
+// doubling PLAY [--sheet] [--tightest N] [-o FILE]
 import cli
 import io
 import system
@@ -12,6 +12,7 @@ data Options {
   play: cli.FileOrDash,  // the play's file, or - for standard input
   out: cli.File?,        // save to this file instead of printing
   sheet: Bool,           // write a cast sheet in plain text instead of the chart
+  tightest: Size = 5,    // how many changes to call out
 }
 
 Options is cli.Cli { play as "PLAY", out as "-o --out FILE" }
@@ -37,7 +38,12 @@ fn run(options: Options) -> Bool {
   }
 
   plan = casting.cast(play)
-  output = if options.sheet { sheet.write(plan) } else { chart.draw(plan) }
+  output = if options.sheet {
+    sheet.write(plan, options.tightest)
+  } else {
+    chart.draw(plan, options.tightest)
+  }
+
   io.save_or_print(options.out?.path(), add => add(output)) catch e {
     fail Failure.write_failed("{e.unquoted()}")
   }

@@ -23,6 +23,9 @@ const pair_sheet = """
   Bob
     0:00   1:30  Ox in Night, Left to Right
 
+  Tightest changes
+    0:10 to spare for Ann: Angel → Shepherd in Night
+
   """
 
 test "the sheet is printed or saved" with scenarios {
@@ -40,6 +43,8 @@ test "the chart is printed or saved" with scenarios {
     expect printed.starts_with("<svg ") and printed.ends_with("</svg>\n")
     expect run_command("play -o chart.svg") == CommandResult {}
     expect read_file("chart.svg") == printed
+    expect printed.contains("#1 · 0:10 spare")
+    expect not run_command("play --tightest 0").stdout.contains("#1 ·")
   })
 }
 

@@ -9,6 +9,8 @@ pub data Obstacle { performer: PerformerId, clash: Change }
 
 pub data Uncast { role: RoleId, obstacles: List<Obstacle> }
 
+pub data LaneChange { performer: PerformerId, change: Change }
+
 pub type Plan {
   pub readonly play: Play,
   pub readonly casting: List<PerformerId?>,  // Who plays each role.
@@ -79,6 +81,20 @@ pub fn Plan.track(self, performer: PerformerId) -> List<Appearance> {
 
 pub fn Plan.changes(self, performer: PerformerId) -> List<Change> {
   changes.along(@play, @track(performer))
+}
+
+// Returns the changes with the least time to spare, tightest first.
+pub fn Plan.tightest(self, count: Size) -> List<LaneChange> {
+  var all = List<LaneChange>()
+  for performer in 0..@play.performers.size {
+    for change in @changes(performer) {
+      if change.is_effort() { all.push(LaneChange { performer, change }) }
+    }
+  }
+
+  all.sort_by(each => (each.change.spare(), each.change.from.exit.time))
+  all.truncate(count)
+  all
 }
 
 // Returns a performer's roles in the order that they first come on.

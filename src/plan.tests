@@ -31,3 +31,13 @@ test "an uncast role comes with what stops each willing performer" {
   expect plan.uncast[0].obstacles.map(obstacle => (obstacle.performer, obstacle.clash.gap()))
     == [(ann, -60)]
 }
+
+test "the tightest changes come first, and stepping out and back in isn't one" {
+  returns =
+    "5:01 enter Right: Shepherd\n6:00 exit Left: Shepherd\n3:35 enter Left: Ox\n3:50 exit Left: Ox"
+  play = staged("{trio}\n{returns}\nperformer Ann: any\nperformer Bob: Ox")
+  plan = Plan.new(play, [ann, bob, ann], 0)
+  expect plan.tightest(9).map(tight => (tight.performer, tight.change.spare()))
+    == [(bob, 5), (ann, 10)]
+  expect plan.tightest(1).map(tight => tight.performer) == [bob]
+}

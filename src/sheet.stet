@@ -3,9 +3,14 @@ import ./plan { Plan }
 import ./play { Appearance, PerformerId, Play, clock }
 import ./wording
 
-pub fn write(plan: Plan) -> Text {
+pub fn write(plan: Plan, tightest: Size) -> Text {
   var sections: List<Text> = ["{plan.play.title}\n{wording.summary(plan)}\n"]
   for performer in 0..plan.play.performers.size { sections.push(running_order(plan, performer)) }
+  tight_lines = plan.tightest(tightest).map(tight => {
+    "  {clock(tight.change.spare())} to spare for {wording.whose_change(plan.play, tight)}\n"
+  })
+
+  if not tight_lines.is_empty() { sections.push("Tightest changes\n" + tight_lines.join("")) }
   for problem in wording.problems(plan) {
     sections.push("{problem.headline}\n" + problem.reasons.map(reason => "  {reason}\n").join(""))
   }

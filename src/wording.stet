@@ -1,7 +1,7 @@
 // The sentences that the cast sheet and the chart share.
 import ./changes { Change }
 import ./conflicts { Conflict }
-import ./plan { Plan, Uncast }
+import ./plan { LaneChange, Plan, Uncast }
 import ./play { Cue, Play, Seconds, clock }
 
 // Something that the director has to sort out.
@@ -74,6 +74,11 @@ pub fn route(play: Play, change: Change) -> Text {
   from = play.roles[change.from.role].name
   if change.from.role == change.to.role { return "{from}'s return" }
   "{from} → {play.roles[change.to.role].name}"
+}
+
+pub fn whose_change(play: Play, tight: LaneChange) -> Text {
+  scene = scene_at(play, tight.change.to.entrance.time)
+  "{play.performers[tight.performer].name}: {route(play, tight.change)} in {scene}"
 }
 
 // Lists what has to be done in a change, in order.

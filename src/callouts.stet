@@ -1,0 +1,75 @@
+// Marks the tightest changes in their lanes.
+import markup
+import ./lanes { Lane }
+import ./lettering { Style }
+import ./plan { LaneChange }
+import ./play { clock }
+
+// A change with fewer seconds than this to spare is shown in red.
+const alarming = 60
+
+pub data Callout { rank: Size, tight: LaneChange }
+
+fn Callout.color(self) -> Literal {
+  if @tight.change.spare() < alarming { "#c62f25" } else { "#9a6a08" }
+}
+
+// Shades the time off stage. This goes behind the curves.
+pub fn Callout.highlight(self, lane: Lane) -> Html {
+  left = lane.grid.x(@tight.change.from.exit.time) - 4
+  width = lane.grid.x(@tight.change.to.entrance.time) + 4 - left
+  height = lane.grid.segment_height + 10
+  "<rect x='{left}' y='{lane.segment_top() - 5}' width='{width}' height='{height}' rx='7' fill='{@color()}' opacity='0.16'/>\n"
+}
+
+fn Callout.text(self) -> Text { "#{@rank} · {clock(@tight.change.spare())} spare" }
+
+pub fn Callout.width(self) -> Int { Style.badge.width(@text()) + 14 }
+
+pub fn Callout.badge(self, left: Int, top: Int) -> Html {
+  text = Style.badge.draw(@text(), left + @width() / 2, top + 12, :middle)
+  "<rect x='{left}' y='{top}' width='{@width()}' height='16' rx='8' fill='{@color()}'/>{text}"
+}
+
+fn Callout.middle(self, lane: Lane) -> Int {
+  (lane.grid.x(@tight.change.from.exit.time) + lane.grid.x(@tight.change.to.entrance.time)) / 2
+}
+
+// Hangs a badge under each of a lane's callouts, with a line back to its change.
+pub fn badges(lane: Lane, callouts: [Callout]) -> List<Html> {
+  in_order = callouts.sorted_by(callout => callout.middle(lane))
+  lefts =
+    spread(in_order.map(callout => (callout.middle(lane), callout.width())), lane.grid.width() - 4)
+  var lines = List<Html>(), labels = List<Html>()
+  top = lane.segment_bottom() + 6
+  for at, callout in in_order {
+    path = "M{callout.middle(lane)} {top - 7}L{lefts[at] + callout.width() / 2} {top + 2}"
+    lines.push("<path d='{path}' stroke='{callout.color()}' stroke-width='1.5'/>")
+    labels.push(callout.badge(lefts[at], top))
+  }
+
+  lines + labels
+}
+
+// Takes the middle and width of each badge, from left to right, and returns left edges at which
+// none overlaps the next or passes the limit.
+fn spread(badges: [(Int, Int)], limit: Int) -> List<Int> {
+  var lefts = List<Int>(), free_from = 0
+  for (middle, width) in badges {
+    left = max(middle - width / 2, free_from)
+    lefts.push(left)
+    free_from = left + width + 4
+  }
+
+  var free_until = limit
+  for at, (_, width) in reverse badges {
+    lefts[at] = min(lefts[at], free_until - width)
+    free_until = lefts[at] - 4
+  }
+
+  lefts
+}
+
+expect spread([(100, 40), (300, 40)], 500) == [80, 280]
+expect spread([(100, 40), (110, 40)], 500) == [80, 124]
+expect spread([(480, 40), (490, 40)], 500) == [416, 460]
