@@ -2,10 +2,11 @@
 import markup
 import ./callouts { Callout }
 import ./curves
+import ./footer
 import ./lanes { Grid, Lane, margin }
 import ./lettering { Style }
 import ./plan { Plan }
-import ./play { PerformerId, Play, clock }
+import ./play { PerformerId, Play, RoleId, clock }
 import ./wording
 
 const scenes_top = 92
@@ -23,7 +24,13 @@ pub fn draw(plan: Plan, tightest: Size) -> Text {
     top += grid.lane_height()
   }
 
-  document(plan, grid.width(), top + margin, scene_bands(play, grid, top) + parts)
+  for uncast in plan.uncast {
+    parts.append(uncast_lane(play, Lane { grid, top }, uncast.role))
+    top += grid.lane_height()
+  }
+
+  (notes, bottom) = footer.draw(plan, grid, called_out, top)
+  document(plan, grid.width(), bottom + margin, scene_bands(play, grid, top) + parts + notes)
 }
 
 fn performer_lane(
@@ -36,7 +43,26 @@ fn performer_lane(
   var parts = lane.performer_frame(plan, performer)
   for callout in theirs { parts.push(callout.highlight(lane)) }
   for change in plan.changes(performer) { parts.push(curves.draw(plan.play, lane, change)) }
-  parts + lane.segments(plan.play, plan.track(performer)) + callouts.badges(lane, theirs)
+  parts
+    + lane.segments(plan.play, plan.track(performer), is_cast: true)
+    + callouts.badges(lane, theirs)
+}
+
+fn uncast_lane(play: Play, lane: Lane, role: RoleId) -> List<Html> {
+  width = lane.grid.width() - 2 * margin + 10
+  height = lane.grid.lane_height()
+  shade: Html = """
+    <rect x="{margin - 10}" y="{lane.top}" width="{width}" height="{height}" fill="#c62f25" opacity="0.09"/>
+    <rect x="{margin - 14}" y="{lane.top}" width="4" height="{height}" fill="#c62f25"/>
+
+    """
+  var parts: List<Html> = [shade]
+  parts.append(lane.frame(play, "Uncast", play.roles[role].name))
+  parts + lane.segments(
+    play,
+    play.appearances.filter(appearance => appearance.role == role),
+    is_cast: false,
+  )
 }
 
 fn document(plan: Plan, width: Int, height: Int, parts: [Html]) -> Text {

@@ -23,13 +23,23 @@ test "a change undresses at the door it left by, walks, dresses and waits" {
   expect svg.contains("M460 193H470")
 }
 
+test "callouts, conflicts and uncast roles are spelled out" {
+  svg = chart_of("{trio}\nperformer Ann: any\nfix Angel: Ann\nfix Ox: Ann")
+  expect svg.contains(">Angel (fixed), Shepherd<")
+  expect svg.contains(">Ann: Angel → Shepherd in Night<")
+  expect svg.contains(">3:00 off stage: undress 0:30, walk Left to Right 2:00, dress 0:20<")
+  expect svg.contains("be fixed as Ox<") and svg.contains(">Ox is uncast<")
+}
+
 test "names are escaped" {
   svg = chart_of("title: <Tom> & Co\n{pair.replace("Ox", "</title><b>")}")
   expect svg.contains("&lt;Tom&gt; &amp; Co") and not svg.contains("<b>")
 }
 
-test "each appearance that's cast is drawn once" (seed: u32) {
+test "each appearance is drawn once, as cast or uncast" (seed: u32) {
   plan = casting.cast(script.read(Sketch.new(seed).text()))
-  expect draw(plan, 5).count(`class="role"`)
+  svg = draw(plan, 5)
+  expect svg.count(`class="role"`) + svg.count(`class="uncast"`) == plan.play.appearances.size
+  expect svg.count(`class="role"`)
     == plan.play.appearances.count(appearance => plan.casting[appearance.role] is not none)
 }

@@ -1,5 +1,6 @@
 // One row of the chart. Time runs across it, and each door has a rail along it, so the height at
 // which a segment begins or ends shows the side of the stage.
+import colors
 import markup
 import ./lettering { Style }
 import ./palette
@@ -72,9 +73,9 @@ pub fn Lane.performer_frame(self, plan: Plan, performer: PerformerId) -> List<Ht
   @frame(plan.play, plan.play.performers[performer].name, caption)
 }
 
-pub fn Lane.segments(self, play: Play, track: [Appearance]) -> List<Html> {
+pub fn Lane.segments(self, play: Play, track: [Appearance], is_cast: Bool) -> List<Html> {
   var parts = List<Html>()
-  for appearance in track { parts.push(@segment(play, appearance)) }
+  for appearance in track { parts.push(@segment(play, appearance, is_cast)) }
 
   // A name that's too wide goes above its segment. Working backward shows how far it may run.
   var limit = @grid.width() - 4
@@ -93,15 +94,18 @@ pub fn Lane.segments(self, play: Play, track: [Appearance]) -> List<Html> {
   parts
 }
 
-fn Lane.segment(self, play: Play, appearance: Appearance) -> Html {
+fn Lane.segment(self, play: Play, appearance: Appearance, is_cast: Bool) -> Html {
   Appearance { role, entrance, exit } = appearance
   x = @grid.x(entrance.time)
   width = max(@grid.x(exit.time) - x, 1)
-  outline = palette.outline(play, role)
+  outline = if is_cast { palette.outline(play, role) } else { colors.rgb(198, 47, 37) }
+  fill = if is_cast { palette.fill(play, role) } else { colors.rgb(255, 255, 255) }
+  class: Literal = if is_cast { "role" } else { "uncast" }
+  dashes: Literal = if is_cast { "none" } else { "5 3" }
   tip = "{play.roles[role].name}: on at {cue_text(play, entrance)}, off at {cue_text(play, exit)}"
   """
-    <g class="role" stroke="{outline}"><title>{tip}</title>
-    <rect x="{x}" y="{@segment_top()}" width="{width}" height="{@grid.segment_height}" rx="5" fill="{palette.fill(play, role)}"/>
+    <g class="{class}" stroke="{outline}"><title>{tip}</title>
+    <rect x="{x}" y="{@segment_top()}" width="{width}" height="{@grid.segment_height}" rx="5" fill="{fill}" stroke-dasharray="{dashes}"/>
     <circle cx="{x}" cy="{@rail(entrance.door)}" r="3" fill="#fff" stroke-width="1.5"/>
     <circle cx="{x + width}" cy="{@rail(exit.door)}" r="3" fill="#fff" stroke-width="1.5"/></g>
 

@@ -6,6 +6,7 @@ import ./casting
 import ./chart
 import ./script
 import ./sheet
+import ./wording
 
 // Shares a play's roles among a few performers, and draws their paths as an SVG chart.
 data Options {
@@ -46,6 +47,11 @@ fn run(options: Options) -> Bool {
 
   io.save_or_print(options.out?.path(), add => add(output)) catch e {
     fail Failure.write_failed("{e.unquoted()}")
+  }
+
+  // Whoever ran the command may not have these in front of them.
+  if not options.sheet or options.out is not none {
+    for problem in wording.problems(plan) { io.print_error("doubling: {problem.headline}") }
   }
 
   plan.is_complete()

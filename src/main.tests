@@ -59,6 +59,12 @@ test "an uncast role is explained, and the exit code is 1" with scenarios {
   })
 }
 
+test "a conflict is also reported on standard error" with scenarios {
+  with_cast("{pair}\nfix Ox: Ann", () => {
+    expect run_command("play -o chart.svg") == refused(1, "Conflict: Ann can't be fixed as Ox")
+  })
+}
+
 fn refused(exit_code: u8, message: Str) -> CommandResult {
   CommandResult { exit_code, stderr: "doubling: {message}\n" }
 }

@@ -1,0 +1,95 @@
+// What goes under the lanes: a key to the curves, and the callouts and problems in words.
+import colors
+import markup
+import ./callouts { Callout }
+import ./curves { Point }
+import ./lanes { Grid, margin, time_left }
+import ./lettering { Style }
+import ./plan { Plan }
+import ./play { Play, clock }
+import ./wording
+
+const row_height = 16
+
+// A column of text that grows downward.
+type Column { left: Int, width: Int, bottom: Int, parts: List<Html> = [] }
+
+fn Column.heading(edit self, text: Str) {
+  @parts.push(Style.heading.draw(text, @left, @bottom + 15))
+  @bottom += 26
+}
+
+fn Column.paragraph(edit self, style: Style, text: Str, indent: Int = 0) {
+  room = @width - indent
+  for row in style.wrap(text, room) {
+    @parts.push(style.draw(style.shorten(row, room), @left + indent, @bottom + 12))
+    @bottom += row_height
+  }
+}
+
+// Returns the drawing and the height at which it ends.
+pub fn draw(plan: Plan, grid: Grid, called_out: [Callout], top: Int) -> (List<Html>, Int) {
+  width = min((grid.width() - 3 * margin) / 2, 680)
+  var left = Column { left: margin, width, bottom: top + 48 }
+  list_callouts(edit left, plan.play, called_out)
+  var right = Column {
+    left: if called_out.is_empty() { margin } else { 2 * margin + width },
+    width,
+    bottom: top + 48,
+  }
+
+  list_problems(edit right, plan)
+  (key(top + 24) + left.parts + right.parts, max(left.bottom, right.bottom))
+}
+
+fn list_callouts(edit column: Column, play: Play, called_out: [Callout]) {
+  widest = called_out.map(callout => callout.width()).max() else return
+  column.heading("Tightest changes")
+  for callout in called_out {
+    change = callout.tight.change
+    column.parts.push(callout.badge(column.left, column.bottom))
+    column.paragraph(:label, wording.whose_change(play, callout.tight), widest + 12)
+    details = "{clock(change.gap())} off stage: {wording.steps(play, change)}"
+    column.paragraph(:body, details, widest + 12)
+    column.bottom += 8
+  }
+}
+
+fn list_problems(edit column: Column, plan: Plan) {
+  column.heading("To sort out")
+  if plan.is_complete() {
+    column.paragraph(:body, "Nothing. Every role is cast, with no conflicts.")
+  }
+
+  for problem in wording.problems(plan) {
+    column.paragraph(:alarm, problem.headline)
+    for reason in problem.reasons { column.paragraph(:body, reason, 12) }
+    column.bottom += 8
+  }
+}
+
+fn key(y: Int) -> List<Html> {
+  var parts = List<Html>(), x = time_left
+  for leg in Leg.all {
+    parts.push(leg.sample(x, y))
+    parts.push(Style.body.draw(leg.meaning, x + 44, y + 4))
+    x += 72 + Style.body.width(leg.meaning)
+  }
+
+  parts + [Style.body.draw("The height of each dot and line shows the door.", x, y + 4)]
+}
+
+table Leg | meaning: Str {
+  hop     | "taking off or putting on a costume, in its color"
+  walk    | "walking around to another door"
+  wait    | "time to spare"
+}
+
+fn Leg.sample(self, x: Int, y: Int) -> Html {
+  match self {
+    :hop =>
+      curves.hop(Point { x, y: y + 5 }, Point { x: x + 34, y: y + 5 }, colors.rgb(132, 92, 168))
+    :walk => curves.walk(Point { x, y: y - 6 }, Point { x: x + 36, y: y + 6 })
+    :wait => curves.wait(Point { x, y }, Point { x: x + 36, y })
+  }
+}
