@@ -31,6 +31,11 @@ test "callouts, conflicts and uncast roles are spelled out" {
   expect svg.contains("be fixed as Ox<") and svg.contains(">Ox is uncast<")
 }
 
+test "a walk-on at the very end keeps its whole name" {
+  walk_on = "roles in Cloak: Latecomer\n19:55 enter Left: Latecomer\n20:00 exit Left: Latecomer"
+  expect chart_of("{walk_on}\nperformer Ann: any").count(">Latecomer</text>") == 2
+}
+
 test "names are escaped" {
   svg = chart_of("title: <Tom> & Co\n{pair.replace("Ox", "</title><b>")}")
   expect svg.contains("&lt;Tom&gt; &amp; Co") and not svg.contains("<b>")

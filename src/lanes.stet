@@ -79,15 +79,18 @@ pub fn Lane.segments(self, play: Play, track: [Appearance], is_cast: Bool) -> Li
 
   // A name that's too wide goes above its segment. Working backward shows how far it may run.
   var limit = @grid.width() - 4
-  for appearance in reverse track {
+  for at, appearance in reverse track {
     if @label_inside(play, appearance) is some(label) {
       parts.extend(label)
       continue
     }
 
-    x = @grid.x(appearance.entrance.time)
-    name = Style.label.shorten(play.roles[appearance.role].name, limit - x)
-    parts.push(Style.label.draw(name, x, @segment_top() - 4))
+    // If it's short of room, it may start up to halfway back to the previous segment.
+    name = play.roles[appearance.role].name
+    start = @grid.x(appearance.entrance.time)
+    previous_end = @grid.x(if at == 0 { 0 } else { track[at - 1].exit.time })
+    x = (limit - Style.label.width(name)).clamp((previous_end + start) / 2, start)
+    parts.push(Style.label.draw(Style.label.shorten(name, limit - x), x, @segment_top() - 4))
     limit = x - 4
   }
 
