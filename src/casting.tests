@@ -71,7 +71,7 @@ test "each kind of conflict is explained" {
   expect first_problem("{pair}\nfix Ox: Ann\nfix Angel: Ann")
     == "Conflict: Ann can't be fixed as Angel. Angel and Ox are on stage together in Night."
   expect first_problem("{crossing}\nperformer Ann: Guard\nfix Guard: Ann")
-    == "Conflict: Ann can't be fixed as Guard. Guard's return needs 2:00 and has 0:30."
+    == "Conflict: Ann can't be fixed as Guard. Guard's return in Night needs 2:00 and has 0:30."
 }
 
 test "a fixed role can't take away the bridge that an earlier one needs" {

@@ -61,13 +61,15 @@ fn uncast_problem(play: Play, uncast: Uncast) -> Problem {
 }
 
 fn clash(play: Play, change: Change) -> Text {
+  scene = scene_at(play, change.to.entrance.time)
   if change.gap() >= 0 {
-    return "{route(play, change)} needs {clock(change.needed())} and has {clock(change.gap())}"
+    times = "needs {clock(change.needed())} and has {clock(change.gap())}"
+    return "{route(play, change)} in {scene} {times}"
   }
 
   first = play.roles[change.from.role].name
   second = play.roles[change.to.role].name
-  "{first} and {second} are on stage together in {scene_at(play, change.to.entrance.time)}"
+  "{first} and {second} are on stage together in {scene}"
 }
 
 pub fn route(play: Play, change: Change) -> Text {
