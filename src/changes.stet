@@ -1,5 +1,6 @@
 // The time that one person needs between an exit and their next entrance.
 import ./play { Appearance, Play, RoleId, Seconds }
+import ./rules
 
 pub data Change {
   from: Appearance,
@@ -10,6 +11,10 @@ pub data Change {
 }
 
 pub fn Change.between(play: Play, from: Appearance, to: Appearance) -> Change {
+  claim result.from == from and result.to == to
+  claim result.walk == rules.walking_time(play, from, to)
+  claim result.undress + result.dress == rules.dressing_time(play, from, to)
+
   walk = play.doors[from.exit.door].walk_to[to.entrance.door]
   worn = play.roles[from.role].costume
   wanted = play.roles[to.role].costume
@@ -41,6 +46,8 @@ pub fn along(play: Play, track: [Appearance]) -> List<Change> {
 
 // Returns the first change that there isn't time for, or none if one person can play the track.
 pub fn first_clash(play: Play, track: [Appearance]) -> Change? {
+  claim (result is none) == rules.is_playable(play, track)
+
   for at in 1..track.size {
     change = Change.between(play, track[at - 1], track[at])
     if change.is_clash() { return change }

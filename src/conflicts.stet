@@ -1,6 +1,7 @@
 // The director's fixed assignments that a casting doesn't keep, and why.
 import ./changes { Change }
 import ./play { Fix, PerformerId, Play, RoleId }
+import ./rules
 
 pub type Reason =
   | unwilling
@@ -11,6 +12,15 @@ pub type Reason =
 pub data Conflict { fix: Fix, reason: Reason }
 
 pub fn find(play: Play, casting: [PerformerId?]) -> List<Conflict> {
+  claim every fix in play.fixes {
+    rules.plays(casting, fix.performer, fix.role) or any conflict in result { conflict.fix == fix }
+  }
+
+  claim every conflict in result {
+    play.fixes.has(conflict.fix)
+      and not rules.plays(casting, conflict.fix.performer, conflict.fix.role)
+  }
+
   var found = List<Conflict>()
   for fix in play.fixes {
     if casting[fix.role] != fix.performer {

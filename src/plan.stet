@@ -3,6 +3,7 @@
 import ./changes { Change }
 import ./conflicts { Conflict }
 import ./play { Appearance, PerformerId, Play, RoleId }
+import ./rules
 
 // Why a willing performer can't take a role on top of those that they have.
 pub data Obstacle { performer: PerformerId, clash: Change }
@@ -18,6 +19,26 @@ pub type Plan {
   pub readonly conflicts: List<Conflict>,
   pub readonly least_uncast: Size,  // As far as the search could tell, this few might be possible.
 }
+  // Every change allows its dressing and walking time, and everyone is willing.
+  claim rules.is_valid(@play, @casting)
+
+  // Each fixed assignment is kept or reported.
+  claim every fix in @play.fixes {
+    rules.plays(@casting, fix.performer, fix.role)
+      or any conflict in @conflicts { conflict.fix == fix }
+  }
+
+  // Each role is cast or called out.
+  claim every role in 0..@casting.size {
+    (@casting[role] is none) == any uncast in @uncast { uncast.role == role }
+  }
+
+  // No willing performer could fit in an uncast role.
+  claim every uncast in @uncast {
+    every performer in 0..@play.performers.size {
+      not rules.could_add(@play, @casting, performer, uncast.role)
+    }
+  }
 
 // Panics if the casting breaks a rule, since only a bug could propose such a one.
 pub fn Plan.new(take play: Play, take casting: List<PerformerId?>, least_uncast: Size) -> Plan {
@@ -33,6 +54,8 @@ pub fn Plan.new(take play: Play, take casting: List<PerformerId?>, least_uncast:
 }
 
 pub fn is_valid(play: Play, casting: [PerformerId?]) -> Bool {
+  claim result == rules.is_valid(play, casting)
+
   if casting.size != play.roles.size { return false }
   for role, chosen in casting {
     performer = chosen else continue
@@ -47,6 +70,8 @@ pub fn is_valid(play: Play, casting: [PerformerId?]) -> Bool {
 }
 
 fn track_of(play: Play, casting: [PerformerId?], performer: PerformerId) -> List<Appearance> {
+  claim result == rules.track(play, casting, performer)
+
   play.appearances.filter(appearance => casting[appearance.role] == performer)
 }
 
@@ -62,6 +87,10 @@ fn track_with(
 }
 
 fn obstacles(play: Play, casting: [PerformerId?], role: RoleId) -> List<Obstacle> {
+  claim every performer in 0..play.performers.size {
+    not rules.could_add(play, casting, performer, role)
+  }
+
   var found = List<Obstacle>()
   for performer in 0..play.performers.size {
     if not play.is_willing(performer, role) { continue }
@@ -76,10 +105,31 @@ fn obstacles(play: Play, casting: [PerformerId?], role: RoleId) -> List<Obstacle
 }
 
 pub fn Plan.track(self, performer: PerformerId) -> List<Appearance> {
-  track_of(@play, @casting, performer)
+  // A role keeps one performer: all of its appearances are in that lane, and none in another.
+  claim every appearance in @play.appearances {
+    result.has(appearance) == rules.plays(@casting, performer, appearance.role)
+  }
+
+  // Nobody is on stage twice at once.
+  claim every later in 0..result.size {
+    every earlier in 0..later { not rules.are_on_together(result[earlier], result[later]) }
+  }
+
+  claim rules.is_playable(@play, result)
+
+  track = track_of(@play, @casting, performer)
+  proof rules.playable_never_overlaps(@play, track)
+  track
 }
 
 pub fn Plan.changes(self, performer: PerformerId) -> List<Change> {
+  // The time that's shown as spare is what's left after the stated times, and is never negative.
+  claim every change in result {
+    change.undress + change.dress == rules.dressing_time(@play, change.from, change.to)
+      and change.walk == rules.walking_time(@play, change.from, change.to)
+      and change.spare() >= 0
+  }
+
   changes.along(@play, @track(performer))
 }
 

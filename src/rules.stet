@@ -1,0 +1,78 @@
+// The spec's rules, as terms for claims. They share no code with the program that they judge.
+//
+// A term needs a value even for an id that the play doesn't have, hence each `else`. The code
+// panics on such an id, so it never gains from those values.
+import ./play { Appearance, PerformerId, Play, RoleId }
+
+pub spec fn walking_time(play: Play, from: Appearance, to: Appearance) -> Int {
+  door = play.doors.get(from.exit.door) else return 0
+  door.walk_to.get(to.entrance.door) else 0
+}
+
+pub spec fn dressing_time(play: Play, from: Appearance, to: Appearance) -> Int {
+  before = play.roles.get(from.role) else return 0
+  after = play.roles.get(to.role) else return 0
+  if before.costume == after.costume { return 0 }
+  (play.costumes.get(before.costume)?.off else 0) + (play.costumes.get(after.costume)?.on else 0)
+}
+
+pub spec fn has_time(play: Play, from: Appearance, to: Appearance) -> Bool {
+  from.exit.time + dressing_time(play, from, to) + walking_time(play, from, to) <= to.entrance.time
+}
+
+pub spec fn is_playable(play: Play, track: [Appearance]) -> Bool {
+  every at in 1..track.size { has_time(play, track[at - 1], track[at]) }
+}
+
+pub spec fn are_on_together(first: Appearance, second: Appearance) -> Bool {
+  first.entrance.time < second.exit.time and second.entrance.time < first.exit.time
+}
+
+pub spec fn plays(casting: [PerformerId?], performer: Int, role: Int) -> Bool {
+  0 <= role < casting.size and casting[role] is some(chosen) and chosen == performer
+}
+
+pub spec fn has_offered(play: Play, performer: Int, role: RoleId) -> Bool {
+  0 <= performer < play.performers.size and play.performers[performer].willing.has(role)
+}
+
+pub spec fn track(play: Play, casting: [PerformerId?], performer: Int) -> [Appearance] {
+  play.appearances.filter(appearance => plays(casting, performer, appearance.role))
+}
+
+pub spec fn is_valid(play: Play, casting: [PerformerId?]) -> Bool {
+  casting.size == play.roles.size
+    and (every role in 0..casting.size {
+      if casting[role] is some(performer) { has_offered(play, performer, role) }
+    })
+    and every performer in 0..play.performers.size {
+      is_playable(play, track(play, casting, performer))
+    }
+}
+
+pub spec fn could_add(play: Play, casting: [PerformerId?], performer: Int, role: RoleId) -> Bool {
+  has_offered(play, performer, role)
+    and is_playable(
+      play,
+      play.appearances.filter(
+        appearance => plays(casting, performer, appearance.role) or appearance.role == role
+      ),
+    )
+}
+
+// Time for each change between neighbors keeps every two appearances apart.
+pub proof fn playable_never_overlaps(play: Play, appearances: [Appearance]) {
+  require is_playable(play, appearances)
+
+  claim every later in 0..appearances.size {
+    every earlier in 0..later {
+      appearances[earlier].exit.time <= appearances[later].entrance.time
+    }
+  }
+
+  if appearances.size > 1 {
+    last = appearances.size - 1
+    prove has_time(play, appearances[last - 1], appearances[last])
+    playable_never_overlaps(play, appearances[..last])
+  }
+}
