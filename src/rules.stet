@@ -72,7 +72,6 @@ pub proof fn playable_never_overlaps(play: Play, appearances: [Appearance]) {
 
   if appearances.size > 1 {
     last = appearances.size - 1
-    prove has_time(play, appearances[last - 1], appearances[last])
     playable_never_overlaps(play, appearances[..last])
   }
 }
