@@ -1,5 +1,5 @@
 import ./casting
-import ./fixtures { staged, trio }
+import ./fixtures { stage, staged, trio }
 import ./model { Sketch }
 import ./script
 
@@ -47,4 +47,12 @@ test "each appearance is drawn once, as cast or uncast" (seed: u32) {
   expect svg.count(`class="role"`) + svg.count(`class="uncast"`) == plan.play.appearances.size
   expect svg.count(`class="role"`)
     == plan.play.appearances.count(appearance => plan.casting[appearance.role] is not none)
+}
+
+test "a damaged play is refused or drawn, and never crashes" (position: u16, new_byte: u8?) {
+  var bytes = copy "title: Noel\n{stage}\n{pair}\nperformer Cy: any except Ox\nfix Ox: Bob".bytes
+  at = Int(position) % bytes.size
+  if new_byte is some(byte) { bytes[at] = byte } else { bytes.truncate(at) }
+  play = script.read(bytes.utf8_lossy()) catch _ { return }
+  expect draw(casting.cast(play), 5).ends_with("</svg>\n")
 }

@@ -24,7 +24,7 @@ pub fn summary(plan: Plan) -> Text {
   cast = play.roles.size - plan.uncast.size
   roles = play.roles.size.with_noun("role", "roles")
   performers = play.performers.size.with_noun("performer", "performers")
-  "{cast} of {roles} cast among {performers}"
+  "{cast.with_commas()} of {roles} cast among {performers}"
 }
 
 fn conflict_problem(plan: Plan, conflict: Conflict) -> Problem {

@@ -4,7 +4,22 @@ set -eu
 
 cp "$(dirname "$0")/../examples/nativity.txt" play.txt
 
-code=0
-"$PROGRAM" play.txt --sheet -o sheet.txt || code=$?
-test "$code" = 1
-grep -q 'of 24 roles cast among 9 performers' sheet.txt
+# The example has one conflict and one uncast role, so each run exits with 1.
+run() {
+  code=0
+  "$PROGRAM" "$@" 2> errors || code=$?
+  test "$code" = 1
+}
+
+run play.txt --sheet > sheet.txt
+grep -q '23 of 24 roles cast among 9 performers' sheet.txt
+
+run play.txt -o chart.svg
+diff - errors <<END
+doubling: Conflict: Walter can't be fixed as Old Shepherd
+doubling: Guard is uncast
+END
+
+# The same play always gets the same chart.
+run - < play.txt > again.svg
+cmp chart.svg again.svg
