@@ -79,3 +79,17 @@ test "a fixed role can't take away the bridge that an earlier one needs" {
   plan = cast(staged("{crossing}\n{people}"))
   expect plan.conflicts.map(conflict => conflict.reason) == [:no_bridge]
 }
+
+// Few small plays make the search take back a choice, so this goes through many.
+test "the search itself finds the best casting, with no help from trading" {
+  set_time_limit(120s)
+  for seed in 0..3000 {
+    sketch = Sketch { ..Sketch.new(u32(seed)), fixes: [] }
+    play = script.read(sketch.text())
+    var search = Search.new(play)
+    outcome = search.finish(step_limit(play))
+    castings = sketch.castings()
+    expect castings.has(outcome.casting)
+    expect castings.map(gaps).min() == gaps(outcome.casting)
+  }
+}
