@@ -16,3 +16,24 @@
 5. Nobody is given a role that they aren't willing to play.
 6. No role goes missing: it's cast or it's called out, and it's never left uncast while a willing
    performer could fit it in.
+
+## Other rules
+- A change that has exactly the time it needs is allowed. It shows as 0:00 to spare.
+- Everyone is dressed and at the right door before their first entrance.
+- A costume is a kind of outfit, and not one garment: two people may wear it at once, and going
+  between two roles that share it takes no dressing time.
+- A walk takes as long in both directions. Its stated time is used even if going by way of a third
+  door would be quicker.
+- A role that leaves by one door and returns by another needs the walk too. If there's no time, the
+  role is uncast, unless its performer can cross the stage as another role in between.
+- Castings are compared by fixed assignments kept, then roles cast, then performers who have a
+  part, then changes with under 3:00 to spare, and then how evenly appearances are shared. All roles
+  count the same, so fix a lead that mustn't be the one left out.
+- The search counts steps, so a play always gets the same chart. If it runs out of them while looking
+  for a way across the stage for a fixed role, that assignment is reported as conflicting.
+- A callout is red with under 1:00 to spare. Stepping out and back in by the same door, as the same
+  role, is never called out.
+- Names ignore case. Only the title and a scene's name may have a comma.
+- A role that never comes on stage, or never exits, is a mistake in the play.
+- Problems are also listed on standard error, unless the sheet is being printed.
+- The output is never saved over the play.
