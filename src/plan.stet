@@ -115,7 +115,7 @@ pub fn Plan.track(self, performer: PerformerId) -> List<Appearance> {
     every earlier in 0..later { not rules.are_on_together(result[earlier], result[later]) }
   }
 
-  claim rules.is_playable(@play, result)
+  claim rules.is_in_order(result) and rules.is_playable(@play, result)
 
   track = track_of(@play, @casting, performer)
   proof rules.playable_never_overlaps(@play, track)

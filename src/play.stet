@@ -29,9 +29,12 @@ pub data Play {
   roles: List<Role>,
   performers: List<Performer>,
   scenes: List<Scene>,
-  appearances: List<Appearance>,  // These are in order of entrance.
+  appearances: List<Appearance>,
   fixes: List<Fix>,
 }
+  where every at in 1..appearances.size {
+    appearances[at - 1].entrance.time <= appearances[at].entrance.time
+  }
 
 pub fn Play.is_willing(self, performer: PerformerId, role: RoleId) -> Bool {
   @performers[performer].willing.has(role)

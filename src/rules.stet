@@ -24,6 +24,14 @@ pub spec fn is_playable(play: Play, track: [Appearance]) -> Bool {
   every at in 1..track.size { has_time(play, track[at - 1], track[at]) }
 }
 
+pub spec fn is_in_order(appearances: [Appearance]) -> Bool {
+  every later in 0..appearances.size {
+    every earlier in 0..later {
+      appearances[earlier].entrance.time <= appearances[later].entrance.time
+    }
+  }
+}
+
 pub spec fn are_on_together(first: Appearance, second: Appearance) -> Bool {
   first.entrance.time < second.exit.time and second.entrance.time < first.exit.time
 }
@@ -50,14 +58,43 @@ pub spec fn is_valid(play: Play, casting: [PerformerId?]) -> Bool {
     }
 }
 
+// What a performer would have to do if they took on one more role.
+pub spec fn track_with(
+  play: Play,
+  casting: [PerformerId?],
+  performer: Int,
+  role: RoleId,
+) -> [Appearance] {
+  claim is_in_order(result)
+
+  play.appearances.filter(
+    appearance => plays(casting, performer, appearance.role) or appearance.role == role
+  )
+}
+
 pub spec fn could_add(play: Play, casting: [PerformerId?], performer: Int, role: RoleId) -> Bool {
   has_offered(play, performer, role)
-    and is_playable(
-      play,
-      play.appearances.filter(
-        appearance => plays(casting, performer, appearance.role) or appearance.role == role
-      ),
-    )
+    and is_playable(play, track_with(play, casting, performer, role))
+}
+
+// `could_add` only tries the appearances in the play's order, and no other order could do better.
+pub proof fn only_one_order_is_playable(
+  play: Play,
+  casting: [PerformerId?],
+  performer: Int,
+  role: RoleId,
+  order: [Appearance],
+) {
+  require has_offered(play, performer, role), is_playable(play, order)
+  require is_permutation(track_with(play, casting, performer, role), order)
+
+  claim could_add(play, casting, performer, role)
+
+  permutation_sorted(
+    track_with(play, casting, performer, role),
+    order,
+    (a, b) => a.entrance.time < b.entrance.time,
+  )
 }
 
 // Time for each change between neighbors keeps every two appearances apart.

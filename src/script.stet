@@ -3,6 +3,7 @@ import unicode
 import ./play {
   Appearance, Costume, Cue, Door, Fix, Performer, Play, Role, RoleId, Scene, Seconds, clock,
 }
+import ./rules
 import ./statements { Direction, Line, Mistake }
 
 // Each kind of line is read in a pass of its own, so a name may be used above its definition.
@@ -221,6 +222,8 @@ fn read_scenes(lines: [Line], names: Names) -> (List<Scene>, List<Appearance>) {
 
 // Matches each entrance with the role's next exit, which may be in a later scene.
 fn pair_up(movements: [Movement], roles: Register) -> List<Appearance> {
+  claim if succeeds { rules.is_in_order(result) }
+
   var on_stage = Map<RoleId, Movement>(), appearances = List<Appearance>()
   for movement in movements {
     Movement { line, role, direction, cue } = movement
