@@ -11,9 +11,9 @@ pub data Change {
 }
 
 pub fn Change.between(play: Play, from: Appearance, to: Appearance) -> Change {
-  claim result.from == from and result.to == to
-  claim result.walk == rules.walking_time(play, from, to)
-  claim result.undress + result.dress == rules.dressing_time(play, from, to)
+  claim rules.is_change(play, result, from, to)
+  claim result.needed() == rules.time_needed(play, from, to)
+  claim result.spare() == rules.time_to_spare(play, from, to)
 
   walk = play.doors[from.exit.door].walk_to[to.entrance.door]
   worn = play.roles[from.role].costume
@@ -39,6 +39,8 @@ pub fn Change.involves(self, role: RoleId) -> Bool { @from.role == role or @to.r
 // A *track* is all that one person does on stage, in order of entrance. Only neighbors in it need
 // time for a change: someone who crosses the stage as one role needn't also walk around it.
 pub fn along(play: Play, track: [Appearance]) -> List<Change> {
+  claim rules.are_changes_along(play, result, track)
+
   var changes = List<Change>()
   for at in 1..track.size { changes.push(Change.between(play, track[at - 1], track[at])) }
   changes

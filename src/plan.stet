@@ -105,6 +105,8 @@ fn obstacles(play: Play, casting: [PerformerId?], role: RoleId) -> List<Obstacle
 }
 
 pub fn Plan.track(self, performer: PerformerId) -> List<Appearance> {
+  claim result == rules.track(@play, @casting, performer)
+
   // A role keeps one performer: all of its appearances are in that lane, and none in another.
   claim every appearance in @play.appearances {
     result.has(appearance) == rules.plays(@casting, performer, appearance.role)
@@ -123,11 +125,12 @@ pub fn Plan.track(self, performer: PerformerId) -> List<Appearance> {
 }
 
 pub fn Plan.changes(self, performer: PerformerId) -> List<Change> {
-  // The time that's shown as spare is what's left after the stated times, and is never negative.
+  // No change is missing, and each shows the stated undressing, walking and dressing times.
+  claim rules.are_changes_along(@play, result, rules.track(@play, @casting, performer))
+
+  // The time that's shown as spare is what's left after those, and is never negative.
   claim every change in result {
-    change.undress + change.dress == rules.dressing_time(@play, change.from, change.to)
-      and change.walk == rules.walking_time(@play, change.from, change.to)
-      and change.spare() >= 0
+    0 <= change.spare() == rules.time_to_spare(@play, change.from, change.to)
   }
 
   changes.along(@play, @track(performer))

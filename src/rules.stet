@@ -2,6 +2,7 @@
 //
 // A term needs a value even for an id that the play doesn't have, hence each `else`. The code
 // panics on such an id, so it never gains from those values.
+import ./changes { Change }
 import ./play { Appearance, PerformerId, Play, RoleId }
 
 pub spec fn walking_time(play: Play, from: Appearance, to: Appearance) -> Int {
@@ -9,15 +10,47 @@ pub spec fn walking_time(play: Play, from: Appearance, to: Appearance) -> Int {
   door.walk_to.get(to.entrance.door) else 0
 }
 
+pub spec fn keeps_costume(play: Play, from: Appearance, to: Appearance) -> Bool {
+  before = play.roles.get(from.role) else return true
+  after = play.roles.get(to.role) else return true
+  before.costume == after.costume
+}
+
+pub spec fn undressing_time(play: Play, from: Appearance, to: Appearance) -> Int {
+  if keeps_costume(play, from, to) { return 0 }
+  play.costumes.get(play.roles[from.role].costume)?.off else 0
+}
+
 pub spec fn dressing_time(play: Play, from: Appearance, to: Appearance) -> Int {
-  before = play.roles.get(from.role) else return 0
-  after = play.roles.get(to.role) else return 0
-  if before.costume == after.costume { return 0 }
-  (play.costumes.get(before.costume)?.off else 0) + (play.costumes.get(after.costume)?.on else 0)
+  if keeps_costume(play, from, to) { return 0 }
+  play.costumes.get(play.roles[to.role].costume)?.on else 0
+}
+
+pub spec fn time_needed(play: Play, from: Appearance, to: Appearance) -> Int {
+  undressing_time(play, from, to) + walking_time(play, from, to) + dressing_time(play, from, to)
+}
+
+pub spec fn time_to_spare(play: Play, from: Appearance, to: Appearance) -> Int {
+  to.entrance.time - from.exit.time - time_needed(play, from, to)
 }
 
 pub spec fn has_time(play: Play, from: Appearance, to: Appearance) -> Bool {
-  from.exit.time + dressing_time(play, from, to) + walking_time(play, from, to) <= to.entrance.time
+  from.exit.time + time_needed(play, from, to) <= to.entrance.time
+}
+
+// The change goes between these two appearances, and each of its steps takes the stated time.
+pub spec fn is_change(play: Play, change: Change, from: Appearance, to: Appearance) -> Bool {
+  change.from == from
+    and change.to == to
+    and change.undress == undressing_time(play, from, to)
+    and change.walk == walking_time(play, from, to)
+    and change.dress == dressing_time(play, from, to)
+}
+
+// There's one change for each two neighbors in the track, in order.
+pub spec fn are_changes_along(play: Play, changes: [Change], track: [Appearance]) -> Bool {
+  changes.size == max(track.size - 1, 0)
+    and every at, change in changes { is_change(play, change, track[at], track[at + 1]) }
 }
 
 pub spec fn is_playable(play: Play, track: [Appearance]) -> Bool {
