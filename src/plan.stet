@@ -1,5 +1,7 @@
 // A finished casting, checked against the rules. Everything that's printed or drawn comes from a
 // Plan, so the code that proposes castings needn't be trusted.
+part tightest
+
 import ./changes { Change }
 import ./conflicts { Conflict }
 import ./play { Appearance, PerformerId, Play, RoleId }
@@ -134,20 +136,6 @@ pub fn Plan.changes(self, performer: PerformerId) -> List<Change> {
   }
 
   changes.along(@play, @track(performer))
-}
-
-// Returns the changes with the least time to spare, tightest first.
-pub fn Plan.tightest(self, count: Size) -> List<LaneChange> {
-  var all = List<LaneChange>()
-  for performer in 0..@play.performers.size {
-    for change in @changes(performer) {
-      if change.is_effort() { all.push(LaneChange { performer, change }) }
-    }
-  }
-
-  all.sort_by(each => (each.change.spare(), each.change.from.exit.time))
-  all.truncate(count)
-  all
 }
 
 // Returns a performer's roles in the order that they first come on.

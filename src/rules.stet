@@ -53,6 +53,16 @@ pub spec fn are_changes_along(play: Play, changes: [Change], track: [Appearance]
     and every at, change in changes { is_change(play, change, track[at], track[at + 1]) }
 }
 
+// Everything counts but stepping out and back in as the same role, with nothing to do in between.
+pub spec fn is_effort(play: Play, from: Appearance, to: Appearance) -> Bool {
+  not (from.role == to.role and time_needed(play, from, to) == 0)
+}
+
+// The change is one of those that the track calls for.
+pub spec fn is_change_in(play: Play, change: Change, track: [Appearance]) -> Bool {
+  any at in 1..track.size { is_change(play, change, track[at - 1], track[at]) }
+}
+
 pub spec fn is_playable(play: Play, track: [Appearance]) -> Bool {
   every at in 1..track.size { has_time(play, track[at - 1], track[at]) }
 }

@@ -1,0 +1,105 @@
+// Picks the changes to call out.
+part of plan
+
+// Returns the changes with the least time to spare, tightest first.
+pub fn Plan.tightest(self, count: Size) -> List<LaneChange> {
+  claim result.size <= count
+
+  // Each is a change that its performer really makes.
+  claim every tight in result { @is_effort(tight) }
+
+  // The tightest comes first, and none is called out twice.
+  claim every later in 0..result.size {
+    every earlier in 0..later {
+      result[earlier] != result[later] and @spare(result[earlier]) <= @spare(result[later])
+    }
+  }
+
+  // A change is left out only if the list is full of ones that are at least as tight.
+  claim every other: LaneChange {
+    if @is_effort(other) and not result.has(other) {
+      result.size == count and every tight in result { @spare(tight) <= @spare(other) }
+    }
+  }
+
+  var all = @efforts()
+  all.sort_by(each => (each.change.spare(), each.change.from.exit.time))
+  all.truncate(count)
+  all
+}
+
+spec fn Plan.is_effort(self, candidate: LaneChange) -> Bool {
+  candidate.performer < @play.performers.size
+    and rules.is_change_in(
+      @play,
+      candidate.change,
+      rules.track(@play, @casting, candidate.performer),
+    )
+    and rules.is_effort(@play, candidate.change.from, candidate.change.to)
+}
+
+spec fn Plan.spare(self, tight: LaneChange) -> Int {
+  rules.time_to_spare(@play, tight.change.from, tight.change.to)
+}
+
+spec fn has_no_repeats(changes: [LaneChange]) -> Bool {
+  every later in 0..changes.size {
+    every earlier in 0..later { changes[earlier] != changes[later] }
+  }
+}
+
+fn Plan.efforts(self) -> List<LaneChange> {
+  claim every other: LaneChange { result.has(other) == @is_effort(other) }
+  claim has_no_repeats(result)
+
+  var all = List<LaneChange>()
+  for performer in 0..@play.performers.size {
+    invariant every other: LaneChange {
+      all.has(other) == (other.performer < performer and @is_effort(other))
+    }
+
+    invariant has_no_repeats(all)
+
+    all.append(@efforts_of(performer))
+  }
+
+  all
+}
+
+fn Plan.efforts_of(self, performer: PerformerId) -> List<LaneChange> {
+  require performer < @play.performers.size
+
+  claim every other: LaneChange {
+    result.has(other) == (other.performer == performer and @is_effort(other))
+  }
+
+  claim has_no_repeats(result)
+
+  all = @changes(performer)
+  spec track = rules.track(@play, @casting, performer)
+  proof rules.playable_never_overlaps(@play, track)
+  prove every later in 0..all.size {
+    every earlier in 0..later { all[earlier] != all[later] }
+  }
+
+  prove every change: Change { all.has(change) == rules.is_change_in(@play, change, track) }
+  efforts = all.filter(change => change.is_effort())
+  prove every change in all {
+    change.is_effort() == rules.is_effort(@play, change.from, change.to)
+  }
+
+  prove every other: LaneChange {
+    if other.performer == performer and @is_effort(other) { efforts.has(other.change) }
+  }
+
+  found = efforts.map(change => LaneChange { performer, change })
+  prove every at, change in efforts {
+    found[at].change == change and found[at].performer == performer
+  }
+
+  prove every other: LaneChange {
+    if other.performer == performer and efforts.has(other.change) { found.has(other) }
+  }
+
+  found
+}
