@@ -31,6 +31,13 @@ pub fn Change.spare(self) -> Int { @gap() - @needed() }
 
 pub fn Change.is_clash(self) -> Bool { @spare() < 0 }
 
+// A clash with a negative gap is put to the director as two roles being on stage together.
+pub proof fn negative_gap_is_overlap(play: Play, change: Change, track: [Appearance]) {
+  require rules.is_in_order(track), rules.is_change_in(play, change, track)
+
+  claim (change.gap() < 0) == rules.are_on_together(change.from, change.to)
+}
+
 // It's no effort to come back as the same role by the same door, however soon.
 pub fn Change.is_effort(self) -> Bool { @from.role != @to.role or @needed() > 0 }
 
@@ -49,6 +56,7 @@ pub fn along(play: Play, track: [Appearance]) -> List<Change> {
 // Returns the first change that there isn't time for, or none if one person can play the track.
 pub fn first_clash(play: Play, track: [Appearance]) -> Change? {
   claim (result is none) == rules.is_playable(play, track)
+  claim if result is some(clash) { rules.is_clash_in(play, clash, track) }
 
   for at in 1..track.size {
     change = Change.between(play, track[at - 1], track[at])

@@ -42,6 +42,27 @@ pub type Plan {
     }
   }
 
+  // The reasons that are given for an uncast role are true.
+  claim every uncast in @uncast { explains(@play, @casting, uncast.role, uncast.obstacles) }
+
+// Just the willing performers are listed, each with a change that they'd have no time for if they
+// took the role.
+spec fn explains(play: Play, casting: [PerformerId?], role: RoleId, obstacles: [Obstacle]) -> Bool {
+  (every performer in 0..play.performers.size {
+    if rules.has_offered(play, performer, role) {
+      any obstacle in obstacles { obstacle.performer == performer }
+    }
+  })
+    and every obstacle in obstacles {
+      rules.has_offered(play, obstacle.performer, role)
+        and rules.is_clash_in(
+          play,
+          obstacle.clash,
+          rules.track_with(play, casting, obstacle.performer, role),
+        )
+    }
+}
+
 // Panics if the casting breaks a rule, since only a bug could propose such a one.
 pub fn Plan.new(take play: Play, take casting: List<PerformerId?>, least_uncast: Size) -> Plan {
   if not is_valid(play, casting) { panic("the proposed casting breaks a rule") }
@@ -83,6 +104,8 @@ fn track_with(
   performer: PerformerId,
   role: RoleId,
 ) -> List<Appearance> {
+  claim result == rules.track_with(play, casting, performer, role)
+
   play.appearances.filter(
     appearance => casting[appearance.role] == performer or appearance.role == role
   )
@@ -92,6 +115,8 @@ fn obstacles(play: Play, casting: [PerformerId?], role: RoleId) -> List<Obstacle
   claim every performer in 0..play.performers.size {
     not rules.could_add(play, casting, performer, role)
   }
+
+  claim explains(play, casting, role, result)
 
   var found = List<Obstacle>()
   for performer in 0..play.performers.size {

@@ -67,6 +67,11 @@ pub spec fn is_playable(play: Play, track: [Appearance]) -> Bool {
   every at in 1..track.size { has_time(play, track[at - 1], track[at]) }
 }
 
+// The track calls for this change, and there isn't time for it.
+pub spec fn is_clash_in(play: Play, change: Change, track: [Appearance]) -> Bool {
+  is_change_in(play, change, track) and not has_time(play, change.from, change.to)
+}
+
 pub spec fn is_in_order(appearances: [Appearance]) -> Bool {
   every later in 0..appearances.size {
     every earlier in 0..later {
@@ -118,6 +123,22 @@ pub spec fn track_with(
 pub spec fn could_add(play: Play, casting: [PerformerId?], performer: Int, role: RoleId) -> Bool {
   has_offered(play, performer, role)
     and is_playable(play, track_with(play, casting, performer, role))
+}
+
+// If giving someone an uncast role would make a valid casting, `could_add` says so.
+pub proof fn could_add_misses_nothing(
+  play: Play,
+  casting: [PerformerId?],
+  performer: PerformerId,
+  role: RoleId,
+) {
+  require role < casting.size and casting[role] is none
+  require is_valid(play, casting.with_item_at(role, some(performer)))
+
+  claim could_add(play, casting, performer, role)
+
+  prove track(play, casting.with_item_at(role, some(performer)), performer)
+    == track_with(play, casting, performer, role)
 }
 
 // `could_add` only tries the appearances in the play's order, and no other order could do better.
