@@ -1,7 +1,6 @@
 // Small generated plays, and a slow, obvious reading of the spec that shares no code with the
 // program.
 import random
-import ./play { clock }
 
 pub data Stint { role: Size, on: Size, off: Size, in_door: Size, out_door: Size }
 
@@ -13,6 +12,8 @@ pub data Sketch {
   willing: List<List<Bool>>,  // By performer, and then by role.
   stints: List<Stint>,
   fixes: List<(Size, Size)>,  // A role and a performer.
+  scene_ends: List<Size>,
+  layout: u32,  // Chooses among the ways to write the same play.
 }
 
 // Times are only a few seconds, so that ties and near misses are common. Walks are long beside the
@@ -38,40 +39,100 @@ pub fn Sketch.new(seed: u32) -> Sketch {
     willing: List.filled_by(performers, _ => List.filled_by(roles, _ => rng.chance(0.8))),
     stints,
     fixes: List.filled_by(rng.below(5), _ => (Size(rng.below(roles)), Size(rng.below(performers)))),
+    scene_ends: scene_ends(edit rng),
+    layout: seed,
   }
 }
 
+// Scenes range from the whole play to a second or two, and many of the short ones have no cues.
+fn scene_ends(edit rng: random.Rng) -> List<Size> {
+  chance = rng.choice([0.05, 0.3, 0.5, 0.7]) else 0.0
+  var ends = List<Size>()
+  for time in 1..26 {
+    if rng.chance(chance) { ends.push(time) }
+  }
+
+  ends + [60]
+}
+
+// Returns the same play at a slower pace, so that its times run to minutes or hours.
+pub fn Sketch.slowed(self, factor: Size) -> Sketch {
+  Sketch {
+    ..self,
+    walks: @walks.map(time => Size(time * factor)),
+    on: @on.map(time => Size(time * factor)),
+    off: @off.map(time => Size(time * factor)),
+    stints: @stints.map(stint => Stint { ..stint, on: stint.on * factor, off: stint.off * factor }),
+    scene_ends: @scene_ends.map(time => Size(time * factor)),
+  }
+}
+
+pub fn Sketch.duration(self) -> Size { @scene_ends[@scene_ends.size - 1] }
+
+pub fn Sketch.scene_start(self, scene: Size) -> Size {
+  if scene == 0 { 0 } else { @scene_ends[scene - 1] }
+}
+
+// Returns the scene that the second after this time belongs to.
+pub fn Sketch.scene_at(self, time: Size) -> Size { @scene_ends.count(end => end <= time) }
+
+pub fn clock(time: Int) -> Text { "{time / 60}:{time % 60 / 10}{time % 10}" }
+
 pub fn Sketch.text(self) -> Text {
-  var lines: List<Text> = ["doors: d0, d1, d2", "scene All: 1:00"]
-  for at, pair in ["d0, d1", "d0, d2", "d1, d2"] { lines.push("walk {pair}: {clock(@walks[at])}") }
+  var rng = random.new(@layout), lines: List<Text> = ["doors: d0, d1, d2"]
+  for (a, b) in [(0, 1), (0, 2), (1, 2)] {
+    pair = if rng.chance(0.5) { "d{a}, d{b}" } else { "d{b}, d{a}" }
+    lines.push("walk {pair}: {clock(@walks[a + b - 1])}")
+  }
+
   for at, on in @on {
     lines.push("costume c{at}: on {clock(on)}, off {clock(@off[at])}")
   }
 
   for role, costume in @costume_of { lines.push("roles in c{costume}: r{role}") }
-  for performer, row in @willing {
-    var refused = List<Text>()
-    for role, is_willing in row {
-      if not is_willing { refused.push("r{role}") }
-    }
-
-    except = if refused.is_empty() { "" } else { " except {refused.join(", ")}" }
-    lines.push("performer p{performer}: any{except}")
-  }
-
-  for stint in @stints {
-    lines.push("{clock(stint.on)} enter d{stint.in_door}: r{stint.role}")
-    lines.push("{clock(stint.off)} exit d{stint.out_door}: r{stint.role}")
-  }
-
+  for performer, row in @willing { lines.push("performer p{performer}: {offer(row, edit rng)}") }
   for (role, performer) in @fixes { lines.push("fix r{role}: p{performer}") }
-  lines.join("\n")
+  scenes = @scene_lines(edit rng)
+  (if rng.chance(0.5) { lines + scenes } else { scenes + lines }).join("\n")
+}
+
+fn offer(willing: [Bool], edit rng: random.Rng) -> Text {
+  var offered = List<Text>(), refused = List<Text>()
+  for role, is_willing in willing {
+    if is_willing { offered.push("r{role}") } else { refused.push("r{role}") }
+  }
+
+  if not offered.is_empty() and rng.chance(0.5) { return offered.join(", ") }
+  if refused.is_empty() { "any" } else { "any except {refused.join(", ")}" }
+}
+
+// Writes each scene with its cues in no particular order. A cue that falls between two scenes may
+// be written in either, but a role that steps out and straight back in has its exit written first.
+fn Sketch.scene_lines(self, edit rng: random.Rng) -> List<Text> {
+  var cues = List<(Size, Int, Text)>(), ranks = Map<(Size, Size), Int>()
+  closing = rng.choice([[], ["exit"], ["enter", "exit"]]) else []
+  for Stint { role, on, off, in_door, out_door } in @stints {
+    for (time, verb, door) in [(on, "enter", in_door), (off, "exit", out_door)] {
+      scene = @scene_at(if closing.has(verb) { max(time - 1, 0) } else { time })
+      rank = ranks.get_or_insert((role, time), rng.below(100))
+      cues.push((scene, rank, "{clock(time - @scene_start(scene))} {verb} d{door}: r{role}"))
+    }
+  }
+
+  cues.sort_by(cue => cue.1)
+  var lines = List<Text>()
+  for scene, end in @scene_ends {
+    lines.push("scene s{scene}: {clock(end - @scene_start(scene))}")
+    lines.append(cues.filter(cue => cue.0 == scene).map(cue => cue.2))
+  }
+
+  lines
 }
 
 // Acts out one performer's evening, a second at a time.
 fn Sketch.can_play(self, casting: [Size?], performer: Size) -> Bool {
   var last: Stint? = none
-  for second in 0..60 {
+  for second in 0..@duration() {
     for stint in @stints {
       if stint.on != second or casting[stint.role] != performer { continue }
       if not @willing[performer][stint.role] { return false }
@@ -111,3 +172,28 @@ pub fn Sketch.castings(self) -> List<List<Size?>> {
 }
 
 pub fn gaps(casting: [Size?]) -> Size { casting.count(performer => performer is none) }
+
+test "the plays have roles that stay on across scenes, and changes that span an interval" {
+  sketches = List.filled_by(100, seed => Sketch.new(u32(seed)))
+  expect sketches.count(sketch => sketch.has_role_that_stays_on()) >= 20
+  expect sketches.count(sketch => sketch.has_change_across_an_interval()) >= 20
+}
+
+fn Sketch.has_role_that_stays_on(self) -> Bool {
+  @stints.any(stint => @scene_at(stint.on) != @scene_at(stint.off - 1))
+}
+
+fn Sketch.has_change_across_an_interval(self) -> Bool {
+  best = @castings().min_by(casting => gaps(casting)) else panic("casting nobody is always valid")
+  for scene, end in @scene_ends {
+    before = @stints.filter(stint => stint.off < @scene_start(scene))
+    after = @stints.filter(stint => stint.on > end)
+    if before.size + after.size < @stints.size { continue }
+    leaving = before.filter_map(stint => best[stint.role])
+    if after.filter_map(stint => best[stint.role]).any(performer => leaving.has(performer)) {
+      return true
+    }
+  }
+
+  false
+}

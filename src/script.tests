@@ -1,3 +1,5 @@
+import ./model { Sketch }
+
 const small = """
   doors: Left, Right
   walk Left, Right: 2:00
@@ -66,4 +68,32 @@ test "a cue has to fall inside a scene" {
   expect complaint("scene Eternity: 16666666:00") == "13: the play is too long"
   expect read("0:00 enter Left: Ox") fails Mistake { message: "a cue has to follow a scene", .. }
   expect read("") fails Mistake { message: "the play has no scenes", .. }
+}
+
+test "a generated play is read just as it was written" (seed: u32) {
+  sketch = Sketch.new(seed).slowed(each(1, 37, 1801))
+  play = read(sketch.text())
+  expect play.appearances == sketch.stints.sorted_by(stint => (stint.on, stint.role)).map(stint => {
+    Appearance {
+      role: stint.role,
+      entrance: Cue { time: stint.on, door: stint.in_door },
+      exit: Cue { time: stint.off, door: stint.out_door },
+    }
+  })
+
+  expect play.scenes == List.filled_by(sketch.scene_ends.size, at => {
+    Scene { name: "s{at}", start: sketch.scene_start(at), end: sketch.scene_ends[at] }
+  })
+
+  [a, b, c] = sketch.walks else panic("three doors have three walks")
+  expect play.doors.map(door => door.walk_to) == [[0, a, b], [a, 0, c], [b, c, 0]]
+  expect play.costumes.map(costume => costume.on) == sketch.on
+  expect play.costumes.map(costume => costume.off) == sketch.off
+  expect play.roles.map(role => role.costume) == sketch.costume_of
+  expect sketch.willing == play.performers.map(performer => {
+    List.filled_by(play.roles.size, role => performer.willing.has(role))
+  })
+
+  // A fixed assignment that's repeated counts where it's first listed.
+  expect play.fixes.map(fix => (fix.role, fix.performer)) == Set.of(sketch.fixes).keys()
 }
