@@ -80,6 +80,28 @@ test "a fixed role can't take away the bridge that an earlier one needs" {
   expect plan.conflicts.map(conflict => conflict.reason) == [:no_bridge]
 }
 
+test "a conflict is blamed on the assignment that won, and not on one listed below it" {
+  people = "{trio}\nperformer Ann: any\nperformer Bob: any"
+  expect first_problem("{people}\nfix Angel: Ann\nfix Ox: Ann\nfix Ox: Bob")
+    == "Conflict: Ann can't be fixed as Ox. Angel and Ox are on stage together in Night. Bob plays it instead."
+}
+
+test "a conflict is blamed on a clash that no bridge could mend, if it has one" {
+  ox = "roles in Cloak: Ox\n1:45 enter Left: Ox\n3:00 exit Left: Ox"
+  expect first_problem("{crossing}\n{ox}\nperformer Ann: any\nfix Ox: Ann\nfix Guard: Ann")
+    == "Conflict: Ann can't be fixed as Guard. Guard and Ox are on stage together in Night."
+}
+
+test "a conflict has the same reason whatever is fixed below it" (seed: u32) {
+  sketch = Sketch.new(seed)
+  conflicts = cast(script.read(sketch.text())).conflicts
+  for count in 0..sketch.fixes.size {
+    shorter = Sketch { ..sketch, fixes: sketch.fixes[..count] }
+    expected = cast(script.read(shorter.text())).conflicts
+    expect conflicts.first_items(expected.size) == expected
+  }
+}
+
 // Few small plays make the search take back a choice, so this goes through many.
 test "the search itself finds the best casting, with no help from trading" {
   set_time_limit(120s)

@@ -1,5 +1,5 @@
 // The time that one person needs between an exit and their next entrance.
-import ./play { Appearance, Play, RoleId, Seconds }
+import ./play { Appearance, PerformerId, Play, RoleId, Seconds }
 import ./rules
 
 pub data Change {
@@ -43,8 +43,28 @@ pub fn Change.is_effort(self) -> Bool { @from.role != @to.role or @needed() > 0 
 
 pub fn Change.involves(self, role: RoleId) -> Bool { @from.role == role or @to.role == role }
 
-// A *track* is all that one person does on stage, in order of entrance. Only neighbors in it need
-// time for a change: someone who crosses the stage as one role needn't also walk around it.
+// A *track* is all that one person does on stage, in order of entrance.
+pub fn track_of(play: Play, casting: [PerformerId?], performer: PerformerId) -> List<Appearance> {
+  claim result == rules.track(play, casting, performer)
+
+  play.appearances.filter(appearance => casting[appearance.role] == performer)
+}
+
+pub fn track_with(
+  play: Play,
+  casting: [PerformerId?],
+  performer: PerformerId,
+  role: RoleId,
+) -> List<Appearance> {
+  claim result == rules.track_with(play, casting, performer, role)
+
+  play.appearances.filter(
+    appearance => casting[appearance.role] == performer or appearance.role == role
+  )
+}
+
+// Only neighbors in a track need time for a change: someone who crosses the stage as one role
+// needn't also walk around it.
 pub fn along(play: Play, track: [Appearance]) -> List<Change> {
   claim rules.are_changes_along(play, result, track)
 

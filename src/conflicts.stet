@@ -1,8 +1,10 @@
 // The director's fixed assignments that a casting doesn't keep, and why.
 import ./changes { Change }
 import ./play { Fix, PerformerId, Play, RoleId }
+import ./rivals
 import ./rules
 
+// The first assignment to be listed wins, so a reason only blames those that are listed above it.
 pub type Reason =
   | unwilling
   | fixed_to(PerformerId)
@@ -21,10 +23,12 @@ pub fn find(play: Play, casting: [PerformerId?]) -> List<Conflict> {
       and not rules.plays(casting, conflict.fix.performer, conflict.fix.role)
   }
 
-  var found = List<Conflict>()
+  var found = List<Conflict>(), fixed: List<PerformerId?> = List.filled(play.roles.size, none)
   for fix in play.fixes {
-    if casting[fix.role] != fix.performer {
-      found.push(Conflict { fix, reason: reason_for(play, casting, fix) })
+    if casting[fix.role] == fix.performer {
+      fixed[fix.role] = fix.performer
+    } else {
+      found.push(Conflict { fix, reason: reason_for(play, fixed, fix) })
     }
   }
 
@@ -36,20 +40,25 @@ pub fn is_fixed(play: Play, casting: [PerformerId?], role: RoleId) -> Bool {
   play.fixes.any(fix => fix.role == role and casting[role] == fix.performer)
 }
 
-fn reason_for(play: Play, casting: [PerformerId?], fix: Fix) -> Reason {
+// `fixed` is the casting of just the assignments that were kept above this one.
+fn reason_for(play: Play, fixed: [PerformerId?], fix: Fix) -> Reason {
   if not play.is_willing(fix.performer, fix.role) { return :unwilling }
-  if casting[fix.role] is some(other) and is_fixed(play, casting, fix.role) {
-    return :fixed_to(other)
+  if fixed[fix.role] is some(other) { return :fixed_to(other) }
+  track = changes.track_with(play, fixed, fix.performer, fix.role)
+  clashes =
+    changes.along(play, track).filter(change => change.is_clash() and change.involves(fix.role))
+
+  // A clash that a bridge might mend may not be what stands in the way.
+  if clashes.first_where(clash => not has_bridge(play, fixed, fix.performer, clash))
+      is some(clash) {
+    return :clash(clash)
   }
 
-  track = play.appearances.filter(appearance => {
-    role = appearance.role
-    role == fix.role or (casting[role] == fix.performer and is_fixed(play, casting, role))
-  })
-
-  for change in changes.along(play, track) {
-    if change.is_clash() and change.involves(fix.role) { return :clash(change) }
-  }
-
+  if clashes.first() is some(clash) { return :clash(clash) }
   :no_bridge
+}
+
+fn has_bridge(play: Play, fixed: [PerformerId?], performer: PerformerId, clash: Change) -> Bool {
+  rivals.bridge(play, clash, role => fixed[role] is none and play.is_willing(performer, role))
+    is not none
 }

@@ -86,29 +86,12 @@ pub fn is_valid(play: Play, casting: [PerformerId?]) -> Bool {
   }
 
   for performer in 0..play.performers.size {
-    if changes.first_clash(play, track_of(play, casting, performer)) is not none { return false }
+    if changes.first_clash(play, changes.track_of(play, casting, performer)) is not none {
+      return false
+    }
   }
 
   true
-}
-
-fn track_of(play: Play, casting: [PerformerId?], performer: PerformerId) -> List<Appearance> {
-  claim result == rules.track(play, casting, performer)
-
-  play.appearances.filter(appearance => casting[appearance.role] == performer)
-}
-
-fn track_with(
-  play: Play,
-  casting: [PerformerId?],
-  performer: PerformerId,
-  role: RoleId,
-) -> List<Appearance> {
-  claim result == rules.track_with(play, casting, performer, role)
-
-  play.appearances.filter(
-    appearance => casting[appearance.role] == performer or appearance.role == role
-  )
 }
 
 fn obstacles(play: Play, casting: [PerformerId?], role: RoleId) -> List<Obstacle> {
@@ -121,7 +104,7 @@ fn obstacles(play: Play, casting: [PerformerId?], role: RoleId) -> List<Obstacle
   var found = List<Obstacle>()
   for performer in 0..play.performers.size {
     if not play.is_willing(performer, role) { continue }
-    clash = changes.first_clash(play, track_with(play, casting, performer, role)) else {
+    clash = changes.first_clash(play, changes.track_with(play, casting, performer, role)) else {
       panic("a role was left uncast although someone could play it")
     }
 
@@ -146,7 +129,7 @@ pub fn Plan.track(self, performer: PerformerId) -> List<Appearance> {
 
   claim rules.is_in_order(result) and rules.is_playable(@play, result)
 
-  track = track_of(@play, @casting, performer)
+  track = changes.track_of(@play, @casting, performer)
   proof rules.playable_never_overlaps(@play, track)
   track
 }
