@@ -30,7 +30,8 @@
   part, then changes with under 3:00 to spare, and then how evenly appearances are shared. All roles
   count the same, so fix a lead that mustn't be the one left out.
 - The search counts steps, so a play always gets the same chart. If it runs out of them while looking
-  for a way across the stage for a fixed role, that assignment is reported as conflicting.
+  for a way across the stage for a fixed role, that assignment is reported as conflicting, and the
+  report says that the search was cut short.
 - A conflict is only blamed on fixed assignments that are listed above it. Of several clashes, it
   names one that no role crossing the stage could mend, if there is one.
 - A callout is red with under 1:00 to spare. Stepping out and back in by the same door, as the same

@@ -10,7 +10,7 @@ import ./search { Search }
 const search_effort = 800_000_000
 const trade_effort = 100_000_000
 
-pub fn cast(play: Play) -> Plan { cast_within(play, step_limit(play)) }
+pub fn cast(play: Play) -> Plan { cast_within(play, step_limit(play), step_limit(play)) }
 
 fn step_limit(play: Play) -> Size {
   size = 1 + play.roles.size * play.performers.size + 4 * play.appearances.size
@@ -23,13 +23,13 @@ fn trade_limit(play: Play) -> Size {
   min(200 * play.roles.size * play.performers.size, trade_effort / size)
 }
 
-fn cast_within(play: Play, steps: Size) -> Plan {
+fn cast_within(play: Play, steps_per_fix: Size, steps: Size) -> Plan {
   var search = Search.new(play)
-  for fix in play.fixes { search.pin(fix, step_limit(play)) }
+  for fix in play.fixes { search.pin(fix, steps_per_fix) }
   outcome = search.finish(steps)
   var draft = Draft.of(play, outcome.casting)
   draft.fill()
   comfort.improve(edit draft, trade_limit(play))
   draft.fill()
-  Plan.new(play, draft.casting, outcome.least_uncast)
+  Plan.new(play, draft.casting, outcome.least_uncast, outcome.undecided)
 }

@@ -1,10 +1,11 @@
+import ./conflicts { Conflict, Reason }
 import ./fixtures { crossing, staged, trio }
 import ./model { Sketch, gaps }
 import ./script
 import ./wording
 
 test "the casting is one of the best that the model finds" (seed: u32) {
-  sketch = Sketch.new(seed)
+  sketch = each(Sketch.new(seed), Sketch.new(seed).with_crossing())
   plan = cast(script.read(sketch.text()))
   castings = sketch.castings()
   expect castings.has(plan.casting)
@@ -16,7 +17,8 @@ test "the casting is one of the best that the model finds" (seed: u32) {
 
 test "a search that's cut short is still valid, and claims no more than is true" (seed: u32) {
   sketch = Sketch.new(seed)
-  plan = cast_within(script.read(sketch.text()), each(0, 2))
+  play = script.read(sketch.text())
+  plan = cast_within(play, step_limit(play), each(0, 2))
   castings = sketch.castings()
   expect castings.has(plan.casting)
   expect castings.all(casting => gaps(casting) >= plan.least_uncast)
@@ -93,13 +95,45 @@ test "a conflict is blamed on a clash that no bridge could mend, if it has one" 
 }
 
 test "a conflict has the same reason whatever is fixed below it" (seed: u32) {
-  sketch = Sketch.new(seed)
+  sketch = each(Sketch.new(seed), Sketch.new(seed).with_crossing())
   conflicts = cast(script.read(sketch.text())).conflicts
   for count in 0..sketch.fixes.size {
     shorter = Sketch { ..sketch, fixes: sketch.fixes[..count] }
     expected = cast(script.read(shorter.text())).conflicts
     expect conflicts.first_items(expected.size) == expected
   }
+}
+
+test "an assignment that the search gave up on isn't blamed on a clash" {
+  play = staged("{crossing}\nperformer Ann: any\nperformer Bob: any\nfix Guard: Bob")
+  expect wording.problems(cast_within(play, 0, 9))[0].reasons
+    == ["The search was cut short before it found a way to keep it.", "Ann plays it instead."]
+}
+
+test "unless the search was cut short, no casting could settle a conflict" {
+  set_time_limit(120s)
+  var reasons = List<Reason>()
+  for seed in 0..1000 {
+    sketch = Sketch.new(u32(seed)).with_crossing()
+    play = script.read(sketch.text())
+    steps = if seed % 3 == 0 { 0 } else { step_limit(play) }
+    plan = cast_within(play, steps, steps)
+    for Conflict { fix, reason } in plan.conflicts {
+      reasons.push(reason)
+      if reason is :cut_short {
+        expect steps == 0
+        continue
+      }
+
+      dropped = (fix.role, fix.performer)
+      above = sketch.fixes[..sketch.fixes.find(dropped) else 0]
+      kept = above.filter(((role, performer)) => plan.casting[role] == performer)
+      castings = Sketch { ..sketch, fixes: kept }.castings()
+      expect castings.all(casting => casting[fix.role] != fix.performer)
+    }
+  }
+
+  expect reasons.has(:no_bridge) and reasons.has(:cut_short)
 }
 
 // Few small plays make the search take back a choice, so this goes through many.

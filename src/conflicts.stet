@@ -10,10 +10,11 @@ pub type Reason =
   | fixed_to(PerformerId)
   | clash(Change)  // With itself, or with another role that's fixed to the same performer.
   | no_bridge      // It works by itself, but not with the bridges that other fixed roles need.
+  | cut_short      // There might be a way to keep it, but the search ran out of steps.
 
 pub data Conflict { fix: Fix, reason: Reason }
 
-pub fn find(play: Play, casting: [PerformerId?]) -> List<Conflict> {
+pub fn find(play: Play, casting: [PerformerId?], undecided: [Fix]) -> List<Conflict> {
   claim every fix in play.fixes {
     rules.plays(casting, fix.performer, fix.role) or any conflict in result { conflict.fix == fix }
   }
@@ -28,7 +29,7 @@ pub fn find(play: Play, casting: [PerformerId?]) -> List<Conflict> {
     if casting[fix.role] == fix.performer {
       fixed[fix.role] = fix.performer
     } else {
-      found.push(Conflict { fix, reason: reason_for(play, fixed, fix) })
+      found.push(Conflict { fix, reason: reason_for(play, fixed, undecided, fix) })
     }
   }
 
@@ -41,9 +42,10 @@ pub fn is_fixed(play: Play, casting: [PerformerId?], role: RoleId) -> Bool {
 }
 
 // `fixed` is the casting of just the assignments that were kept above this one.
-fn reason_for(play: Play, fixed: [PerformerId?], fix: Fix) -> Reason {
+fn reason_for(play: Play, fixed: [PerformerId?], undecided: [Fix], fix: Fix) -> Reason {
   if not play.is_willing(fix.performer, fix.role) { return :unwilling }
   if fixed[fix.role] is some(other) { return :fixed_to(other) }
+  if undecided.has(fix) { return :cut_short }
   track = changes.track_with(play, fixed, fix.performer, fix.role)
   clashes =
     changes.along(play, track).filter(change => change.is_clash() and change.involves(fix.role))

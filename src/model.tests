@@ -67,6 +67,31 @@ pub fn Sketch.slowed(self, factor: Size) -> Sketch {
   }
 }
 
+// Returns the play with two more roles. The first is fixed to someone before any other, and has no
+// time to walk between its doors, so it needs a bridge. The second may be fixed to anyone. A play
+// that would then have too many castings to try is left as it is.
+pub fn Sketch.with_crossing(self) -> Sketch {
+  if @costume_of.size > 4 { return self }
+  var rng = random.stream(@layout, 1)
+  guard = @costume_of.size
+  page = guard + 1
+  at = rng.below(14)
+  var fixes = copy @fixes
+  fixes.insert(rng.below(fixes.size + 1), (page, Size(rng.below(@willing.size))))
+  Sketch {
+    ..self,
+    walks: [7, @walks[1], @walks[2]],
+    costume_of: @costume_of + [0, 0],
+    willing: @willing.map(row => row + [true, true]),
+    stints: @stints + [
+      Stint { role: guard, on: at, off: at + 1, in_door: 0, out_door: 0 },
+      Stint { role: page, on: at + 2, off: at + 3, in_door: 0, out_door: 1 },
+      Stint { role: guard, on: at + 5, off: at + 6, in_door: 1, out_door: 1 },
+    ],
+    fixes: [(guard, 0)] + fixes,
+  }
+}
+
 pub fn Sketch.duration(self) -> Size { @scene_ends[@scene_ends.size - 1] }
 
 pub fn Sketch.scene_start(self, scene: Size) -> Size {

@@ -4,7 +4,7 @@ part tightest
 
 import ./changes { Change }
 import ./conflicts { Conflict }
-import ./play { Appearance, PerformerId, Play, RoleId }
+import ./play { Appearance, Fix, PerformerId, Play, RoleId }
 import ./rules
 
 // Why a willing performer can't take a role on top of those that they have.
@@ -20,6 +20,7 @@ pub type Plan {
   pub readonly uncast: List<Uncast>,
   pub readonly conflicts: List<Conflict>,
   pub readonly least_uncast: Size,  // As far as the search could tell, this few might be possible.
+  pub readonly undecided: List<Fix>,  // The search ran out of steps while it tried to keep these.
 }
   // Every change allows its dressing and walking time, and everyone is willing.
   claim rules.is_valid(@play, @casting)
@@ -64,7 +65,12 @@ spec fn explains(play: Play, casting: [PerformerId?], role: RoleId, obstacles: [
 }
 
 // Panics if the casting breaks a rule, since only a bug could propose such a one.
-pub fn Plan.new(take play: Play, take casting: List<PerformerId?>, least_uncast: Size) -> Plan {
+pub fn Plan.new(
+  take play: Play,
+  take casting: List<PerformerId?>,
+  least_uncast: Size,
+  take undecided: List<Fix> = [],
+) -> Plan {
   if not is_valid(play, casting) { panic("the proposed casting breaks a rule") }
   var uncast = List<Uncast>()
   for role, performer in casting {
@@ -73,7 +79,14 @@ pub fn Plan.new(take play: Play, take casting: List<PerformerId?>, least_uncast:
     }
   }
 
-  Plan { conflicts: conflicts.find(play, casting), play, casting, uncast, least_uncast }
+  Plan {
+    conflicts: conflicts.find(play, casting, undecided),
+    play,
+    casting,
+    uncast,
+    least_uncast,
+    undecided,
+  }
 }
 
 pub fn is_valid(play: Play, casting: [PerformerId?]) -> Bool {

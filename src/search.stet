@@ -9,6 +9,7 @@ pub data Outcome {
   casting: List<PerformerId?>,
   // No casting leaves fewer roles uncast. This one leaves more only if the steps ran out.
   least_uncast: Size,
+  undecided: List<Fix>,  // The steps ran out before these could be pinned or ruled out.
 }
 
 pub type Search {
@@ -21,6 +22,7 @@ pub type Search {
   good_enough: Size = 0,  // The search stops at a casting that leaves no more than this uncast.
   steps_left: Size = 0,
   gave_up: Bool = false,
+  undecided: List<Fix> = [],
 }
 
 pub fn Search.new(play: Play) -> Search {
@@ -43,7 +45,8 @@ pub fn Search.new(play: Play) -> Search {
 }
 
 // Makes an assignment part of every later casting, if there's a valid casting that has both it and
-// those pinned before it. Otherwise it changes nothing.
+// those pinned before it. Otherwise, or if the steps run out first, the castings are left as they
+// were.
 pub fn Search.pin(edit self, fix: Fix, steps: Size) {
   if not @is_open(fix.role) or not @choices.allows(fix.role, fix.performer) { return }
   mark = @choices.mark()
@@ -56,6 +59,7 @@ pub fn Search.pin(edit self, fix: Fix, steps: Size) {
   @run(steps, good_enough: roles)
   if @best_uncast <= roles { return }
 
+  if @gave_up { @undecided.push(fix) }
   @draft.release(fix.role)
   @choices.undo(mark)
   @best_uncast = uncast_before
@@ -64,7 +68,11 @@ pub fn Search.pin(edit self, fix: Fix, steps: Size) {
 pub fn Search.finish(edit self, steps: Size) -> Outcome {
   floor = @least_uncast()
   @run(steps, good_enough: floor)
-  Outcome { casting: @best, least_uncast: if @gave_up { floor } else { @best_uncast } }
+  Outcome {
+    casting: @best,
+    least_uncast: if @gave_up { floor } else { @best_uncast },
+    undecided: @undecided,
+  }
 }
 
 fn Search.run(edit self, steps: Size, good_enough: Size) {

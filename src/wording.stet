@@ -38,6 +38,7 @@ fn conflict_problem(plan: Plan, conflict: Conflict) -> Problem {
       :clash(change) => "{clash(play, change)}."
       :no_bridge =>
         "No way was found to keep it and get other fixed roles across the stage in time."
+      :cut_short => "The search was cut short before it found a way to keep it."
     },
   ]
   if plan.casting[conflict.fix.role] is some(other) {
