@@ -31,10 +31,18 @@ pub type Plan {
       or any conflict in @conflicts { conflict.fix == fix }
   }
 
+  // Each conflict is an assignment that wasn't kept, and the reason that's given is true.
+  claim every conflict in @conflicts {
+    conflicts.is_explained(@play, @casting, @undecided, conflict)
+  }
+
   // Each role is cast or called out.
   claim every role in 0..@casting.size {
     (@casting[role] is none) == any uncast in @uncast { uncast.role == role }
   }
+
+  claim @uncast.size == @casting.count(chosen => chosen is none)
+  claim every uncast in @uncast { uncast.role < @casting.size }
 
   // No willing performer could fit in an uncast role.
   claim every uncast in @uncast {
@@ -166,4 +174,10 @@ pub fn Plan.roles_of(self, performer: PerformerId) -> List<RoleId> {
 
 pub fn Plan.is_fixed(self, role: RoleId) -> Bool { conflicts.is_fixed(@play, @casting, role) }
 
-pub fn Plan.is_complete(self) -> Bool { @uncast.is_empty() and @conflicts.is_empty() }
+pub fn Plan.is_complete(self) -> Bool {
+  claim result
+    == ((every chosen in @casting { chosen is not none })
+      and every fix in @play.fixes { rules.plays(@casting, fix.performer, fix.role) })
+
+  @uncast.is_empty() and @conflicts.is_empty()
+}

@@ -72,6 +72,14 @@ pub spec fn is_clash_in(play: Play, change: Change, track: [Appearance]) -> Bool
   is_change_in(play, change, track) and not has_time(play, change.from, change.to)
 }
 
+// The track has a change to or from this role that there isn't time for.
+pub spec fn clashes(play: Play, track: [Appearance], role: RoleId) -> Bool {
+  any at in 1..track.size {
+    (track[at - 1].role == role or track[at].role == role)
+      and not has_time(play, track[at - 1], track[at])
+  }
+}
+
 pub spec fn is_in_order(appearances: [Appearance]) -> Bool {
   every later in 0..appearances.size {
     every earlier in 0..later {
