@@ -1,4 +1,5 @@
 // What the director knows before casting: the building, the people and the running order.
+import ./rules
 
 // A length of time, or a time since the play began. The bound only keeps sums from overflowing.
 pub type Seconds = Int where 0 <= it <= 1_000_000_000
@@ -41,7 +42,11 @@ pub fn Play.is_willing(self, performer: PerformerId, role: RoleId) -> Bool {
 }
 
 // Formats a time as minutes and seconds.
-pub fn clock(seconds: Size) -> Text { "{seconds / 60}:{(seconds % 60).zero_pad(2)}" }
+pub fn clock(seconds: Size) -> Text {
+  claim rules.is_time(result.bytes) and rules.seconds_in(result.bytes) == seconds
+
+  "{seconds / 60}:{(seconds % 60).zero_pad(2)}"
+}
 
 expect clock(0) == "0:00"
 expect clock(3725) == "62:05"

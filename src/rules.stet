@@ -5,6 +5,21 @@
 import ./changes { Change }
 import ./play { Appearance, PerformerId, Play, RoleId }
 
+// A time is written as minutes, a colon, and two digits of seconds that are under 60.
+pub spec fn is_time(text: [u8]) -> Bool {
+  colon = text.size - 3
+  colon > 0
+    and text[colon] == ':'
+    and (every at, c in text { at == colon or '0' <= c <= '9' })
+    and text[colon + 1] <= '5'
+}
+
+pub spec fn seconds_in(time: [u8]) -> Int {
+  require is_time(time)
+
+  60 * value_of_digits(time[..time.size - 3], 10) + value_of_digits(time[time.size - 2..], 10)
+}
+
 pub spec fn walking_time(play: Play, from: Appearance, to: Appearance) -> Int {
   door = play.doors.get(from.exit.door) else return 0
   door.walk_to.get(to.entrance.door) else 0

@@ -1,6 +1,7 @@
 // Splits a play's file into statements. What the names in them refer to is left to script.stet.
 import unicode
 import ./play { Seconds }
+import ./rules
 
 // Something that the director has to correct.
 pub data Mistake { line: Size, message: Text }
@@ -90,6 +91,9 @@ fn names(list: Str) -> List<Text>? {
 }
 
 fn read_time(text: Str) -> Seconds {
+  claim succeeds == (rules.is_time(text.bytes) and rules.seconds_in(text.bytes) <= 1_000_000_000)
+  claim if succeeds { result == rules.seconds_in(text.bytes) }
+
   (minute_digits, second_digits) = text.cut(':')
   if minute_digits.parse_digits(10) is some(minutes)
       and second_digits is some(digits)
