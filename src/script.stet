@@ -1,20 +1,30 @@
 // Turns the text that a director writes into a Play, or says what's wrong with it.
+part movements
+
 import unicode
 import ./play {
   Appearance, Costume, Cue, Door, Fix, Performer, Play, Role, RoleId, Scene, Seconds, clock,
 }
+import ./reading
 import ./rules
 import ./statements { Direction, Line, Mistake }
 
+pub fn read(text: Str) -> Play { build(statements.read(text)) }
+
 // Each kind of line is read in a pass of its own, so a name may be used above its definition.
-pub fn read(text: Str) -> Play {
-  lines = statements.read(text)
+fn build(lines: [Line]) -> Play {
+  claim if succeeds { reading.are_scenes(lines, result.scenes) }
+  claim if succeeds { reading.adds_no_cue(lines, result) }
+  claim if succeeds { reading.misses_no_cue(lines, result) }
+  claim if succeeds { reading.are_paired(result.appearances) }
+
   var names = Names {}
   doors = read_doors(lines, edit names)
   costumes = read_costumes(lines, edit names)
   roles = read_roles(lines, edit names)
   performers = read_performers(lines, edit names)
-  (scenes, appearances) = read_scenes(lines, names)
+  (scenes, movements) = read_scenes(lines, names)
+  appearances = pair_up(movements.sorted_by(movement => movement.cue.time), names.roles)
   if scenes.is_empty() { fail Mistake { line: 1, message: "the play has no scenes" } }
   Play {
     title: read_title(lines),
@@ -32,6 +42,9 @@ data Definition { name: Text, line: Size }
 
 // The names of one kind of thing, whose ids count up in the order of their definitions.
 type Register { kind: Text, ids: Map<Text, Size> = Map(), definitions: List<Definition> = [] }
+  claim every key, id in @ids {
+    id < @definitions.size and unicode.name_key(@definitions[id].name) == key
+  }
 
 type Names {
   doors: Register = Register { kind: "door" },
@@ -52,6 +65,10 @@ fn Register.define(edit self, name: Str, line: Size) {
 }
 
 fn Register.find(self, name: Str, line: Size) -> Size {
+  claim if succeeds {
+    result < @definitions.size and reading.same_name(@definitions[result].name, name)
+  }
+
   @ids.get(unicode.name_key(name))
     else fail Mistake { line, message: "no {@kind} is called {name}" }
 }
@@ -71,6 +88,10 @@ fn read_title(lines: [Line]) -> Text {
 }
 
 fn read_doors(lines: [Line], edit names: Names) -> List<Door> {
+  claim if succeeds {
+    result.map(door => door.name) == names.doors.definitions.map(door => door.name)
+  }
+
   for line in lines {
     :doors(listed) = line.statement else continue
     for name in listed { names.doors.define(name, line.number) }
@@ -130,6 +151,11 @@ fn read_costumes(lines: [Line], edit names: Names) -> List<Costume> {
 }
 
 fn read_roles(lines: [Line], edit names: Names) -> List<Role> {
+  require names.roles.definitions.is_empty()
+  claim if succeeds {
+    result.map(role => role.name) == names.roles.definitions.map(role => role.name)
+  }
+
   var roles = List<Role>()
   for line in lines {
     :roles(costume_name, listed) = line.statement else continue
@@ -184,9 +210,24 @@ fn read_fixes(lines: [Line], names: Names) -> List<Fix> {
 // One role's entrance or exit, with its time counted from the start of the play.
 data Movement { line: Size, role: RoleId, direction: Direction, cue: Cue }
 
-fn read_scenes(lines: [Line], names: Names) -> (List<Scene>, List<Appearance>) {
+fn read_scenes(lines: [Line], names: Names) -> (List<Scene>, List<Movement>) {
+  claim if succeeds { reading.are_scenes(lines, result.0) }
+  claim if succeeds {
+    every movement in result.1 { is_stated(lines, names, movement) }
+  }
+
+  claim if succeeds {
+    every at in 0..lines.size { has_cues_of(lines, at, names, result.1) }
+  }
+
   var scenes = List<Scene>(), movements = List<Movement>()
-  for Line { number, statement } in lines {
+  for at, Line { number, statement } in lines {
+    invariant reading.are_scenes(lines[..at], scenes)
+    invariant (scenes.last()?.end else 0) == reading.running_time(lines[..at])
+    invariant (scenes.last()?.start else 0) == reading.scene_start(lines[..at])
+    invariant every movement in movements { is_stated(lines, names, movement) }
+    invariant every above in 0..at { has_cues_of(lines, above, names, movements) }
+
     if statement is :scene(name, length) {
       if length == 0 {
         fail Mistake { line: number, message: "a scene has to take some time" }
@@ -205,27 +246,53 @@ fn read_scenes(lines: [Line], names: Names) -> (List<Scene>, List<Appearance>) {
       }
 
       cue = Cue { time: scene.start + time, door: names.doors.find(door, number) }
-      for role in roles {
-        movements.push(Movement {
-          line: number,
-          role: names.roles.find(role, number),
-          direction,
-          cue,
-        })
-      }
+      movements.append(roles.map(role => {
+        Movement { line: number, role: names.roles.find(role, number), direction, cue }
+      }))
     }
   }
 
-  movements.sort_by(movement => movement.cue.time)
-  (scenes, pair_up(movements, names.roles))
+  (scenes, movements)
 }
 
 // Matches each entrance with the role's next exit, which may be in a later scene.
 fn pair_up(movements: [Movement], roles: Register) -> List<Appearance> {
-  claim if succeeds { rules.is_in_order(result) }
+  proved require every later in 0..movements.size {
+    every earlier in 0..later { movements[earlier].cue.time <= movements[later].cue.time }
+  }
+
+  claim if succeeds { rules.is_in_order(result) and reading.are_paired(result) }
+  claim if succeeds {
+    every appearance in result { is_made_of(appearance, movements) }
+  }
+
+  claim if succeeds {
+    every movement in movements { is_used(movement, result) }
+  }
 
   var on_stage = Map<RoleId, Movement>(), appearances = List<Appearance>()
-  for movement in movements {
+  for at, movement in movements {
+    invariant every id, entered in on_stage {
+      entered.role == id
+        and id < roles.definitions.size
+        and entered.direction is :enter
+        and movements.has(entered)
+    }
+
+    invariant every id, entered in on_stage {
+      every over in appearances { over.role != id or over.exit.time <= entered.cue.time }
+    }
+
+    invariant every over in appearances {
+      every next in movements[at..] { over.exit.time <= next.cue.time }
+    }
+
+    invariant reading.are_paired(appearances)
+    invariant every appearance in appearances { is_made_of(appearance, movements) }
+    invariant every done in movements[..at] {
+      on_stage.get(done.role) == done or is_used(done, appearances)
+    }
+
     Movement { line, role, direction, cue } = movement
     name = roles.definitions[role].name
     match (direction, on_stage.swap_remove(role)) {
@@ -246,6 +313,8 @@ fn pair_up(movements: [Movement], roles: Register) -> List<Appearance> {
 
   seen = Set.of(appearances.map(appearance => appearance.role))
   for role, Definition { name, line } in roles.definitions {
+    invariant every id, _ in on_stage { id >= role }
+
     if on_stage.get(role) is some(entered) {
       fail Mistake { line: entered.line, message: "{name} enters and never exits" }
     }
@@ -255,5 +324,6 @@ fn pair_up(movements: [Movement], roles: Register) -> List<Appearance> {
     }
   }
 
+  prove every movement in movements { is_used(movement, appearances) }
   appearances.sorted_by(appearance => (appearance.entrance.time, appearance.role))
 }

@@ -1,0 +1,105 @@
+// What a play's statements mean, as terms for claims. They share no code with script.stet.
+import unicode
+import ./play { Appearance, Cue, Play, RoleId, Scene }
+import ./rules
+import ./statements { Direction, Line }
+
+pub spec fn same_name(first: Str, second: Str) -> Bool {
+  unicode.name_key(first) == unicode.name_key(second)
+}
+
+// The length of all the scenes in these lines.
+pub spec fn running_time(lines: [Line]) -> Int {
+  lines.sum(line => if line.statement is :scene(_, length) { length } else { 0 })
+}
+
+// When the last scene in these lines starts. Scenes run back to back.
+pub spec fn scene_start(lines: [Line]) -> Int {
+  last = lines.last() else return 0
+  above = lines[..lines.size - 1]
+  if last.statement is :scene(_, _) { running_time(above) } else { scene_start(above) }
+}
+
+// The line at `at` has this role enter or exit at this cue. Its time counts from its scene's start.
+pub spec fn states_cue(
+  lines: [Line],
+  at: Int,
+  role: Str,
+  direction: Direction,
+  time: Int,
+  door: Str,
+) -> Bool {
+  0 <= at < lines.size
+    and lines[at].statement is :cue(stated_time, stated_direction, stated_door, roles)
+    and time == scene_start(lines[..at]) + stated_time
+    and direction == stated_direction
+    and same_name(door, stated_door)
+    and any name in roles { same_name(role, name) }
+}
+
+// The play has a scene for each one that's stated, and each starts when those above it are over.
+pub spec fn are_scenes(lines: [Line], scenes: [Scene]) -> Bool {
+  scenes.size == scene_count(lines) and every at, line in lines {
+    if line.statement is :scene(name, length) {
+      position = scene_count(lines[..at])
+      position < scenes.size
+        and scenes[position].name == name
+        and scenes[position].start == running_time(lines[..at])
+        and scenes[position].end == running_time(lines[..at]) + length
+    }
+  }
+}
+
+pub spec fn scene_count(lines: [Line]) -> Int {
+  lines.count(line => line.statement is :scene(_, _))
+}
+
+pub spec fn cue_of(appearance: Appearance, direction: Direction) -> Cue {
+  if direction is :enter { appearance.entrance } else { appearance.exit }
+}
+
+// Every entrance and exit in the play is one that's stated.
+pub spec fn adds_no_cue(lines: [Line], play: Play) -> Bool {
+  every appearance in play.appearances {
+    every direction: Direction {
+      cue = cue_of(appearance, direction)
+      appearance.role < play.roles.size and cue.door < play.doors.size and any at in 0..lines.size {
+        states_cue(
+          lines,
+          at,
+          play.roles[appearance.role].name,
+          direction,
+          cue.time,
+          play.doors[cue.door].name,
+        )
+      }
+    }
+  }
+}
+
+// Every entrance and exit that's stated is in the play.
+pub spec fn misses_no_cue(lines: [Line], play: Play) -> Bool {
+  every at, line in lines {
+    if line.statement is :cue(time, direction, door, roles) {
+      every name in roles {
+        any appearance in play.appearances {
+          cue = cue_of(appearance, direction)
+          appearance.role < play.roles.size
+            and same_name(play.roles[appearance.role].name, name)
+            and cue.time == scene_start(lines[..at]) + time
+            and cue.door < play.doors.size
+            and same_name(play.doors[cue.door].name, door)
+        }
+      }
+    }
+  }
+}
+
+// No role is on stage twice at once, so each entrance is matched with that role's next exit.
+pub spec fn are_paired(appearances: [Appearance]) -> Bool {
+  every first in appearances {
+    every second in appearances {
+      if first.role == second.role and first != second { not rules.are_on_together(first, second) }
+    }
+  }
+}
