@@ -1,8 +1,8 @@
 // What a play's statements mean, as terms for claims. They share no code with script.stet.
 import unicode
-import ./play { Appearance, Cue, Play, RoleId, Scene }
+import ./play { Appearance, Costume, Cue, Door, Fix, Performer, Play, Role, Scene }
 import ./rules
-import ./statements { Direction, Line }
+import ./statements { Direction, Line, Offer }
 
 pub spec fn same_name(first: Str, second: Str) -> Bool {
   unicode.name_key(first) == unicode.name_key(second)
@@ -100,6 +100,86 @@ pub spec fn are_paired(appearances: [Appearance]) -> Bool {
   every first in appearances {
     every second in appearances {
       if first.role == second.role and first != second { not rules.are_on_together(first, second) }
+    }
+  }
+}
+
+// A name means just one thing, so the terms here can't be met by a second door or role of that
+// name.
+pub spec fn are_distinct(names: [Text]) -> Bool {
+  every later in 0..names.size {
+    every earlier in 0..later { not same_name(names[earlier], names[later]) }
+  }
+}
+
+pub spec fn is_named(names: [Text], id: Int, name: Str) -> Bool {
+  0 <= id < names.size and same_name(names[id], name)
+}
+
+// Each walk takes its stated time, in both directions.
+pub spec fn has_walks(lines: [Line], doors: [Door]) -> Bool {
+  every line in lines {
+    if line.statement is :walk(first, second, time) {
+      every from, start in doors {
+        every to, end in doors {
+          if same_name(start.name, first) and same_name(end.name, second) {
+            start.walk_to.get(to) == time and end.walk_to.get(from) == time
+          }
+        }
+      }
+    }
+  }
+}
+
+pub spec fn has_costumes(lines: [Line], costumes: [Costume]) -> Bool {
+  every line in lines {
+    if line.statement is :costume(name, on, off) {
+      any costume in costumes {
+        costume.name == name and costume.on == on and costume.off == off
+      }
+    }
+  }
+}
+
+// Each role wears its stated costume.
+pub spec fn has_roles(lines: [Line], costumes: [Text], roles: [Role]) -> Bool {
+  every line in lines {
+    if line.statement is :roles(costume, names) {
+      every name in names {
+        any role in roles {
+          role.name == name and is_named(costumes, role.costume, costume)
+        }
+      }
+    }
+  }
+}
+
+pub spec fn offers(offer: Offer, role: Str) -> Bool {
+  match offer {
+    :only(names) => any name in names { same_name(role, name) }
+    :any_except(names) => not any name in names { same_name(role, name) }
+  }
+}
+
+// Each performer is willing to play just what they offered to.
+pub spec fn has_offers(lines: [Line], roles: [Text], performers: [Performer]) -> Bool {
+  every line in lines {
+    if line.statement is :performer(name, offer) {
+      any performer in performers {
+        performer.name == name
+          and every id, role in roles { performer.willing.has(id) == offers(offer, role) }
+      }
+    }
+  }
+}
+
+// No fixed assignment is lost.
+pub spec fn has_fixes(lines: [Line], roles: [Text], performers: [Text], fixes: [Fix]) -> Bool {
+  every line in lines {
+    if line.statement is :fix(role, performer) {
+      any fix in fixes {
+        is_named(roles, fix.role, role) and is_named(performers, fix.performer, performer)
+      }
     }
   }
 }

@@ -1,5 +1,5 @@
 // Turns the text that a director writes into a Play, or says what's wrong with it.
-part movements
+part script_terms
 
 import unicode
 import ./play {
@@ -13,6 +13,22 @@ pub fn read(text: Str) -> Play { build(statements.read(text)) }
 
 // Each kind of line is read in a pass of its own, so a name may be used above its definition.
 fn build(lines: [Line]) -> Play {
+  claim if succeeds {
+    doors = result.doors.map(door => door.name)
+    costumes = result.costumes.map(costume => costume.name)
+    roles = result.roles.map(role => role.name)
+    performers = result.performers.map(performer => performer.name)
+    reading.are_distinct(doors)
+      and reading.are_distinct(costumes)
+      and reading.are_distinct(roles)
+      and reading.are_distinct(performers)
+      and reading.has_walks(lines, result.doors)
+      and reading.has_costumes(lines, result.costumes)
+      and reading.has_roles(lines, costumes, result.roles)
+      and reading.has_offers(lines, roles, result.performers)
+      and reading.has_fixes(lines, roles, performers, result.fixes)
+  }
+
   claim if succeeds { reading.are_scenes(lines, result.scenes) }
   claim if succeeds { reading.adds_no_cue(lines, result) }
   claim if succeeds { reading.misses_no_cue(lines, result) }
@@ -45,6 +61,13 @@ type Register { kind: Text, ids: Map<Text, Size> = Map(), definitions: List<Defi
   claim every key, id in @ids {
     id < @definitions.size and unicode.name_key(@definitions[id].name) == key
   }
+  claim every id, definition in @definitions { @ids.get(unicode.name_key(definition.name)) == id }
+
+spec fn Register.names(self) -> [Text] {
+  claim reading.are_distinct(result)
+
+  @definitions.map(definition => definition.name)
+}
 
 type Names {
   doors: Register = Register { kind: "door" },
@@ -88,9 +111,8 @@ fn read_title(lines: [Line]) -> Text {
 }
 
 fn read_doors(lines: [Line], edit names: Names) -> List<Door> {
-  claim if succeeds {
-    result.map(door => door.name) == names.doors.definitions.map(door => door.name)
-  }
+  claim if succeeds { result.map(door => door.name) == names.doors.names() }
+  claim if succeeds { reading.has_walks(lines, result) }
 
   for line in lines {
     :doors(listed) = line.statement else continue
@@ -100,8 +122,17 @@ fn read_doors(lines: [Line], edit names: Names) -> List<Door> {
   walks = read_walks(lines, names.doors)
   var doors = List<Door>()
   for from, door in names.doors.definitions {
+    invariant doors.size == from
+    invariant every at, done in doors {
+      done.name == names.doors.definitions[at].name
+        and done.walk_to.size == names.doors.definitions.size
+        and are_walks_from(at, done.walk_to, walks)
+    }
+
     var walk_to = List<Seconds>()
     for to, other in names.doors.definitions {
+      invariant walk_to.size == to and are_walks_from(from, walk_to, walks)
+
       // Guessing at a missing walk could send someone on late.
       time = (if from == to { 0 } else { walks.get((from, to)) }) else {
         message =
@@ -119,6 +150,10 @@ fn read_doors(lines: [Line], edit names: Names) -> List<Door> {
 }
 
 fn read_walks(lines: [Line], doors: Register) -> Map<(Size, Size), Seconds> {
+  claim if succeeds {
+    every line in lines { has_walk(line, doors, result) }
+  }
+
   var walks = Map<(Size, Size), Seconds>()
   for Line { number, statement } in lines {
     :walk(from_name, to_name, time) = statement else continue
@@ -140,6 +175,14 @@ fn read_walks(lines: [Line], doors: Register) -> Map<(Size, Size), Seconds> {
 }
 
 fn read_costumes(lines: [Line], edit names: Names) -> List<Costume> {
+  require names.costumes.definitions.is_empty()
+
+  claim if succeeds {
+    result.map(costume => costume.name) == names.costumes.names()
+  }
+
+  claim if succeeds { reading.has_costumes(lines, result) }
+
   var costumes = List<Costume>()
   for line in lines {
     :costume(name, on, off) = line.statement else continue
@@ -152,9 +195,9 @@ fn read_costumes(lines: [Line], edit names: Names) -> List<Costume> {
 
 fn read_roles(lines: [Line], edit names: Names) -> List<Role> {
   require names.roles.definitions.is_empty()
-  claim if succeeds {
-    result.map(role => role.name) == names.roles.definitions.map(role => role.name)
-  }
+
+  claim if succeeds { result.map(role => role.name) == names.roles.names() }
+  claim if succeeds { reading.has_roles(lines, names.costumes.names(), result) }
 
   var roles = List<Role>()
   for line in lines {
@@ -170,6 +213,14 @@ fn read_roles(lines: [Line], edit names: Names) -> List<Role> {
 }
 
 fn read_performers(lines: [Line], edit names: Names) -> List<Performer> {
+  require names.performers.definitions.is_empty()
+
+  claim if succeeds {
+    result.map(performer => performer.name) == names.performers.names()
+  }
+
+  claim if succeeds { reading.has_offers(lines, names.roles.names(), result) }
+
   var performers = List<Performer>()
   for Line { number, statement } in lines {
     :performer(name, offer) = statement else continue
@@ -189,12 +240,22 @@ fn read_performers(lines: [Line], edit names: Names) -> List<Performer> {
 }
 
 fn Register.find_all(self, listed: [Text], line: Size) -> Set<Size> {
+  claim if succeeds {
+    every id, defined in @names() {
+      result.has(id) == any name in listed { reading.same_name(defined, name) }
+    }
+  }
+
   var ids = Set<Size>()
   for name in listed { ids.add(@find(name, line)) }
   ids
 }
 
 fn read_fixes(lines: [Line], names: Names) -> List<Fix> {
+  claim if succeeds {
+    reading.has_fixes(lines, names.roles.names(), names.performers.names(), result)
+  }
+
   var fixes = List<Fix>()
   for Line { number, statement } in lines {
     :fix(role, performer) = statement else continue

@@ -1,4 +1,4 @@
-// Terms for proving that cues become movements, and movements become appearances.
+// Terms for the steps between the statements and the Play. reading.stet says what they add up to.
 part of script
 
 spec fn is_stated(lines: [Line], names: Names, movement: Movement) -> Bool {
@@ -51,4 +51,22 @@ spec fn is_made_of(appearance: Appearance, movements: [Movement]) -> Bool {
 
 spec fn is_used(movement: Movement, appearances: [Appearance]) -> Bool {
   any appearance in appearances { is_end_of(appearance, movement.direction, movement) }
+}
+
+spec fn has_walk(line: Line, doors: Register, walks: Map<(Size, Size), Seconds>) -> Bool {
+  if line.statement is :walk(first, second, time) {
+    every from, start in doors.definitions {
+      every to, end in doors.definitions {
+        if reading.same_name(start.name, first) and reading.same_name(end.name, second) {
+          from != to and walks.get((from, to)) == time and walks.get((to, from)) == time
+        }
+      }
+    }
+  } else {
+    true
+  }
+}
+
+spec fn are_walks_from(from: Size, times: [Seconds], walks: Map<(Size, Size), Seconds>) -> Bool {
+  every to, time in times { from == to or walks.get((from, to)) == time }
 }
