@@ -196,6 +196,51 @@ pub fn Sketch.castings(self) -> List<List<Size?>> {
   all
 }
 
+// What a performer does between one stint and their next.
+pub data Switch {
+  performer: Size,
+  from: Stint,
+  to: Stint,
+  undress: Int,
+  walk: Int,
+  dress: Int,
+  spare: Int,
+}
+
+pub fn Sketch.track(self, casting: [Size?], performer: Size) -> List<Stint> {
+  @stints.filter(stint => casting[stint.role] == performer).sorted_by(stint => stint.on)
+}
+
+pub fn Sketch.switches(self, casting: [Size?], performer: Size) -> List<Switch> {
+  track = @track(casting, performer)
+  List.filled_by(max(track.size - 1, 0), at => {
+    from = track[at]
+    to = track[at + 1]
+    worn = @costume_of[from.role]
+    wanted = @costume_of[to.role]
+    undress = if worn == wanted { 0 } else { @off[worn] }
+    dress = if worn == wanted { 0 } else { @on[wanted] }
+    walk = if from.out_door == to.in_door { 0 } else { @walks[from.out_door + to.in_door - 1] }
+    Switch {
+      performer,
+      from,
+      to,
+      undress,
+      walk,
+      dress,
+      spare: to.on - from.off - undress - walk - dress,
+    }
+  })
+}
+
+// Returns everything that could be called out, tightest first, and the earlier of two that tie.
+pub fn Sketch.tightest(self, casting: [Size?]) -> List<Switch> {
+  var all = List<Switch>()
+  for performer in 0..@willing.size { all.append(@switches(casting, performer)) }
+  all.retain(switch => switch.from.role != switch.to.role or switch.walk > 0)
+  all.sorted_by(switch => (switch.spare, switch.from.off))
+}
+
 pub fn gaps(casting: [Size?]) -> Size { casting.count(performer => performer is none) }
 
 test "the plays have roles that stay on across scenes, and changes that span an interval" {

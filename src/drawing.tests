@@ -1,0 +1,224 @@
+// Checks where things are drawn, on generated plays. It reads the SVG as a person would: the scenes
+// give the time axis, a shape belongs to the lane that it lies in, and the rails are the doors.
+import ./casting
+import ./chart
+import ./model { Sketch, Stint, Switch, clock }
+import ./script
+
+// `group` and `outline` are the class and the color of the <g> that a shape is in.
+data Shape { tag: Text, attributes: Map<Text, Text>, text: Text, group: Text, outline: Text }
+
+fn Shape.get(self, name: Str) -> Text { @attributes.get(name) else "" }
+
+fn Shape.int(self, name: Str) -> Int { @get(name).to_int() else panic("it's a number") }
+
+fn Shape.span(self) -> (Int, Int) { (@int("x"), @int("x") + @int("width")) }
+
+// Returns where a path starts and ends.
+fn Shape.ends(self) -> ((Int, Int), (Int, Int)) {
+  path = @get("d")
+  numbers = path.split_in(separators).filter_map(part => part.to_int())
+  last = numbers.last_items(2)
+  ((numbers[0], numbers[1]), if path.has('H') { (last[1], numbers[1]) } else { (last[0], last[1]) })
+}
+
+const separators = ascii_set("MCHL ")
+
+fn Shape.y(self) -> Int {
+  match @tag[..] {
+    "path" => @ends().0.1
+    "circle" => @int("cy")
+    else => @get("y").to_int() else 0
+  }
+}
+
+fn shapes_in(svg: Str) -> List<Shape> {
+  var shapes = List<Shape>(), group = "", outline = ""
+  for piece in svg.split('<') {
+    (inside, some(text)) = piece.cut('>') else continue
+    (tag, rest) = inside.cut(' ')
+    quoted = (rest else "").replace("'", "\"")
+    parts = quoted.split('"').list()
+    var attributes = Map<Text, Text>()
+    for at in 1..parts.size by 2 { attributes[parts[at - 1].trim_chars(padding)] = parts[at] }
+    match tag {
+      "g" | "/g" => {
+        group = attributes.get("class") else ""
+        outline = attributes.get("stroke") else ""
+      }
+      "title" => if group.is_empty() { shapes[shapes.size - 1].text = text }
+      else => shapes.push(Shape { tag, attributes, text: text.trim(), group, outline })
+    }
+  }
+
+  shapes
+}
+
+const padding = ascii_set(" =")
+
+data Lane { top: Int, bottom: Int, shapes: List<Shape> }
+
+fn Lane.with_attribute(self, name: Str, value: Str) -> List<Shape> {
+  @shapes.filter(shape => shape.get(name) == value)
+}
+
+// Returns the height of the rail that has this door's name beside it.
+fn Lane.rail(self, door: Size) -> Int {
+  label = @shapes.first_where(shape => shape.text == "d{door}") else panic("each door is named")
+  rails = @with_attribute("stroke-dasharray", "2 3").map(rail => rail.y())
+  rails.min_by(y => (y - label.y()).abs()) else panic("a lane has rails")
+}
+
+data Picture {
+  sketch: Sketch,
+  casting: List<Size?>,
+  width: Int,
+  scenes: List<Shape>,
+  lanes: List<Lane>,
+}
+
+fn Picture.of(take sketch: Sketch, tightest: Size) -> Picture {
+  plan = casting.cast(script.read(sketch.text()))
+  shapes = shapes_in(chart.draw(plan, tightest))
+  scenes = shapes.filter(shape => shape.tag == "rect" and shape.text.starts_with("s"))
+  dividers = shapes.filter(shape => shape.get("stroke") == "#d9d0bf").map(line => line.y())
+  edges = dividers + [scenes[0].y() + scenes[0].int("height")]
+  lanes = List.filled_by(dividers.size, at => {
+    inside = shapes.filter(shape => edges[at] <= shape.y() < edges[at + 1])
+    Lane { top: edges[at], bottom: edges[at + 1], shapes: inside }
+  })
+
+  Picture { sketch, casting: plan.casting, width: shapes[0].int("width"), scenes, lanes }
+}
+
+fn Picture.x(self, time: Int) -> Int {
+  left = @scenes[0].span().0
+  right = @scenes[@scenes.size - 1].span().1
+  left + time * (right - left) / @sketch.duration()
+}
+
+// These paces give the narrowest chart, a wider one, and the widest.
+fn paced(seed: u32) -> Sketch { Sketch.new(seed).with_crossing().slowed(each(1, 60, 301)) }
+
+test "each scene, and each appearance in its own lane, is drawn at its times and doors" (
+  seed: u32,
+) {
+  picture = Picture.of(paced(seed), 5)
+  sketch = picture.sketch
+  expect picture.scenes.map(scene => (scene.text, scene.span()))
+    == List.filled_by(sketch.scene_ends.size, at => {
+      ("s{at}", (picture.x(sketch.scene_start(at)), picture.x(sketch.scene_ends[at])))
+    })
+
+  var expected = List<(Text, Text, List<Stint>)>()
+  for performer in 0..sketch.willing.size {
+    expected.push(("p{performer}", "role", sketch.track(picture.casting, performer)))
+  }
+
+  for role, chosen in picture.casting {
+    if chosen is none {
+      expected.push(("Uncast", "uncast", sketch.stints.filter(stint => stint.role == role)))
+    }
+  }
+
+  expect picture.lanes.size == expected.size
+  for at, (heading, group, track) in expected {
+    lane = picture.lanes[at]
+    expect lane.with_attribute("font-size", "15").map(shape => shape.text) == [heading]
+    expect lane.rail(0) < lane.rail(1) < lane.rail(2)
+    boxes = lane.with_attribute("rx", "5")
+    expect boxes.map(box => box.span())
+      == track.map(stint => (picture.x(stint.on), picture.x(stint.off)))
+    for box in boxes {
+      expect box.group == group
+      expect box.y() < lane.rail(0) and lane.rail(2) < box.y() + box.int("height") < lane.bottom
+    }
+
+    expect lane.with_attribute("r", "3").map(dot => (dot.int("cx"), dot.y()))
+      == track.flat_map(stint => {
+        dots: List<(Int, Int)> = [
+          (picture.x(stint.on), lane.rail(stint.in_door)),
+          (picture.x(stint.off), lane.rail(stint.out_door)),
+        ]
+        dots
+      })
+  }
+}
+
+// The legs of a curve are told apart by the width of their lines.
+const hop = "3"
+const walk = "2.5"
+const wait = "1.25"
+
+test "each curve undresses, walks, dresses and waits, from the exit to the next entrance" (
+  seed: u32,
+) {
+  picture = Picture.of(paced(seed), 5)
+  for performer, lane in picture.lanes {
+    var legs = List<(((Int, Int), (Int, Int)), Text)>(), hop_colors = List<Text>()
+    segments = lane.with_attribute("rx", "5")
+    for at, switch in picture.sketch.switches(picture.casting, performer) {
+      Switch { from, to, undress, walk: walking, dress, .. } = switch
+      leaving = lane.rail(from.out_door)
+      arriving = lane.rail(to.in_door)
+      start = (picture.x(from.off), leaving)
+      undressed = (picture.x(from.off + undress), leaving)
+      arrived = (picture.x(from.off + undress + walking), arriving)
+      dressed = (picture.x(from.off + undress + walking + dress), arriving)
+      end = (picture.x(to.on), arriving)
+      legs.push(((start, undressed), hop))
+      legs.push(((undressed, arrived), walk))
+      legs.push(((arrived, dressed), hop))
+      legs.push(((dressed, end), wait))
+      if undress > 0 { hop_colors.push(segments[at].outline) }
+      if dress > 0 { hop_colors.push(segments[at + 1].outline) }
+    }
+
+    drawn = lane.shapes.filter(shape => shape.group == "change" and shape.tag == "path")
+    expect drawn.map(leg => (leg.ends(), leg.get("stroke-width"))).sorted()
+      == legs.filter((((from, to), _)) => from != to).sorted()
+    expect lane.with_attribute("stroke-width", hop).map(leg => leg.get("stroke")) == hop_colors
+  }
+}
+
+fn expect_callouts(picture: Picture, tightest: Size) {
+  called_out = picture.sketch.tightest(picture.casting).first_items(tightest)
+  for performer, lane in picture.lanes {
+    var shading = List<((Int, Int), Text)>(), labels = List<(Int, Text, Text)>()
+    for at, switch in called_out {
+      if switch.performer != performer { continue }
+      left = picture.x(switch.from.off)
+      right = picture.x(switch.to.on)
+      color = if switch.spare < 60 { "#c62f25" } else { "#9a6a08" }
+      shading.push(((left - 4, right + 4), color))
+      labels.push(((left + right) / 2, "#{at + 1} · {clock(switch.spare)} spare", color))
+    }
+
+    expect lane.with_attribute("rx", "7").map(shade => (shade.span(), shade.get("fill"))) == shading
+
+    // Follow each line from the middle of a change down to its badge.
+    badges = lane.with_attribute("rx", "8")
+    texts = lane.with_attribute("font-size", "11")
+    pointers =
+      lane.shapes.filter(shape => shape.tag == "path" and shape.get("stroke-width") == "1.5")
+    expect pointers.size == badges.size == texts.size
+    expect labels.sorted()
+      == pointers
+        .map(pointer => {
+          ((from, _), (to, _)) = pointer.ends()
+          badge = badges.first_where(badge => badge.span().0 < to < badge.span().1)
+            else panic("it ends at a badge")
+          text = texts.first_where(text => text.int("x") == to) else panic("a badge has its text")
+          (from, text.text, badge.get("fill"))
+        })
+        .sorted()
+
+    edges = [0] + badges.flat_map(badge => [badge.span().0, badge.span().1]) + [picture.width]
+    expect edges.is_sorted()
+  }
+}
+
+test "the tightest changes are shaded and labeled where they happen" (seed: u32) {
+  tightest = each(1, 99)
+  expect_callouts(Picture.of(paced(seed), tightest), tightest)
+}
