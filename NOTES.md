@@ -36,6 +36,8 @@
   names one that no role crossing the stage could mend, if there is one.
 - A callout is red with under 1:00 to spare. Stepping out and back in by the same door, as the same
   role, is never called out.
+- If a lane has more callouts than room for their badges, the tightest get one. The rest are still
+  shaded, and listed under the chart.
 - Names ignore case. Only the title and a scene's name may have a comma.
 - A role that never comes on stage, or never exits, is a mistake in the play.
 - Problems are also listed on standard error, unless the sheet is being printed.

@@ -35,11 +35,12 @@ fn Callout.middle(self, lane: Lane) -> Int {
   (lane.grid.x(@tight.change.from.exit.time) + lane.grid.x(@tight.change.to.entrance.time)) / 2
 }
 
-// Hangs a badge under each of a lane's callouts, with a line back to its change.
+// Hangs a badge under each of a lane's callouts, with a line back to its change. They're given
+// tightest first, so if the lane runs out of room, it's the loosest that go without.
 pub fn badges(lane: Lane, callouts: [Callout]) -> List<Html> {
-  in_order = callouts.sorted_by(callout => callout.middle(lane))
-  lefts =
-    spread(in_order.map(callout => (callout.middle(lane), callout.width())), lane.grid.width() - 4)
+  limit = lane.grid.width() - 4
+  in_order = that_fit(callouts, limit).sorted_by(callout => callout.middle(lane))
+  lefts = spread(in_order.map(callout => (callout.middle(lane), callout.width())), limit)
   var lines = List<Html>(), labels = List<Html>()
   top = lane.segment_bottom() + 6
   for at, callout in in_order {
@@ -49,6 +50,16 @@ pub fn badges(lane: Lane, callouts: [Callout]) -> List<Html> {
   }
 
   lines + labels
+}
+
+fn that_fit(callouts: [Callout], limit: Int) -> [Callout] {
+  var used = 0
+  for at, callout in callouts {
+    if used + callout.width() > limit { return callouts[..at] }
+    used += callout.width() + 4
+  }
+
+  callouts
 }
 
 // Takes the middle and width of each badge, from left to right, and returns left edges at which

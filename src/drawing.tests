@@ -222,3 +222,28 @@ test "the tightest changes are shaded and labeled where they happen" (seed: u32)
   tightest = each(1, 99)
   expect_callouts(Picture.of(paced(seed), tightest), tightest)
 }
+
+test "a lane with more callouts than it has room for labels the tightest" {
+  // One performer has 19 changes, each with a second more to spare than the last.
+  stints = List.filled_by(20, role => {
+    on = 2 * role + role * (role - 1) / 2
+    Stint { role, on, off: on + 1, in_door: 0, out_door: 0 }
+  })
+
+  sketch = Sketch {
+    ..Sketch.new(0),
+    costume_of: List.filled(20, 0),
+    willing: [List.filled(20, true)],
+    stints,
+    fixes: [],
+    scene_ends: [240],
+  }
+
+  picture = Picture.of(sketch, 19)
+  lane = picture.lanes[0]
+  expect lane.with_attribute("rx", "7").size == 19
+  expect lane.with_attribute("rx", "8")
+    .all(badge => badge.span().0 >= 0 and badge.span().1 <= picture.width)
+  expect lane.with_attribute("font-size", "11").map(text => text.text)
+    == List.filled_by(13, at => "#{at + 1} · {clock(at + 1)} spare")
+}
