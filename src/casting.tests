@@ -80,6 +80,10 @@ test "a fixed role can't take away the bridge that an earlier one needs" {
   people = "performer Ann: any\nperformer Bob: any\nfix Guard: Ann\nfix Page: Bob"
   plan = cast(staged("{crossing}\n{people}"))
   expect plan.conflicts.map(conflict => conflict.reason) == [:no_bridge]
+  expect wording.problems(plan)[0].reasons == [
+    "No way was found to keep it and get other fixed roles across the stage in time.",
+    "Ann plays it instead.",
+  ]
 }
 
 test "a conflict is blamed on the assignment that won, and not on one listed below it" {

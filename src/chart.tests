@@ -49,6 +49,28 @@ test "each appearance is drawn once, as cast or uncast" (seed: u32) {
     == plan.play.appearances.count(appearance => plan.casting[appearance.role] is not none)
 }
 
+test "the chart spells out every problem and callout, and marks just the fixed roles" (seed: u32) {
+  sketch = Sketch.new(seed).with_crossing()
+  plan = casting.cast(script.read(sketch.text()))
+  rows = draw(plan, 3).split_text("</text>").map(piece => copy piece.cut_last('>').1 else "")
+  words = " {rows.join(" ")} ".replace("&#39;", "'")
+  for problem in wording.problems(plan) {
+    expect words.contains(" {problem.headline} {problem.reasons.join(" ")} ")
+  }
+
+  for at, tight in plan.tightest(3) {
+    badge = "#{at + 1} · {clock(tight.change.spare())} spare"
+    expect words.contains(" {badge} {wording.whose_change(plan.play, tight)} ")
+  }
+
+  for role, chosen in plan.casting {
+    expect words.contains(" r{role} (fixed)")
+      == (chosen is some(performer) and sketch.fixes.has((role, performer)))
+  }
+
+  expect words.contains("Every role is cast") == wording.problems(plan).is_empty()
+}
+
 test "a damaged play is refused or drawn, and never crashes" (position: u16, new_byte: u8?) {
   var bytes = copy "title: Noel\n{stage}\n{pair}\nperformer Cy: any except Ox\nfix Ox: Bob".bytes
   at = Int(position) % bytes.size
