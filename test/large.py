@@ -4,76 +4,136 @@ import os
 import random
 import re
 import subprocess
+from bisect import bisect_right
 from xml.etree import ElementTree
 
 SVG = "{http://www.w3.org/2000/svg}"
 WALKS = {"AB": 90, "AC": 120, "BC": 150}
 TIP = re.compile(r"r(\d+): on at (\d+):(\d+) by (.), off at (\d+):(\d+) by (.)")
+CONFLICT = re.compile(r"Conflict: p(\d+) can't be fixed as r(\d+)")
+SCENE = 170  # This is shorter than many appearances, so roles stay on across scenes.
+INTERVAL = 60  # This is shorter than many changes.
 
 
 def clock(seconds):
     return f"{seconds // 60}:{seconds % 60:02}"
 
 
-def check(roles, performers, minutes):
-    rng = random.Random(roles)
-    on = [rng.randint(10, 90) for _ in range(roles)]
-    off = [rng.randint(5, 40) for _ in range(roles)]
-    willing = [rng.sample(range(roles), roles // 2) for _ in range(performers)]
-    lines = ["doors: A, B, C", f"scene All: {minutes}:00"]
-    lines += [f"walk {a}, {b}: {clock(time)}" for (a, b), time in WALKS.items()]
-    for at, offers in enumerate(willing):
-        lines.append(f"performer p{at}: " + ", ".join(f"r{role}" for role in offers))
+class Play:
+    """A random play with an interval halfway through."""
 
-    appearances = []
-    for role in range(roles):
-        lines.append(f"costume c{role}: on {clock(on[role])}, off {clock(off[role])}")
-        lines.append(f"roles in c{role}: r{role}")
-        for slot in rng.sample(range(0, minutes * 60, 300), rng.randint(1, 3)):
-            start = slot + rng.randint(0, 100)
-            end = start + rng.randint(20, 180)
-            way_in, way_out = rng.choice("ABC"), rng.choice("ABC")
-            lines.append(f"{clock(start)} enter {way_in}: r{role}")
-            lines.append(f"{clock(end)} exit {way_out}: r{role}")
-            appearances.append((start, end, role, way_in, way_out))
+    def __init__(self, roles, performers, minutes, fixes):
+        rng = random.Random(roles)
+        self.on = [rng.randint(10, 90) for _ in range(roles)]
+        self.off = [rng.randint(5, 40) for _ in range(roles)]
+        self.willing = [set(rng.sample(range(roles), roles // 2)) for _ in range(performers)]
+        half = minutes * 30
+        self.duration = 2 * half + INTERVAL
+        self.scene_starts = [*range(0, half, SCENE), half, *range(half + INTERVAL, self.duration, SCENE)]
+        self.parts = [[] for _ in range(roles)]
+        for role in range(roles):
+            for slot in rng.sample(range(0, minutes * 60, 300), rng.randint(1, 3)):
+                start = slot + rng.randint(0, 100) + (INTERVAL if slot >= half else 0)
+                end = start + rng.randint(20, 180)
+                self.parts[role].append((start, end, role, rng.choice("ABC"), rng.choice("ABC")))
 
-    run = subprocess.run(
-        [os.environ["PROGRAM"], "-"], input="\n".join(lines).encode(), capture_output=True, timeout=50
-    )
-    lanes, uncast = read_lanes(run.stdout)
-    assert run.returncode == (1 if uncast else 0), run.stderr
-    assert sorted(sum(lanes.values(), uncast)) == sorted(appearances)
+        drawn = [(rng.randrange(roles), rng.randrange(performers)) for _ in range(fixes)]
+        self.fixes = list(dict.fromkeys(drawn))
+
+    def text(self):
+        lines = ["doors: A, B, C"]
+        lines += [f"walk {a}, {b}: {clock(time)}" for (a, b), time in WALKS.items()]
+        for at, offers in enumerate(self.willing):
+            lines.append(f"performer p{at}: " + ", ".join(f"r{role}" for role in offers))
+
+        lines += [f"fix r{role}: p{performer}" for role, performer in self.fixes]
+        starts = self.scene_starts
+        scenes = [
+            [f"scene s{at}: {clock(end - starts[at])}"] for at, end in enumerate(starts[1:] + [self.duration])
+        ]
+        for role, part in enumerate(self.parts):
+            lines.append(f"costume c{role}: on {clock(self.on[role])}, off {clock(self.off[role])}")
+            lines.append(f"roles in c{role}: r{role}")
+            for start, end, _, way_in, way_out in part:
+                for time, cue in (start, f"enter {way_in}"), (end, f"exit {way_out}"):
+                    at = bisect_right(starts, time) - 1
+                    scenes[at].append(f"{clock(time - starts[at])} {cue}: r{role}")
+
+        return "\n".join(lines + sum(scenes, []))
+
+    def is_playable(self, track):
+        track = sorted(track)
+        for (_, end, before, _, way_out), (start, _, after, way_in, _) in zip(track, track[1:]):
+            walk = 0 if way_out == way_in else WALKS["".join(sorted(way_out + way_in))]
+            dress = 0 if before == after else self.off[before] + self.on[after]
+            if end + walk + dress > start:
+                return False
+
+        return True
+
+    def fits(self, role, performer, track):
+        return role in self.willing[performer] and self.is_playable(track + self.parts[role])
+
+
+def check(roles, performers, minutes, fixes):
+    play = Play(roles, performers, minutes, fixes)
+    run = subprocess.run([os.environ["PROGRAM"], "-"], input=play.text().encode(), capture_output=True, timeout=50)
+    lanes, uncast = read_lanes(run.stdout, play.duration)
+    conflicts = [(int(role), int(performer)) for performer, role in CONFLICT.findall(run.stderr.decode())]
+    assert run.returncode == (1 if uncast or conflicts else 0), run.stderr
+    assert sorted(sum(lanes.values(), uncast)) == sorted(sum(play.parts, []))
+    assert len(lanes) == performers
 
     lane_of = {appearance[2]: None for appearance in uncast}
     for performer, track in lanes.items():
+        assert play.is_playable(track)
         for appearance in track:
             assert lane_of.setdefault(appearance[2], performer) == performer
-            assert appearance[2] in willing[performer]
+            assert appearance[2] in play.willing[performer]
 
-        track.sort()
-        for (_, end, before, _, way_out), (start, _, after, way_in, _) in zip(track, track[1:]):
-            walk = 0 if way_out == way_in else WALKS["".join(sorted(way_out + way_in))]
-            dress = 0 if before == after else off[before] + on[after]
-            assert end + walk + dress <= start
+    for role in {appearance[2] for appearance in uncast}:
+        assert not any(play.fits(role, performer, track) for performer, track in lanes.items())
 
-    assert len(lanes) == performers
+    assert conflicts == [(role, performer) for role, performer in play.fixes if lane_of[role] != performer]
+    assert fixes == 0 or 0 < len(conflicts) < len(play.fixes)
+
+    # No assignment is dropped that could simply have joined the ones kept above it.
+    fixed, tracks = set(), [[] for _ in range(performers)]
+    for role, performer in play.fixes:
+        if lane_of[role] == performer:
+            fixed.add(role)
+            tracks[performer] += play.parts[role]
+        elif role not in fixed and play.fits(role, performer, tracks[performer]):
+            assert not all(play.is_playable(track) for at, track in enumerate(tracks) if at != performer)
 
 
-def read_lanes(svg):
+def read_lanes(svg, duration):
     """Returns the segments that follow each performer's name, and the uncast ones."""
-    lanes, uncast, performer = {}, [], None
-    for element in ElementTree.fromstring(svg):
-        if element.get("font-size") == "15" and re.fullmatch(r"p\d+", element.text):
-            performer = int(element.text[1:])
+    root = ElementTree.fromstring(svg)
+    scenes = [rect for rect in root.findall(SVG + "rect") if rect.findtext(SVG + "title")]
+    left, right = span(scenes[0])[0], span(scenes[-1])[1]
+    lanes, uncast, performer, heading_y = {}, [], None, None
+    for element in root:
+        if element.get("font-size") == "15":
+            heading_y = int(element.get("y"))
+            performer = int(element.text[1:]) if re.fullmatch(r"p\d+", element.text) else None
         elif element.get("class") in ("role", "uncast"):
             role, m1, s1, way_in, m2, s2, way_out = TIP.match(element.findtext(SVG + "title")).groups()
             appearance = (int(m1) * 60 + int(s1), int(m2) * 60 + int(s2), int(role), way_in, way_out)
-            track = uncast if element.get("class") == "uncast" else lanes.setdefault(performer, [])
+            box = element.find(SVG + "rect")
+            assert span(box) == tuple(left + time * (right - left) // duration for time in appearance[:2])
+            assert 0 < heading_y - int(box.get("y")) < int(box.get("height"))
+            assert (performer is None) == (element.get("class") == "uncast")
+            track = uncast if performer is None else lanes.setdefault(performer, [])
             track.append(appearance)
 
     return lanes, uncast
 
 
-check(roles=24, performers=9, minutes=40)
-check(roles=300, performers=9, minutes=60)
-check(roles=2000, performers=100, minutes=300)
+def span(rect):
+    return int(rect.get("x")), int(rect.get("x")) + int(rect.get("width"))
+
+
+for share_fixed in 0, 0.5:
+    for roles, performers, minutes in (24, 9, 40), (300, 9, 60), (2000, 100, 300):
+        check(roles, performers, minutes, fixes=int(roles * share_fixed))
