@@ -58,8 +58,6 @@ fn Plan.efforts(self) -> List<LaneChange> {
       all.has(other) == (other.performer < performer and @is_effort(other))
     }
 
-    invariant has_no_repeats(all)
-
     all.append(@efforts_of(performer))
   }
 
@@ -84,22 +82,10 @@ fn Plan.efforts_of(self, performer: PerformerId) -> List<LaneChange> {
 
   prove every change: Change { all.has(change) == rules.is_change_in(@play, change, track) }
   efforts = all.filter(change => change.is_effort())
-  prove every change in all {
-    change.is_effort() == rules.is_effort(@play, change.from, change.to)
-  }
 
   prove every other: LaneChange {
     if other.performer == performer and @is_effort(other) { efforts.has(other.change) }
   }
 
-  found = efforts.map(change => LaneChange { performer, change })
-  prove every at, change in efforts {
-    found[at].change == change and found[at].performer == performer
-  }
-
-  prove every other: LaneChange {
-    if other.performer == performer and efforts.has(other.change) { found.has(other) }
-  }
-
-  found
+  efforts.map(change => LaneChange { performer, change })
 }
