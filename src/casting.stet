@@ -10,7 +10,12 @@ import ./search { Search }
 const search_effort = 800_000_000
 const trade_effort = 100_000_000
 
-pub fn cast(play: Play) -> Plan { cast_within(play, step_limit(play), step_limit(play)) }
+pub fn cast(play: Play) -> Plan {
+  // The rules are checked against the play as it was given.
+  claim identical(result.play, play)
+
+  cast_within(play, step_limit(play), step_limit(play))
+}
 
 fn step_limit(play: Play) -> Size {
   size = 1 + play.roles.size * play.performers.size + 4 * play.appearances.size

@@ -79,6 +79,9 @@ pub fn Plan.new(
   least_uncast: Size,
   take undecided: List<Fix> = [],
 ) -> Plan {
+  claim identical(result.play, old play) and result.casting == old casting
+  claim result.undecided == old undecided
+
   if not is_valid(play, casting) { panic("the proposed casting breaks a rule") }
   var uncast = List<Uncast>()
   for role, performer in casting {
