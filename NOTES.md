@@ -38,6 +38,9 @@
   role, is never called out.
 - If a lane has more callouts than room for their badges, the tightest get one. The rest are still
   shaded, and listed under the chart.
+- Of two changes that are equally tight, the one that starts earlier is called out first.
+- A scene's cues may be listed in any order, but a role that steps out and back in at the same moment
+  needs its exit listed first.
 - Names ignore case. Only the title and a scene's name may have a comma.
 - A role that never comes on stage, or never exits, is a mistake in the play.
 - Problems are also listed on standard error, unless the sheet is being printed.
