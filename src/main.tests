@@ -79,3 +79,12 @@ test "bad input exits with 2, and output that can't be saved with 3" with scenar
     expect run_command("play -o gone/sheet") == refused(3, "gone/sheet: no such file or folder")
   })
 }
+
+test "a play that comes from standard input isn't saved over" with scenarios {
+  with_cast(pair, () => {
+    play = "{stage}\n{trio}\n{pair}"
+    expect run_command("- -o play", input: play)
+      == refused(2, "the output would overwrite the play")
+    expect read_file("play") == play
+  })
+}
