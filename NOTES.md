@@ -44,4 +44,5 @@
 - Names ignore case. Only the title and a scene's name may have a comma.
 - A role that never comes on stage, or never exits, is a mistake in the play.
 - Problems are also listed on standard error, unless the sheet is being printed.
-- The output is never saved over the play.
+- The output is never saved over a file that holds just what was read as the play, even if that
+  came from standard input. So an exact copy of the play is refused too.

@@ -21,14 +21,18 @@ Options is cli.Cli { play as "PLAY", out as "-o --out FILE" }
 type Failure = bad_input(Text) | write_failed(Text)
 
 fn read_play(options: Options) -> Text {
-  if options.play.path() is some(input) and options.out is some(out) {
-    if io.is_same_file(input, out.path()) {
-      fail Failure.bad_input("the output would overwrite the play")
-    }
+  bytes = io.reader_or_stdin(options.play.path()).read_all()
+  if options.out is some(out) and holds_play(out.path(), bytes) {
+    fail Failure.bad_input("the output would overwrite the play")
   }
 
-  bytes = io.reader_or_stdin(options.play.path()).read_all()
   bytes.into_text() else fail Failure.bad_input("{options.play.text()} isn't UTF-8 text")
+}
+
+// This goes by what's in the file, since a play that comes through a pipe has no name to compare.
+fn holds_play(path: Path, play: [u8]) -> Bool {
+  stat = io.stat(path) else return false
+  stat.kind is :file and stat.size == play.size and io.read(path) == play
 }
 
 // Returns whether the casting has no problems.
