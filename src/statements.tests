@@ -30,6 +30,11 @@ test "comments, blank lines and a byte-order mark are skipped, but counted" {
   expect read("# notes\n\nwat") fails Mistake { line: 3, .. }
 }
 
+test "a comment ends at a soft line break" {
+  expect read("# Ann asked for this\u{2028}fix Mary: Ann")
+    == [Line { number: 2, statement: :fix("Mary", "Ann") }]
+}
+
 test "a malformed line is shown its proper form" {
   line = each(
     "title:",
