@@ -1,3 +1,4 @@
+import random
 import ./model { Sketch }
 
 const small = """
@@ -96,4 +97,30 @@ test "a generated play is read just as it was written" (seed: u32) {
 
   // A fixed assignment that's repeated counts where it's first listed.
   expect play.fixes.map(fix => (fix.role, fix.performer)) == Set.of(sketch.fixes).keys()
+}
+
+// These are all that Unicode says must end a line.
+const line_breaks: List<Text> = [
+  "\n",
+  "\r\n",
+  "\r",
+  "\u{b}",
+  "\u{c}",
+  "\u{85}",
+  "\u{2028}",
+  "\u{2029}",
+]
+
+test "comments and the kind of line break change nothing, and each line is counted" (seed: u32) {
+  plain = "title: Noel\n{Sketch.new(seed).with_crossing().text()}"
+  var rng = random.new(seed), lines = List<Text>(), text = ""
+  for line in plain.lines() {
+    if rng.chance(0.3) { lines.push("# a note") }
+    lines.push(line)
+  }
+
+  for line in lines { text.add("{line}{line_breaks[rng.below(line_breaks.size)]}") }
+  expect read(text) == read(plain)
+  line = statements.read("{text}title: End").last()?.number
+  expect line == lines.size + 1
 }
