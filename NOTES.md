@@ -41,6 +41,7 @@
 - Of two changes that are equally tight, the one that starts earlier is called out first.
 - A scene's cues may be listed in any order, but a role that steps out and back in at the same moment
   needs its exit listed first.
+- Any kind of line break ends a line, even a word processor's soft one.
 - Names ignore case. Only the title and a scene's name may have a comma.
 - A role that never comes on stage, or never exits, is a mistake in the play.
 - Problems are also listed on standard error, unless the sheet is being printed.

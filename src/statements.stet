@@ -25,7 +25,7 @@ pub data Line { number: Size, statement: Statement }
 
 pub fn read(text: Str) -> List<Line> {
   var lines = List<Line>()
-  for index, raw in text.trim_prefix("\u{feff}").lines() {
+  for index, raw in with_plain_breaks(text).lines() {
     number = index + 1
     line = unicode.words(raw).join(" ")
     if line.is_empty() or line.starts_with("#") { continue }
@@ -34,6 +34,16 @@ pub fn read(text: Str) -> List<Line> {
   }
 
   lines
+}
+
+// Text from a word processor may have other line breaks than LF, which look just the same.
+fn with_plain_breaks(text: Str) -> Text {
+  var plain = text.replace("\r\n", "\n")
+  for other in ["\r", "\u{b}", "\u{c}", "\u{85}", "\u{2028}", "\u{2029}"] {
+    plain = plain.replace(other, "\n")
+  }
+
+  plain
 }
 
 type Malformed { message: Text }
