@@ -36,6 +36,14 @@ test "a walk-on at the very end keeps its whole name" {
   expect chart_of("{walk_on}\nperformer Ann: any").count(">Latecomer</text>") == 2
 }
 
+test "doors and performers whose names begin alike can be told apart" {
+  people = pair.replace("Ann", "Sunday school child 1").replace("Bob", "Sunday school child 2")
+  text = "{stage}\n{people}".replace("Left", "Downstage Left").replace("Right", "Downstage Right")
+  svg = draw(casting.cast(script.read(text)), 5)
+  expect svg.count(">Downstage Left</text>") == 2 and svg.count(">Downstage Right</text>") == 2
+  expect svg.contains(">Sunday school child 1<") and svg.contains(">Sunday school child 2<")
+}
+
 test "names are escaped" {
   svg = chart_of("title: <Tom> & Co\n{pair.replace("Ox", "</title><b>")}")
   expect svg.contains("&lt;Tom&gt; &amp; Co") and not svg.contains("<b>")
