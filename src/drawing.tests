@@ -1,7 +1,9 @@
 // Checks where things are drawn, on generated plays. It reads the SVG as a person would: the scenes
 // give the time axis, a shape belongs to the lane that it lies in, and the rails are the doors.
+import random
 import ./casting
 import ./chart
+import ./lettering { Style }
 import ./model { Sketch, Stint, Switch, clock }
 import ./script
 
@@ -77,8 +79,11 @@ data Picture {
   lanes: List<Lane>,
 }
 
-fn Picture.of(take sketch: Sketch, tightest: Size) -> Picture {
-  plan = casting.cast(script.read(sketch.text()))
+// `renamed` has pairs of a name in the sketch and the name to use for it.
+fn Picture.of(take sketch: Sketch, tightest: Size, renamed: [(Text, Text)] = []) -> Picture {
+  var text = sketch.text()
+  for (name, longer) in renamed { text = text.replace(name, longer) }
+  plan = casting.cast(script.read(text))
   shapes = shapes_in(chart.draw(plan, tightest))
   scenes = shapes.filter(shape => shape.tag == "rect" and shape.text.starts_with("s"))
   dividers = shapes.filter(shape => shape.get("stroke") == "#d9d0bf").map(line => line.y())
@@ -142,6 +147,31 @@ test "each scene, and each appearance in its own lane, is drawn at its times and
         ]
         dots
       })
+  }
+}
+
+// Gives each of p0, p1, ... or d0, d1, ... a name of any length, which only its end tells apart.
+fn longer_names(letter: Str, count: Size, edit rng: random.Rng) -> List<(Text, Text)> {
+  List.filled_by(count, at => ("{letter}{at}", "{"Wide ".repeat(rng.below(8))}{letter}{at}"))
+}
+
+test "a lane names its performer and its doors in full, clear of each other" (seed: u32) {
+  sketch = paced(seed)
+  var rng = random.new(seed)
+  performers = longer_names("p", sketch.willing.size, edit rng)
+  doors = longer_names("d", 3, edit rng)
+  picture = Picture.of(sketch, 5, performers + doors)
+  expect picture.x(sketch.duration()) < picture.width
+  for at, lane in picture.lanes {
+    [heading] = lane.with_attribute("font-size", "15") else panic("a lane has one heading")
+    expect heading.text == (performers.get(at)?.1 else "Uncast")
+    labels = lane.with_attribute("text-anchor", "end")
+    expect labels.map(label => label.text) == doors.map(door => door.1)
+    for label in labels {
+      heading_end = heading.int("x") + Style.heading.width(heading.text)
+      expect heading_end < label.int("x") - Style.faint.width(label.text)
+      expect label.int("x") < picture.x(0)
+    }
   }
 }
 
