@@ -34,6 +34,7 @@
   report says that the search was cut short.
 - A conflict is only blamed on fixed assignments that are listed above it. Of several clashes, it
   names one that no role crossing the stage could mend, if there is one.
+- Performers and doors are always named in full on the chart, which widens to fit them.
 - A callout is red with under 1:00 to spare. Stepping out and back in by the same door, as the same
   role, is never called out.
 - If a lane has more callouts than room for their badges, the tightest get one. The rest are still

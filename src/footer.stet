@@ -3,7 +3,7 @@ import colors
 import markup
 import ./callouts { Callout }
 import ./curves { Point }
-import ./lanes { Grid, margin, time_left }
+import ./lanes { Grid, margin }
 import ./lettering { Style }
 import ./plan { Plan }
 import ./play { Play, clock }
@@ -39,7 +39,7 @@ pub fn draw(plan: Plan, grid: Grid, called_out: [Callout], top: Int) -> (List<Ht
   }
 
   list_problems(edit right, plan)
-  (key(top + 24) + left.parts + right.parts, max(left.bottom, right.bottom))
+  (key(grid.time_left, top + 24) + left.parts + right.parts, max(left.bottom, right.bottom))
 }
 
 fn list_callouts(edit column: Column, play: Play, called_out: [Callout]) {
@@ -68,8 +68,8 @@ fn list_problems(edit column: Column, plan: Plan) {
   }
 }
 
-fn key(y: Int) -> List<Html> {
-  var parts = List<Html>(), x = time_left
+fn key(left: Int, y: Int) -> List<Html> {
+  var parts = List<Html>(), x = left
   for leg in Leg.all {
     parts.push(leg.sample(x, y))
     parts.push(Style.body.draw(leg.meaning, x + 44, y + 4))

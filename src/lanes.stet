@@ -9,28 +9,44 @@ import ./play { Appearance, Cue, PerformerId, Play, Seconds, clock }
 import ./wording
 
 pub const margin = 32
-pub const time_left = 250
 
 // Above a lane's segments there's room for labels that don't fit inside, and below for callouts.
 const headroom = 18
 const footroom = 24
 
 // The sizes that all lanes share, in pixels.
-pub data Grid { duration: Seconds, time_width: Int, doors: Size, segment_height: Int }
+pub data Grid {
+  name_width: Int,
+  time_left: Int,
+  time_width: Int,
+  duration: Seconds,
+  doors: Size,
+  segment_height: Int,
+}
 
 pub fn Grid.new(play: Play) -> Grid {
   duration = (play.scenes.last() else panic("a play has a scene")).end
+
+  // Performers and doors are named in full, since two names may differ only at the end.
+  name_width = column_width(:heading, play.performers.map(performer => performer.name), 156)
+  door_width = column_width(:faint, play.doors.map(door => door.name), 50)
   Grid {
-    duration,
+    name_width,
+    time_left: margin + name_width + 4 + door_width + 8,
     time_width: (duration * 33 / 60).clamp(1100, 4400),
+    duration,
     doors: play.doors.size,
     segment_height: max(42, 14 * play.doors.size),
   }
 }
 
-pub fn Grid.x(self, time: Int) -> Int { time_left + time * @time_width / @duration }
+fn column_width(style: Style, names: [Text], at_least: Int) -> Int {
+  max(at_least, names.map(name => style.width(name)).max() else 0)
+}
 
-pub fn Grid.width(self) -> Int { time_left + @time_width + margin }
+pub fn Grid.x(self, time: Int) -> Int { @time_left + time * @time_width / @duration }
+
+pub fn Grid.width(self) -> Int { @time_left + @time_width + margin }
 
 pub fn Grid.lane_height(self) -> Int { headroom + @segment_height + footroom }
 
@@ -46,18 +62,18 @@ pub fn Lane.rail(self, door: Size) -> Int {
 
 // Draws the line above the lane, its rails, and the name and caption at its left.
 pub fn Lane.frame(self, play: Play, name: Str, caption: Str) -> List<Html> {
+  left = @grid.time_left
   right = @grid.x(@grid.duration)
-  room = 156
   var parts: List<Html> = ["<path d='M{margin} {@top}H{right}' stroke='#d9d0bf'/>\n"]
-  parts.push(Style.heading.draw(Style.heading.shorten(name, room), margin, @top + 27))
-  for at, row in Style.faint.fit(caption, room, 3) {
+  parts.push(Style.heading.draw(name, margin, @top + 27))
+  for at, row in Style.faint.fit(caption, @grid.name_width, 3) {
     parts.push(Style.faint.draw(row, margin, @top + 43 + 13 * at))
   }
 
   for door, place in play.doors {
     y = @rail(door)
-    parts.push("<path d='M{time_left} {y}H{right}' stroke='#e6dfd0' stroke-dasharray='2 3'/>\n")
-    parts.push(Style.faint.draw(Style.faint.shorten(place.name, 50), time_left - 8, y + 3, :end))
+    parts.push("<path d='M{left} {y}H{right}' stroke='#e6dfd0' stroke-dasharray='2 3'/>\n")
+    parts.push(Style.faint.draw(place.name, left - 8, y + 3, :end))
   }
 
   parts
