@@ -88,3 +88,11 @@ test "a play that comes from standard input isn't saved over" with scenarios {
     expect read_file("play") == play
   })
 }
+
+test "an output in a folder that's shut isn't a mistake in the input" with scenarios {
+  with_cast(pair, () => {
+    write_file("shut/chart", "old")
+    scenarios.main_host().edit_disk(disk => { disk.denied = ["shut", "shut/chart"] })
+    expect run_command("play -o shut/chart") == refused(3, "shut/chart: access is denied")
+  })
+}
