@@ -96,3 +96,19 @@ test "an output in a folder that's shut isn't a mistake in the input" with scena
     expect run_command("play -o shut/chart") == refused(3, "shut/chart: access is denied")
   })
 }
+
+test "whatever keeps the output from being saved, the exit code is 3" with scenarios {
+  with_cast(pair, () => {
+    write_file("folder/chart", "old")
+    write_file("shut", "old")
+    scenarios.main_host().edit_disk(disk => {
+      disk.denied = ["shut"]
+      disk.free_bytes = 0
+    })
+
+    out = each("gone/chart", "play/chart", "folder", "shut", "no-room", "long".repeat(99))
+    result = run_command("{each("play", "-")} -o {out}", input: "{stage}\n{trio}\n{pair}")
+    expect result.exit_code == 3
+    expect result.stderr.starts_with("doubling: {out}: ")
+  })
+}
