@@ -21,9 +21,18 @@ Options is cli.Cli { play as "PLAY", out as "-o --out FILE" }
 type Failure = bad_input(Text) | write_failed(Text)
 
 fn read_play(options: Options) -> Text {
-  bytes = io.reader_or_stdin(options.play.path()).read_all()
-  if options.out is some(out) and holds_play(out.path(), bytes) {
-    fail Failure.bad_input("the output would overwrite the play")
+  bytes = io.reader_or_stdin(options.play.path()).read_all() catch e {
+    fail Failure.bad_input("{e.unquoted()}")
+  }
+
+  if options.out is some(out) {
+    would_overwrite = holds_play(out.path(), bytes) catch e {
+      fail Failure.write_failed("{e.unquoted()}")
+    }
+
+    if would_overwrite {
+      fail Failure.bad_input("the output would overwrite the play")
+    }
   }
 
   bytes.into_text() else fail Failure.bad_input("{options.play.text()} isn't UTF-8 text")
@@ -37,7 +46,7 @@ fn holds_play(path: Path, play: [u8]) -> Bool {
 
 // Returns whether the casting has no problems.
 fn run(options: Options) -> Bool {
-  text = read_play(options) catch io.Error(e) { fail Failure.bad_input("{e.unquoted()}") }
+  text = read_play(options)
   play = script.read(text) catch e {
     fail Failure.bad_input("{options.play.text()}:{e.line}: {e.message}")
   }
