@@ -7,6 +7,16 @@
   goes to anyone else who is willing and free, and the report says who.
 - **Can people change costume while they walk?** We say no, which is the safer reading: the times
   add up.
+- **Should an uncast role list everything that stands in its way?** We give each willing performer's
+  earliest clash. So the report may say that a change is 0:30 short, when the role is also on stage
+  with another of theirs, and finding 0:30 won't help.
+- **Should the director be able to ask for a longer search?** We stop after a second or two, and say
+  so if a better casting may have been missed. That's rare with 24 roles, but with 60 it left up to
+  nine roles uncast in about one of ten plays that could be cast in full. A change may also be
+  tighter than it had to be, and nothing says so.
+- **Must a printed chart name every role in full?** We shorten a role's or a scene's name where it
+  doesn't fit, and a lane lists only three rows of roles. So a run of brief walk-ons may all read
+  "Wi…". The tooltips and the sheet have the full names.
 
 ## Rules that must always hold
 1. Nobody plays two roles that are on stage together.
@@ -43,7 +53,8 @@
 - A scene's cues may be listed in any order, but a role that steps out and back in at the same moment
   needs its exit listed first.
 - Any kind of line break ends a line, even a word processor's soft one.
-- Names ignore case. Only the title and a scene's name may have a comma.
+- Names ignore case. Only the title and a scene's name may have a comma, and only they are sure to
+  be accepted with a colon.
 - A role that never comes on stage, or never exits, is a mistake in the play.
 - Problems are also listed on standard error, unless the sheet is being printed.
 - The output is never saved over a file that holds just what was read as the play, even if that
