@@ -1,19 +1,9 @@
 # Notes
 
 ## Open questions about the spec
-- **Does fixing a role overrule a performer who didn't offer to play it?** We say no: the assignment
-  is reported as conflicting, so that the director asks them first.
-- **Which of two conflicting fixed assignments wins?** The one that's listed first. The other role
-  goes to anyone else who is willing and free, and the report says who.
-- **Can people change costume while they walk?** We say no, which is the safer reading: the times
-  add up.
 - **Should an uncast role list everything that stands in its way?** We give each willing performer's
   earliest clash. So the report may say that a change is 0:30 short, when the role is also on stage
   with another of theirs, and finding 0:30 won't help.
-- **Should the director be able to ask for a longer search?** We stop after a second or two, and say
-  so if a better casting may have been missed. That's rare with 24 roles, but with 60 it left up to
-  nine roles uncast in about one of ten plays that could be cast in full. A change may also be
-  tighter than it had to be, and nothing says so.
 - **Must a printed chart name every role in full?** We shorten a role's or a scene's name where it
   doesn't fit, and a lane lists only three rows of roles. So a run of brief walk-ons may all read
   "Wi…". The tooltips and the sheet have the full names.
@@ -28,6 +18,11 @@
    performer could fit it in.
 
 ## Other rules
+- Fixing a role doesn't overrule a performer who didn't offer to play it. The assignment is reported
+  as conflicting.
+- Of two conflicting fixed assignments, the one that's listed first wins. The other role goes to
+  anyone else who is willing and free, and the report says who.
+- Nobody changes costume while they walk: the times add up.
 - A change that has exactly the time it needs is allowed. It shows as 0:00 to spare.
 - Everyone is dressed and at the right door before their first entrance.
 - A costume is a kind of outfit, and not one garment: two people may wear it at once, and going
