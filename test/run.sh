@@ -13,6 +13,7 @@ run() {
 
 run play.txt --sheet > sheet.txt
 grep -q '23 of 24 roles cast among 9 performers' sheet.txt
+grep -q "Sam: Guard and Balthazar are on stage together in Herod's Court." sheet.txt
 
 run play.txt -o chart.svg
 diff - errors <<END
