@@ -54,6 +54,21 @@ pub type Plan {
   // The reasons that are given for an uncast role are true.
   claim every uncast in @uncast { explains(@play, @casting, uncast.role, uncast.obstacles) }
 
+  // The director is never sent after time that won't get a role cast.
+  claim every uncast in @uncast {
+    every obstacle in uncast.obstacles {
+      track = rules.track_with(@play, @casting, obstacle.performer, uncast.role)
+      theirs = uncast.obstacles.filter(other => other.performer == obstacle.performer)
+      if obstacle.clash.gap() >= 0 {
+        not rules.has_overlap(track) and every at in 1..track.size {
+          rules.has_time(@play, track[at - 1], track[at]) or any other in theirs {
+            rules.is_change(@play, other.clash, track[at - 1], track[at])
+          }
+        }
+      }
+    }
+  }
+
 // Just the willing performers are listed, each with a change that they'd have no time for if they
 // took the role.
 spec fn explains(play: Play, casting: [PerformerId?], role: RoleId, obstacles: [Obstacle]) -> Bool {

@@ -107,6 +107,13 @@ pub spec fn are_on_together(first: Appearance, second: Appearance) -> Bool {
   first.entrance.time < second.exit.time and second.entrance.time < first.exit.time
 }
 
+// Whoever played the track would be on stage twice at once.
+pub spec fn has_overlap(track: [Appearance]) -> Bool {
+  any later in 0..track.size {
+    any earlier in 0..later { are_on_together(track[earlier], track[later]) }
+  }
+}
+
 pub spec fn plays(casting: [PerformerId?], performer: Int, role: Int) -> Bool {
   0 <= role < casting.size and casting[role] is some(chosen) and chosen == performer
 }

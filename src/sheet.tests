@@ -34,29 +34,76 @@ fn Sketch.place(self, switch: Switch) -> Text {
   "{roles} in s{@scene_at(to.on)}"
 }
 
-fn Sketch.why_uncast(self, chosen: [Size?], role: Size) -> Text {
-  var lines: List<Text> = ["r{role} is uncast"], tried = copy chosen
-  for performer, offers in @willing {
-    if not offers[role] { continue }
-    tried[role] = performer
-    late = @switches(tried, performer).first_where(switch => switch.spare < 0)
-      else panic("nobody can fit it in")
-    Switch { from, to, undress, walk, dress, .. } = late
-    reason = if to.on < from.off {
-      "r{from.role} and r{to.role} are on stage together in s{@scene_at(to.on)}"
-    } else {
-      "{@place(late)} needs {clock(undress + walk + dress)} and has {clock(to.on - from.off)}"
+// Watches the stage a second at a time, for the role and another of the performer's at once.
+fn Sketch.first_overlap(self, tried: [Size?], performer: Size, role: Size) -> Text? {
+  for second in 0..@duration() {
+    on_stage = @track(tried, performer).filter(stint => stint.on <= second < stint.off)
+    if on_stage.size > 1 and on_stage.any(stint => stint.role == role) {
+      roles = on_stage.map(stint => "r{stint.role}").join(" and ")
+      return "{roles} are on stage together in s{@scene_at(second)}."
     }
-
-    lines.push("  p{performer}: {reason}.")
   }
 
-  if lines.size == 1 { lines.push("  Nobody is willing to play it.") }
-  lines.join("\n")
+  none
 }
 
-test "the sheet says what the model does" (seed: u32) {
-  sketch = Sketch.new(seed).with_crossing().slowed(each(1, 37))
+// Returns what keeps a performer from taking a role on top of those that they have.
+fn Sketch.in_the_way(self, chosen: [Size?], performer: Size, role: Size) -> List<Text> {
+  var tried = copy chosen
+  tried[role] = performer
+  if @first_overlap(tried, performer, role) is some(overlap) { return [overlap] }
+  var lines = List<Text>()
+  for switch in @switches(tried, performer) {
+    Switch { from, to, undress, walk, dress, spare, .. } = switch
+    if spare < 0 and (from.role == role or to.role == role) {
+      needed = clock(undress + walk + dress)
+      lines.push("{@place(switch)} needs {needed} and has {clock(to.on - from.off)}.")
+    }
+  }
+
+  lines
+}
+
+fn Sketch.why_uncast(self, chosen: [Size?], role: Size) -> Text {
+  var lines: List<Text> = ["r{role} is uncast"]
+  for performer, offers in @willing {
+    if not offers[role] { continue }
+    reasons = @in_the_way(chosen, performer, role)
+    if reasons.is_empty() { panic("nobody can fit it in") }
+    for reason in reasons { lines.push("p{performer}: {reason}") }
+  }
+
+  if lines.size == 1 { lines.push("Nobody is willing to play it.") }
+  lines.join("\n  ")
+}
+
+// `kept` is the casting of just the fixed assignments that were kept above this one.
+fn Sketch.why_not_fixed(self, kept: [Size?], performer: Size, role: Size) -> List<Text> {
+  if not @willing[performer][role] { return ["p{performer} hasn't offered to play it."] }
+  if kept[role] is some(other) { return ["It's also fixed to p{other}."] }
+  reasons = @in_the_way(kept, performer, role)
+  if not reasons.is_empty() { return reasons }
+  ["No way was found to keep it and get other fixed roles across the stage in time."]
+}
+
+fn Sketch.conflicts(self, chosen: [Size?]) -> List<Text> {
+  var sections = List<Text>(), kept: List<Size?> = List.filled(chosen.size, none)
+  for (role, performer) in Set.of(@fixes) {
+    if chosen[role] == performer {
+      kept[role] = performer
+      continue
+    }
+
+    var lines: List<Text> = ["Conflict: p{performer} can't be fixed as r{role}"]
+    lines.append(@why_not_fixed(kept, performer, role))
+    if chosen[role] is some(other) { lines.push("p{other} plays it instead.") }
+    sections.push(lines.join("\n  "))
+  }
+
+  sections
+}
+
+fn expect_sheet(sketch: Sketch) {
   plan = casting.cast(script.read(sketch.text()))
   chosen = plan.casting
   roles = chosen.size.with_noun("role", "roles")
@@ -70,20 +117,25 @@ test "the sheet says what the model does" (seed: u32) {
   })
 
   if not tightest.is_empty() { expected.push("Tightest changes{tightest.join("")}") }
-  for (role, performer) in Set.of(sketch.fixes) {
-    if chosen[role] != performer {
-      expected.push("Conflict: p{performer} can't be fixed as r{role}")
-    }
-  }
-
+  expected.append(sketch.conflicts(chosen))
   for role, performer in chosen {
     if performer is none { expected.push(sketch.why_uncast(chosen, role)) }
   }
 
-  // casting.tests has the wording of each kind of conflict.
-  sections = write(plan, 3).trim_end().split_text("\n\n").map(section => {
-    copy if section.starts_with("Conflict") { section.cut('\n').0 } else { section }
-  })
+  expect write(plan, 3).trim_end().split_text("\n\n").map(section => copy section) == expected
+}
 
-  expect sections == expected
+test "the sheet says what the model does" (seed: u32) {
+  expect_sheet(Sketch.new(seed).with_crossing().slowed(each(1, 37)))
+}
+
+// Few small plays have a conflict with several clashes, so this goes through many.
+test "the sheet gives the model's reasons when one performer is fixed to every role" {
+  for seed in 0..500 {
+    sketch = Sketch.new(u32(seed))
+    expect_sheet(Sketch {
+      ..sketch,
+      fixes: List.filled_by(sketch.costume_of.size, role => (Size(role), 0)),
+    })
+  }
 }
