@@ -1,9 +1,6 @@
 # Notes
 
 ## Open questions about the spec
-- **Should an uncast role list everything that stands in its way?** We give each willing performer's
-  earliest clash. So the report may say that a change is 0:30 short, when the role is also on stage
-  with another of theirs, and finding 0:30 won't help.
 - **Must a printed chart name every role in full?** We shorten a role's or a scene's name where it
   doesn't fit, and a lane lists only three rows of roles. So a run of brief walk-ons may all read
   "Wi…". The tooltips and the sheet have the full names.
@@ -16,6 +13,9 @@
 5. Nobody is given a role that they aren't willing to play.
 6. No role goes missing: it's cast or it's called out, and it's never left uncast while a willing
    performer could fit it in.
+7. The director is never told that a change is short of time when that performer would also be on
+   stage in two roles at once.
+8. If all the time that's listed against a performer is found, they can take the uncast role.
 
 ## Other rules
 - Fixing a role doesn't overrule a performer who didn't offer to play it. The assignment is reported
@@ -37,8 +37,11 @@
 - The search counts steps, so a play always gets the same chart. If it runs out of them while looking
   for a way across the stage for a fixed role, that assignment is reported as conflicting, and the
   report says that the search was cut short.
-- A conflict is only blamed on fixed assignments that are listed above it. Of several clashes, it
-  names one that no role crossing the stage could mend, if there is one.
+- An uncast role's reasons take each willing performer in the play's order. If the role is ever on
+  stage with one of theirs, they get one line, for the overlap that begins first. Otherwise they get
+  a line for each change that's short of time, in time order, and the role's own returns count.
+- A conflict that's blamed on a clash follows the same two rules, and lists only clashes that involve
+  its role. Like any conflict, it's judged against just the fixed assignments that are kept above it.
 - Performers and doors are always named in full on the chart, which widens to fit them.
 - A callout is red with under 1:00 to spare. Stepping out and back in by the same door, as the same
   role, is never called out.

@@ -92,7 +92,7 @@ test "a conflict is blamed on the assignment that won, and not on one listed bel
     == "Conflict: Ann can't be fixed as Ox. Angel and Ox are on stage together in Night. Bob plays it instead."
 }
 
-test "a conflict is blamed on a clash that no bridge could mend, if it has one" {
+test "a conflict is blamed on its overlap, and not on a return that's short of time" {
   ox = "roles in Cloak: Ox\n1:45 enter Left: Ox\n3:00 exit Left: Ox"
   expect first_problem("{crossing}\n{ox}\nperformer Ann: any\nfix Ox: Ann\nfix Guard: Ann")
     == "Conflict: Ann can't be fixed as Guard. Guard and Ox are on stage together in Night."

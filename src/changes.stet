@@ -85,3 +85,16 @@ pub fn first_clash(play: Play, track: [Appearance]) -> Change? {
 
   none
 }
+
+// Returns what keeps one person from playing a role along with the rest of the track. No amount of
+// time mends an overlap, so if it has one, this is just the first. Otherwise it's each of the
+// role's changes that there isn't time for.
+pub fn in_the_way(play: Play, track: [Appearance], role: RoleId) -> List<Change> {
+  proved require rules.is_in_order(track), rules.others_are_apart(track, role)
+
+  claim rules.are_reasons(play, result, track, role)
+  claim (result.size > 0) == rules.clashes(play, track, role)
+
+  clashes = along(play, track).filter(change => change.is_clash() and change.involves(role))
+  if clashes.first_where(clash => clash.gap() < 0) is some(overlap) { [overlap] } else { clashes }
+}

@@ -1,16 +1,15 @@
 // The director's fixed assignments that a casting doesn't keep, and why.
 import ./changes { Change }
 import ./play { Fix, PerformerId, Play, RoleId }
-import ./rivals
 import ./rules
 
 // The first assignment to be listed wins, so a reason only blames those that are listed above it.
 pub type Reason =
   | unwilling
   | fixed_to(PerformerId)
-  | clash(Change)  // With itself, or with another role that's fixed to the same performer.
-  | no_bridge      // It works by itself, but not with the bridges that other fixed roles need.
-  | cut_short      // There might be a way to keep it, but the search ran out of steps.
+  | clashes(List<Change>)  // With itself, or with other roles fixed to the same performer.
+  | no_bridge  // It works by itself, but not with the bridges that other fixed roles need.
+  | cut_short  // There might be a way to keep it, but the search ran out of steps.
 
 pub data Conflict { fix: Fix, reason: Reason }
 
@@ -44,8 +43,13 @@ pub spec fn is_true(
   match reason {
     :unwilling => not rules.has_offered(play, fix.performer, fix.role)
     :fixed_to(other) => other != fix.performer and rules.plays(fixed, other, fix.role)
-    :clash(change) => (change.from.role == fix.role or change.to.role == fix.role)
-      and rules.is_clash_in(play, change, rules.track_with(play, fixed, fix.performer, fix.role))
+    :clashes(listed) => listed.size > 0
+      and rules.are_reasons(
+        play,
+        listed,
+        rules.track_with(play, fixed, fix.performer, fix.role),
+        fix.role,
+      )
     :no_bridge => {
       track = rules.track_with(play, fixed, fix.performer, fix.role)
       rules.has_offered(play, fix.performer, fix.role)
@@ -84,6 +88,8 @@ pub proof fn no_needless_conflict(play: Play, fixed: [PerformerId?], fix: Fix, r
 
 // Panics if an assignment was dropped for no reason, since only a bug could do that.
 pub fn find(play: Play, casting: [PerformerId?], undecided: [Fix]) -> List<Conflict> {
+  proved require rules.is_valid(play, casting)
+
   claim every fix in play.fixes {
     rules.plays(casting, fix.performer, fix.role) or any conflict in result { conflict.fix == fix }
   }
@@ -98,6 +104,12 @@ pub fn find(play: Play, casting: [PerformerId?], undecided: [Fix]) -> List<Confl
     if casting[fix.role] == fix.performer {
       fixed[fix.role] = fix.performer
     } else {
+      prove if rules.has_offered(play, fix.performer, fix.role) {
+        rules.others_are_apart(rules.track_with(play, fixed, fix.performer, fix.role), fix.role)
+      } by {
+        rules.only_the_new_role_overlaps(play, casting, fixed, fix.performer, fix.role)
+      }
+
       found.push(Conflict { fix, reason: reason_for(play, fixed, undecided, fix) })
     }
   }
@@ -113,6 +125,9 @@ pub fn is_fixed(play: Play, casting: [PerformerId?], role: RoleId) -> Bool {
 // `fixed` is the casting of just the assignments that were kept above this one.
 fn reason_for(play: Play, fixed: [PerformerId?], undecided: [Fix], fix: Fix) -> Reason {
   require fixed[fix.role] != fix.performer
+  proved require if rules.has_offered(play, fix.performer, fix.role) {
+    rules.others_are_apart(rules.track_with(play, fixed, fix.performer, fix.role), fix.role)
+  }
 
   claim is_true(play, fixed, undecided, fix, result)
 
@@ -120,16 +135,8 @@ fn reason_for(play: Play, fixed: [PerformerId?], undecided: [Fix], fix: Fix) -> 
   if fixed[fix.role] is some(other) { return :fixed_to(other) }
   if undecided.has(fix) { return :cut_short }
   track = changes.track_with(play, fixed, fix.performer, fix.role)
-  clashes =
-    changes.along(play, track).filter(change => change.is_clash() and change.involves(fix.role))
-
-  // A clash that a bridge might mend may not be what stands in the way.
-  if clashes.first_where(clash => not has_bridge(play, fixed, fix.performer, clash))
-      is some(clash) {
-    return :clash(clash)
-  }
-
-  if clashes.first() is some(clash) { return :clash(clash) }
+  clashes = changes.in_the_way(play, track, fix.role)
+  if not clashes.is_empty() { return :clashes(clashes) }
   var tried = copy fixed
   tried[fix.role] = fix.performer
   prove tried == with_fix(fixed, fix)
@@ -140,9 +147,4 @@ fn reason_for(play: Play, fixed: [PerformerId?], undecided: [Fix], fix: Fix) -> 
   }
 
   panic("a fixed assignment was dropped although it could be kept")
-}
-
-fn has_bridge(play: Play, fixed: [PerformerId?], performer: PerformerId, clash: Change) -> Bool {
-  rivals.bridge(play, clash, role => fixed[role] is none and play.is_willing(performer, role))
-    is not none
 }

@@ -8,7 +8,7 @@ import ./play { Appearance, Fix, PerformerId, Play, RoleId }
 import ./rules
 
 // Why a willing performer can't take a role on top of those that they have.
-pub data Obstacle { performer: PerformerId, clash: Change }
+pub data Obstacle { performer: PerformerId, clashes: List<Change> }
 
 pub data Uncast { role: RoleId, obstacles: List<Obstacle> }
 
@@ -56,21 +56,26 @@ pub type Plan {
 
   // The director is never sent after time that won't get a role cast.
   claim every uncast in @uncast {
-    every obstacle in uncast.obstacles {
-      track = rules.track_with(@play, @casting, obstacle.performer, uncast.role)
-      theirs = uncast.obstacles.filter(other => other.performer == obstacle.performer)
-      if obstacle.clash.gap() >= 0 {
-        not rules.has_overlap(track) and every at in 1..track.size {
-          rules.has_time(@play, track[at - 1], track[at]) or any other in theirs {
-            rules.is_change(@play, other.clash, track[at - 1], track[at])
-          }
-        }
-      }
-    }
+    every obstacle in uncast.obstacles { is_worth_finding(@play, @casting, uncast.role, obstacle) }
   }
 
-// Just the willing performers are listed, each with a change that they'd have no time for if they
-// took the role.
+// If any time is listed against the performer, it's all that keeps them from the role.
+spec fn is_worth_finding(
+  play: Play,
+  casting: [PerformerId?],
+  role: RoleId,
+  obstacle: Obstacle,
+) -> Bool {
+  track = rules.track_with(play, casting, obstacle.performer, role)
+  if any clash in obstacle.clashes { not rules.are_on_together(clash.from, clash.to) } {
+    not rules.has_overlap(track) and every at in 1..track.size {
+      rules.has_time_or_is_listed(play, obstacle.clashes, track[at - 1], track[at])
+    }
+  }
+}
+
+// Just the willing performers are listed, each with what would be in their way if they took the
+// role.
 spec fn explains(play: Play, casting: [PerformerId?], role: RoleId, obstacles: [Obstacle]) -> Bool {
   (every performer in 0..play.performers.size {
     if rules.has_offered(play, performer, role) {
@@ -78,12 +83,10 @@ spec fn explains(play: Play, casting: [PerformerId?], role: RoleId, obstacles: [
     }
   })
     and every obstacle in obstacles {
+      track = rules.track_with(play, casting, obstacle.performer, role)
       rules.has_offered(play, obstacle.performer, role)
-        and rules.is_clash_in(
-          play,
-          obstacle.clash,
-          rules.track_with(play, casting, obstacle.performer, role),
-        )
+        and obstacle.clashes.size > 0
+        and rules.are_reasons(play, obstacle.clashes, track, role)
     }
 }
 
@@ -134,20 +137,26 @@ pub fn is_valid(play: Play, casting: [PerformerId?]) -> Bool {
 }
 
 fn obstacles(play: Play, casting: [PerformerId?], role: RoleId) -> List<Obstacle> {
+  proved require rules.is_valid(play, casting)
+
   claim every performer in 0..play.performers.size {
     not rules.could_add(play, casting, performer, role)
   }
 
   claim explains(play, casting, role, result)
+  claim every obstacle in result { is_worth_finding(play, casting, role, obstacle) }
 
   var found = List<Obstacle>()
   for performer in 0..play.performers.size {
     if not play.is_willing(performer, role) { continue }
-    clash = changes.first_clash(play, changes.track_with(play, casting, performer, role)) else {
+    proof rules.only_the_new_role_overlaps(play, casting, casting, performer, role)
+    clashes = changes.in_the_way(play, changes.track_with(play, casting, performer, role), role)
+    if clashes.is_empty() {
       panic("a role was left uncast although someone could play it")
     }
 
-    found.push(Obstacle { performer, clash })
+    proof rules.only_the_new_role_clashes(play, play.appearances, casting, performer, role)
+    found.push(Obstacle { performer, clashes })
   }
 
   found

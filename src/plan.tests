@@ -28,8 +28,8 @@ test "an uncast role comes with what stops each willing performer" {
   expect plan.roles_of(ann) == [0, 2]
   expect plan.changes(ann).map(change => change.spare()) == [10]
   expect plan.uncast.map(uncast => uncast.role) == [1]
-  expect plan.uncast[0].obstacles.map(obstacle => (obstacle.performer, obstacle.clash.gap()))
-    == [(ann, -60)]
+  [obstacle] = plan.uncast[0].obstacles else panic("only Ann is willing")
+  expect obstacle.performer == ann and obstacle.clashes.map(clash => clash.gap()) == [-60]
 }
 
 test "the tightest changes come first, and stepping out and back in isn't one" {

@@ -114,6 +114,58 @@ pub spec fn has_overlap(track: [Appearance]) -> Bool {
   }
 }
 
+// Any overlap in the track involves this role.
+pub spec fn others_are_apart(track: [Appearance], role: RoleId) -> Bool {
+  every later in 0..track.size {
+    every earlier in 0..later {
+      track[earlier].role == role
+        or track[later].role == role
+        or track[earlier].exit.time <= track[later].entrance.time
+    }
+  }
+}
+
+// The change is between two that are on stage together, and no overlap in the track begins sooner.
+pub spec fn is_first_overlap(change: Change, track: [Appearance]) -> Bool {
+  are_on_together(change.from, change.to) and every later in 0..track.size {
+    every earlier in 0..later {
+      if are_on_together(track[earlier], track[later]) {
+        change.to.entrance.time <= track[later].entrance.time
+      }
+    }
+  }
+}
+
+// The list has the change between these two, with its stated times, unless there's time for it.
+pub spec fn has_time_or_is_listed(
+  play: Play,
+  listed: [Change],
+  from: Appearance,
+  to: Appearance,
+) -> Bool {
+  has_time(play, from, to) or any change in listed { is_change(play, change, from, to) }
+}
+
+// What the director is told of a role in a track: the overlap that begins first, or if there's
+// none, every change to or from the role that's short of time, once each and in order.
+pub spec fn are_reasons(play: Play, listed: [Change], track: [Appearance], role: RoleId) -> Bool {
+  (every change in listed {
+    is_clash_in(play, change, track) and (change.from.role == role or change.to.role == role)
+  })
+    and if has_overlap(track) {
+      listed.size == 1 and is_first_overlap(listed[0], track)
+    } else {
+      (every at in 1..track.size {
+        if track[at - 1].role == role or track[at].role == role {
+          has_time_or_is_listed(play, listed, track[at - 1], track[at])
+        }
+      })
+        and every at in 1..listed.size {
+          listed[at - 1].to.entrance.time < listed[at].to.entrance.time
+        }
+    }
+}
+
 pub spec fn plays(casting: [PerformerId?], performer: Int, role: Int) -> Bool {
   0 <= role < casting.size and casting[role] is some(chosen) and chosen == performer
 }
@@ -204,5 +256,48 @@ pub proof fn playable_never_overlaps(play: Play, appearances: [Appearance]) {
   if appearances.size > 1 {
     last = appearances.size - 1
     playable_never_overlaps(play, appearances[..last])
+  }
+}
+
+// If someone takes a role on top of some of those that they can play, any overlap involves it.
+pub proof fn only_the_new_role_overlaps(
+  play: Play,
+  casting: [PerformerId?],
+  some_of: [PerformerId?],
+  performer: Int,
+  role: RoleId,
+) {
+  require is_playable(play, track(play, casting, performer))
+  require every other in 0..some_of.size {
+    if plays(some_of, performer, other) { plays(casting, performer, other) }
+  }
+
+  claim others_are_apart(track_with(play, some_of, performer, role), role)
+
+  playable_never_overlaps(play, track(play, casting, performer))
+}
+
+// If they take it on top of all of them, so does any clash.
+pub proof fn only_the_new_role_clashes(
+  play: Play,
+  all: [Appearance],
+  casting: [PerformerId?],
+  performer: Int,
+  role: RoleId,
+) {
+  spec before = all.filter(appearance => plays(casting, performer, appearance.role))
+  spec after =
+    all.filter(appearance => plays(casting, performer, appearance.role) or appearance.role == role)
+
+  require is_playable(play, before)
+
+  claim every at in 1..after.size {
+    after[at - 1].role == role or after[at].role == role or has_time(play, after[at - 1], after[at])
+  }
+
+  claim if after.last() is some(last) and last.role != role { before.last() == last }
+
+  if all.size > 0 {
+    only_the_new_role_clashes(play, all[..all.size - 1], casting, performer, role)
   }
 }

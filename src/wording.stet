@@ -31,16 +31,16 @@ fn conflict_problem(plan: Plan, conflict: Conflict) -> Problem {
   play = plan.play
   role = play.roles[conflict.fix.role].name
   performer = play.performers[conflict.fix.performer].name
-  var reasons: List<Text> = [
-    match conflict.reason {
-      :unwilling => "{performer} hasn't offered to play it."
-      :fixed_to(other) => "It's also fixed to {play.performers[other].name}."
-      :clash(change) => "{clash(play, change)}."
-      :no_bridge =>
-        "No way was found to keep it and get other fixed roles across the stage in time."
-      :cut_short => "The search was cut short before it found a way to keep it."
-    },
-  ]
+  var reasons: List<Text> = match conflict.reason {
+    :unwilling => ["{performer} hasn't offered to play it."]
+    :fixed_to(other) => ["It's also fixed to {play.performers[other].name}."]
+    :clashes(listed) => listed.map(change => "{clash(play, change)}.")
+    :no_bridge => [
+      "No way was found to keep it and get other fixed roles across the stage in time.",
+    ]
+    :cut_short => ["The search was cut short before it found a way to keep it."]
+  }
+
   if plan.casting[conflict.fix.role] is some(other) {
     reasons.push("{play.performers[other].name} plays it instead.")
   }
@@ -54,8 +54,9 @@ fn uncast_problem(play: Play, uncast: Uncast) -> Problem {
     return Problem { headline, reasons: ["Nobody is willing to play it."] }
   }
 
-  reasons = uncast.obstacles.map(obstacle => {
-    "{play.performers[obstacle.performer].name}: {clash(play, obstacle.clash)}."
+  reasons = uncast.obstacles.flat_map(obstacle => {
+    performer = play.performers[obstacle.performer].name
+    obstacle.clashes.map(change => "{performer}: {clash(play, change)}.")
   })
 
   Problem { headline, reasons }
