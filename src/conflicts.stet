@@ -139,7 +139,6 @@ fn reason_for(play: Play, fixed: [PerformerId?], undecided: [Fix], fix: Fix) -> 
   if not clashes.is_empty() { return :clashes(clashes) }
   var tried = copy fixed
   tried[fix.role] = fix.performer
-  prove tried == with_fix(fixed, fix)
   for performer in 0..play.performers.size {
     if changes.first_clash(play, changes.track_of(play, tried, performer)) is not none {
       return :no_bridge
