@@ -44,6 +44,46 @@ test "doors and performers whose names begin alike can be told apart" {
   expect svg.contains(">Sunday school child 1<") and svg.contains(">Sunday school child 2<")
 }
 
+// Returns what's printed, without the tooltips, with a space between one row and the next.
+fn printed(svg: Str) -> Text {
+  rows = svg.split_text("</text>").map(piece => copy piece.cut_last('>').1 else "")
+  " {rows.join(" ")} ".replace("&#39;", "'")
+}
+
+test "a run of walk-ons is listed in full under its performer's name" {
+  play = """
+    title: Walk-ons
+    doors: Left
+    costume Smock: on 0:10
+    roles in Smock: Villager with a Lantern, Villager with a Basket, Villager with a Goose, Villager with a Drum, Villager with a Loaf, Narrator
+    performer Ann: any except Narrator
+    performer Bob: Narrator
+    scene The Procession: 40:00
+    0:00 enter Left: Narrator
+    5:00 enter Left: Villager with a Lantern
+    5:30 exit Left: Villager with a Lantern
+    6:00 enter Left: Villager with a Basket
+    6:30 exit Left: Villager with a Basket
+    7:00 enter Left: Villager with a Goose
+    7:30 exit Left: Villager with a Goose
+    8:00 enter Left: Villager with a Drum
+    8:30 exit Left: Villager with a Drum
+    9:00 enter Left: Villager with a Loaf
+    9:30 exit Left: Villager with a Loaf
+    40:00 exit Left: Narrator
+    """
+  villagers = ["Lantern", "Basket", "Goose", "Drum", "Loaf"].map(prop => "Villager with a {prop}")
+  expect printed(draw(casting.cast(script.read(play)), 5))
+    .contains(" Ann {villagers.join(", ")} Left ")
+}
+
+test "a name that's one long word is printed in full, in its lane and in the reasons" {
+  ox = "O{"x".repeat(200)}"
+  words = printed(chart_of("{trio}\nperformer Ann: any\nfix Angel: Ann".replace("Ox", ox)))
+  expect words.contains(" Uncast {ox} Left ")
+  expect words.contains(" {ox} is uncast Ann: Angel and {ox} are on stage together in Night. ")
+}
+
 test "names are escaped" {
   svg = chart_of("title: <Tom> & Co\n{pair.replace("Ox", "</title><b>")}")
   expect svg.contains("&lt;Tom&gt; &amp; Co") and not svg.contains("<b>")
@@ -60,8 +100,7 @@ test "each appearance is drawn once, as cast or uncast" (seed: u32) {
 test "the chart spells out every problem and callout, and marks just the fixed roles" (seed: u32) {
   sketch = Sketch.new(seed).with_crossing()
   plan = casting.cast(script.read(sketch.text()))
-  rows = draw(plan, 3).split_text("</text>").map(piece => copy piece.cut_last('>').1 else "")
-  words = " {rows.join(" ")} ".replace("&#39;", "'")
+  words = printed(draw(plan, 3))
   for problem in wording.problems(plan) {
     expect words.contains(" {problem.headline} {problem.reasons.join(" ")} ")
   }
