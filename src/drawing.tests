@@ -6,6 +6,7 @@ import ./chart
 import ./lettering { Style }
 import ./model { Sketch, Stint, Switch, clock }
 import ./script
+import ./wording
 
 // `group` and `outline` are the class and the color of the <g> that a shape is in.
 data Shape { tag: Text, attributes: Map<Text, Text>, text: Text, group: Text, outline: Text }
@@ -49,7 +50,13 @@ fn shapes_in(svg: Str) -> List<Shape> {
         outline = attributes.get("stroke") else ""
       }
       "title" => if group.is_empty() { shapes[shapes.size - 1].text = text }
-      else => shapes.push(Shape { tag, attributes, text: text.trim(), group, outline })
+      else => shapes.push(Shape {
+        tag,
+        attributes,
+        text: text.trim().replace("&#39;", "'"),
+        group,
+        outline,
+      })
     }
   }
 
@@ -172,6 +179,118 @@ test "a lane names its performer and its doors in full, clear of each other" (se
       expect heading_end < label.int("x") - Style.faint.width(label.text)
       expect label.int("x") < picture.x(0)
     }
+  }
+}
+
+// Each is a letter and its true width in Helvetica or Arial, in thousandths of the font's size.
+const letters: List<(Text, Int)> = [
+  ("i", 222),
+  ("o", 556),
+  ("O", 778),
+  ("Ж", 923),
+  ("W", 944),
+  ("@", 1015),
+]
+
+// Gives each of r0, r1, ... a name of any number of words, or of one word of any length.
+fn role_names(count: Size, edit rng: random.Rng) -> List<(Text, Text)> {
+  longer_names("r", count, edit rng).map(((name, longer)) => {
+    word = letters[rng.below(letters.size)].0.repeat(rng.between(60, 200))
+    (name, if rng.chance(0.2) { "{word}{name}" } else { longer })
+  })
+}
+
+// The chart's own estimate is a little low for some letters, which adds up in a long word.
+fn Shape.right(self, style: Style) -> Int {
+  truly = letters.sum(((letter, width)) => @text.count(letter) * width) * style.size / 1000
+  @int("x") + max(style.width(@text), truly)
+}
+
+fn expect_lists(picture: Picture, names: [Text]) {
+  Picture { sketch, casting: chosen, .. } = picture
+  var lists = List.filled_by(sketch.willing.size, performer => {
+    roles = Set.of(sketch.track(chosen, performer).map(stint => stint.role)).keys().map(role => {
+      "{names[role]}{if sketch.fixes.has((role, performer)) { " (fixed)" } else { "" }}"
+    })
+
+    if roles.is_empty() { "no role" } else { roles.join(", ") }
+  })
+
+  for role, performer in chosen {
+    if performer is none { lists.push(names[role]) }
+  }
+
+  expect picture.lanes.size == lists.size
+  for at, lane in picture.lanes {
+    [heading] = lane.with_attribute("font-size", "15") else panic("a lane has one heading")
+    rows = lane.with_attribute("font-size", "10").filter(row => row.get("x") == heading.get("x"))
+    expect rows.map(row => row.text).join(" ") == lists[at]
+    doors = lane.with_attribute("text-anchor", "end")
+    var above = heading.y()
+    for row in rows {
+      expect above + 12 <= row.y() <= lane.bottom - 4
+      for door in doors {
+        expect row.right(:faint) < door.int("x") - Style.faint.width(door.text)
+      }
+
+      above = row.y()
+    }
+
+    for door in doors { expect door.int("x") < picture.x(0) }
+    for shade in lane.with_attribute("fill", "#c62f25").filter(shape => shape.y() == lane.top) {
+      expect shade.int("height") == lane.bottom - lane.top
+    }
+  }
+}
+
+test "a lane lists all of its roles in full, clear of the doors and the next lane" (seed: u32) {
+  sketch = paced(seed)
+  var rng = random.new(seed)
+  roles = role_names(sketch.costume_of.size, edit rng)
+  others = longer_names("p", sketch.willing.size, edit rng) + longer_names("d", 3, edit rng)
+  expect_lists(Picture.of(sketch, 5, roles + each(others, [])), roles.map(role => role.1))
+}
+
+test "a lane lists any number of roles" (count: u8) {
+  // They come on in the opposite order to the one that they're listed in.
+  stints = List.filled_by(count, role => {
+    Stint { role, on: 300 - role, off: 301 - role, in_door: 0, out_door: 0 }
+  })
+
+  sketch = Sketch {
+    ..Sketch.new(0),
+    costume_of: List.filled(count, 0),
+    willing: [List.filled(count, true), List.filled(count, false)],
+    stints,
+    fixes: [],
+    scene_ends: [400],
+  }
+
+  expect_lists(Picture.of(sketch, 5), List.filled_by(count, role => "r{role}"))
+}
+
+test "the problems are printed on the page in the sheet's words, however long the names" (
+  seed: u32,
+) {
+  sketch = paced(seed)
+  var rng = random.new(seed), text = sketch.text()
+  for (name, longer) in role_names(sketch.costume_of.size, edit rng) {
+    text = text.replace(name, longer)
+  }
+
+  plan = casting.cast(script.read(text))
+  shapes = shapes_in(chart.draw(plan, each(0, 5)))
+  start = shapes.find_where(shape => shape.text == "To sort out") else panic("there's a heading")
+  rows = shapes[start + 1..].filter(shape => shape.tag == "text")
+  if not plan.is_complete() {
+    problems =
+      wording.problems(plan).map(problem => "{problem.headline} {problem.reasons.join(" ")}")
+    expect rows.map(row => row.text).join(" ") == problems.join(" ")
+  }
+
+  for row in rows {
+    expect row.right(if row.get("font-weight") == "bold" { :alarm } else { :body })
+      < shapes[0].int("width")
   }
 }
 
