@@ -1,9 +1,7 @@
 # Notes
 
 ## Open questions about the spec
-- **Must a printed chart name every role in full?** We shorten a role's or a scene's name where it
-  doesn't fit, and a lane lists only three rows of roles. So a run of brief walk-ons may all read
-  "Wi…". The tooltips and the sheet have the full names.
+None.
 
 ## Rules that must always hold
 1. Nobody plays two roles that are on stage together.
@@ -16,6 +14,7 @@
 7. The director is never told that a change is short of time when that performer would also be on
    stage in two roles at once.
 8. If all the time that's listed against a performer is found, they can take the uncast role.
+9. Every role's full name can be read in its lane, on paper.
 
 ## Other rules
 - Fixing a role doesn't overrule a performer who didn't offer to play it. The assignment is reported
@@ -43,6 +42,9 @@
 - A conflict that's blamed on a clash follows the same two rules, and lists only clashes that involve
   its role. Like any conflict, it's judged against just the fixed assignments that are kept above it.
 - Performers and doors are always named in full on the chart, which widens to fit them.
+- A lane lists all of its roles in full, in order of first entrance, and grows taller to hold them.
+  The problems under the chart are in the sheet's words. In both, the chart widens for a long word.
+  Labels on segments, scene headings, the title and the list of tightest changes may be shortened.
 - A callout is red with under 1:00 to spare. Stepping out and back in by the same door, as the same
   role, is never called out.
 - If a lane has more callouts than room for their badges, the tightest get one. The rest are still

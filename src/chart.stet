@@ -14,23 +14,36 @@ const lanes_top = 144
 
 pub fn draw(plan: Plan, tightest: Size) -> Text {
   play = plan.play
-  grid = Grid.new(play)
+  role_lists = List.filled_by(play.performers.size, performer => role_list(plan, performer))
+  grid = Grid.new(play, role_lists + plan.uncast.map(uncast => play.roles[uncast.role].name))
   var called_out = List<Callout>()
   for at, tight in plan.tightest(tightest) { called_out.push(Callout { rank: at + 1, tight }) }
 
   var parts = List<Html>(), top = lanes_top
-  for performer in 0..play.performers.size {
-    parts.append(performer_lane(plan, Lane { grid, top }, performer, called_out))
-    top += grid.lane_height()
+  for performer, roles in role_lists {
+    lane = Lane.new(grid, top, roles)
+    parts.append(performer_lane(plan, lane, performer, called_out))
+    top += lane.height()
   }
 
   for uncast in plan.uncast {
-    parts.append(uncast_lane(play, Lane { grid, top }, uncast.role))
-    top += grid.lane_height()
+    lane = Lane.new(grid, top, play.roles[uncast.role].name)
+    parts.append(uncast_lane(play, lane, uncast.role))
+    top += lane.height()
   }
 
-  (notes, bottom) = footer.draw(plan, grid, called_out, top)
-  document(plan, grid.width(), bottom + margin, scene_bands(play, grid, top) + parts + notes)
+  (notes, corner) = footer.draw(plan, grid, called_out, top)
+  width = max(grid.width(), corner.x + margin)
+  document(plan, width, corner.y + margin, scene_bands(play, grid, top) + parts + notes)
+}
+
+fn role_list(plan: Plan, performer: PerformerId) -> Text {
+  roles = plan.roles_of(performer).map(role => {
+    name = plan.play.roles[role].name
+    if plan.is_fixed(role) { "{name} (fixed)" } else { "{name}" }
+  })
+
+  if roles.is_empty() { "no role" } else { roles.join(", ") }
 }
 
 fn performer_lane(
@@ -40,7 +53,7 @@ fn performer_lane(
   called_out: [Callout],
 ) -> List<Html> {
   theirs = called_out.filter(callout => callout.tight.performer == performer)
-  var parts = lane.performer_frame(plan, performer)
+  var parts = lane.frame(plan.play, plan.play.performers[performer].name)
   for callout in theirs { parts.push(callout.highlight(lane)) }
   for change in plan.changes(performer) { parts.push(curves.draw(plan.play, lane, change)) }
   parts
@@ -50,14 +63,14 @@ fn performer_lane(
 
 fn uncast_lane(play: Play, lane: Lane, role: RoleId) -> List<Html> {
   width = lane.grid.width() - 2 * margin + 10
-  height = lane.grid.lane_height()
+  height = lane.height()
   shade: Html = """
     <rect x="{margin - 10}" y="{lane.top}" width="{width}" height="{height}" fill="#c62f25" opacity="0.09"/>
     <rect x="{margin - 14}" y="{lane.top}" width="4" height="{height}" fill="#c62f25"/>
 
     """
   var parts: List<Html> = [shade]
-  parts.append(lane.frame(play, "Uncast", play.roles[role].name))
+  parts.append(lane.frame(play, "Uncast"))
   parts + lane.segments(
     play,
     play.appearances.filter(appearance => appearance.role == role),

@@ -196,7 +196,8 @@ const letters: List<(Text, Int)> = [
 fn role_names(count: Size, edit rng: random.Rng) -> List<(Text, Text)> {
   longer_names("r", count, edit rng).map(((name, longer)) => {
     word = letters[rng.below(letters.size)].0.repeat(rng.between(60, 200))
-    (name, if rng.chance(0.2) { "{word}{name}" } else { longer })
+    shorter = "o".repeat(rng.below(60))
+    (name, rng.choice([longer, longer, longer, "{word}{name}", "{shorter}{name}"]) else longer)
   })
 }
 

@@ -12,23 +12,38 @@ import ./wording
 const row_height = 16
 
 // A column of text that grows downward.
-type Column { left: Int, width: Int, bottom: Int, parts: List<Html> = [] }
+type Column {
+  left: Int,
+  width: Int,
+  bottom: Int,
+  overhang: Int = 0,  // How far a long word runs past the width.
+  parts: List<Html> = [],
+}
 
 fn Column.heading(edit self, text: Str) {
   @parts.push(Style.heading.draw(text, @left, @bottom + 15))
   @bottom += 26
 }
 
-fn Column.paragraph(edit self, style: Style, text: Str, indent: Int = 0) {
-  room = @width - indent
-  for row in style.wrap(text, room) {
-    @parts.push(style.draw(style.shorten(row, room), @left + indent, @bottom + 12))
-    @bottom += row_height
-  }
+fn Column.row(edit self, style: Style, text: Str, indent: Int) {
+  @parts.push(style.draw(text, @left + indent, @bottom + 12))
+  @bottom += row_height
 }
 
-// Returns the drawing and the height at which it ends.
-pub fn draw(plan: Plan, grid: Grid, called_out: [Callout], top: Int) -> (List<Html>, Int) {
+// Shortens any word that's too wide, to keep clear of the next column.
+fn Column.paragraph(edit self, style: Style, text: Str, indent: Int = 0) {
+  room = @width - indent
+  for row in style.wrap(text, room) { @row(style, style.shorten(row, room), indent) }
+}
+
+fn Column.whole_paragraph(edit self, style: Style, text: Str, indent: Int = 0) {
+  room = @width - indent
+  for row in style.wrap(text, room) { @row(style, row, indent) }
+  @overhang = max(@overhang, style.room_for(text, room) - room)
+}
+
+// Returns the drawing and its bottom right corner.
+pub fn draw(plan: Plan, grid: Grid, called_out: [Callout], top: Int) -> (List<Html>, Point) {
   width = min((grid.width() - 3 * margin) / 2, 680)
   var left = Column { left: margin, width, bottom: top + 48 }
   list_callouts(edit left, plan.play, called_out)
@@ -39,7 +54,8 @@ pub fn draw(plan: Plan, grid: Grid, called_out: [Callout], top: Int) -> (List<Ht
   }
 
   list_problems(edit right, plan)
-  (key(grid.time_left, top + 24) + left.parts + right.parts, max(left.bottom, right.bottom))
+  corner = Point { x: right.left + width + right.overhang, y: max(left.bottom, right.bottom) }
+  (key(grid.time_left, top + 24) + left.parts + right.parts, corner)
 }
 
 fn list_callouts(edit column: Column, play: Play, called_out: [Callout]) {
@@ -62,8 +78,8 @@ fn list_problems(edit column: Column, plan: Plan) {
   }
 
   for problem in wording.problems(plan) {
-    column.paragraph(:alarm, problem.headline)
-    for reason in problem.reasons { column.paragraph(:body, reason, 12) }
+    column.whole_paragraph(:alarm, problem.headline)
+    for reason in problem.reasons { column.whole_paragraph(:body, reason, 12) }
     column.bottom += 8
   }
 }

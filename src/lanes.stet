@@ -4,8 +4,7 @@ import colors
 import markup
 import ./lettering { Style }
 import ./palette
-import ./plan { Plan }
-import ./play { Appearance, Cue, PerformerId, Play, Seconds, clock }
+import ./play { Appearance, Cue, Play, Seconds, clock }
 import ./wording
 
 pub const margin = 32
@@ -13,6 +12,10 @@ pub const margin = 32
 // Above a lane's segments there's room for labels that don't fit inside, and below for callouts.
 const headroom = 18
 const footroom = 24
+
+// A lane's caption starts this far down, under its heading.
+const caption_top = 43
+const caption_row_height = 13
 
 // The sizes that all lanes share, in pixels.
 pub data Grid {
@@ -24,15 +27,17 @@ pub data Grid {
   segment_height: Int,
 }
 
-pub fn Grid.new(play: Play) -> Grid {
+pub fn Grid.new(play: Play, captions: [Text]) -> Grid {
   duration = (play.scenes.last() else panic("a play has a scene")).end
 
   // Performers and doors are named in full, since two names may differ only at the end.
   name_width = column_width(:heading, play.performers.map(performer => performer.name), 156)
   door_width = column_width(:faint, play.doors.map(door => door.name), 50)
+  caption_width =
+    captions.map(caption => Style.faint.room_for(caption, name_width)).max() else name_width
   Grid {
     name_width,
-    time_left: margin + name_width + 4 + door_width + 8,
+    time_left: margin + caption_width + 4 + door_width + 8,
     time_width: (duration * 33 / 60).clamp(1100, 4400),
     duration,
     doors: play.doors.size,
@@ -48,9 +53,23 @@ pub fn Grid.x(self, time: Int) -> Int { @time_left + time * @time_width / @durat
 
 pub fn Grid.width(self) -> Int { @time_left + @time_width + margin }
 
-pub fn Grid.lane_height(self) -> Int { headroom + @segment_height + footroom }
+// The caption lists the lane's roles, in rows.
+pub data Lane { grid: Grid, top: Int, caption: List<Text> }
 
-pub data Lane { grid: Grid, top: Int }
+pub fn Lane.new(grid: Grid, top: Int, caption: Str) -> Lane {
+  // `fit` packs its last row a little tighter than `wrap`, which may save a fourth.
+  rows = Style.faint.fit(caption, grid.name_width, 3)
+  is_whole = rows.join(" ") == caption
+  Lane {
+    grid,
+    top,
+    caption: if is_whole { rows } else { Style.faint.wrap(caption, grid.name_width) },
+  }
+}
+
+pub fn Lane.height(self) -> Int {
+  max(headroom + @grid.segment_height + footroom, caption_top + caption_row_height * @caption.size)
+}
 
 pub fn Lane.segment_top(self) -> Int { @top + headroom }
 
@@ -61,13 +80,13 @@ pub fn Lane.rail(self, door: Size) -> Int {
 }
 
 // Draws the line above the lane, its rails, and the name and caption at its left.
-pub fn Lane.frame(self, play: Play, name: Str, caption: Str) -> List<Html> {
+pub fn Lane.frame(self, play: Play, name: Str) -> List<Html> {
   left = @grid.time_left
   right = @grid.x(@grid.duration)
   var parts: List<Html> = ["<path d='M{margin} {@top}H{right}' stroke='#d9d0bf'/>\n"]
   parts.push(Style.heading.draw(name, margin, @top + 27))
-  for at, row in Style.faint.fit(caption, @grid.name_width, 3) {
-    parts.push(Style.faint.draw(row, margin, @top + 43 + 13 * at))
+  for at, row in @caption {
+    parts.push(Style.faint.draw(row, margin, @top + caption_top + caption_row_height * at))
   }
 
   for door, place in play.doors {
@@ -77,16 +96,6 @@ pub fn Lane.frame(self, play: Play, name: Str, caption: Str) -> List<Html> {
   }
 
   parts
-}
-
-pub fn Lane.performer_frame(self, plan: Plan, performer: PerformerId) -> List<Html> {
-  roles = plan.roles_of(performer).map(role => {
-    name = plan.play.roles[role].name
-    if plan.is_fixed(role) { "{name} (fixed)" } else { "{name}" }
-  })
-
-  caption = if roles.is_empty() { "no role" } else { roles.join(", ") }
-  @frame(plan.play, plan.play.performers[performer].name, caption)
 }
 
 pub fn Lane.segments(self, play: Play, track: [Appearance], is_cast: Bool) -> List<Html> {

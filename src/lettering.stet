@@ -41,6 +41,19 @@ fn char_width(c: Char) -> Int {
   }
 }
 
+// Returns the room that's sure to hold a text's rows, which is more than was asked for if it has a
+// word that's wider. The estimate is only safe for small letters, and its error would add up.
+pub fn Style.room_for(self, text: Str, room: Int) -> Int {
+  var needed = room
+  for word in text.words() {
+    if @width(word) <= room { continue }
+    unsure = word.char_list().count(c => c is not 'a'..='z')
+    needed = max(needed, @width(word) + unsure * @size / 2)
+  }
+
+  needed
+}
+
 // A word that's wider than the room gets a row to itself, and overflows it.
 pub fn Style.wrap(self, text: Str, room: Int) -> List<Text> {
   wrapping.at_spaces(text, F64(room), row => F64(@width(row)))
