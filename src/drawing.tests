@@ -397,3 +397,25 @@ test "a lane with more callouts than it has room for labels the tightest" {
   expect lane.with_attribute("font-size", "11").map(text => text.text)
     == List.filled_by(13, at => "#{at + 1} · {clock(at + 1)} spare")
 }
+
+// One performer plays them all, a second apart, from this time on.
+fn walk_ons(count: Size, start: Size) -> Sketch {
+  stints = List.filled_by(count, role => {
+    Stint { role, on: start + 2 * role, off: start + 2 * role + 1, in_door: 0, out_door: 0 }
+  })
+
+  Sketch {
+    ..Sketch.new(0),
+    costume_of: List.filled(count, 0),
+    willing: [List.filled(count, true)],
+    stints,
+    fixes: [],
+    scene_ends: [start + 2 * count],
+  }
+}
+
+test "a full row of badges doesn't cover the end of the list of roles" {
+  lane = Picture.of(walk_ons(24, 0), 99).lanes[0]
+  row = lane.shapes.first_where(shape => shape.text.ends_with("r22, r23")) else panic("it's listed")
+  expect lane.with_attribute("rx", "8").all(badge => badge.span().0 > row.right(:faint))
+}
