@@ -234,6 +234,11 @@ fn expect_lists(picture: Picture, names: [Text]) {
         expect row.right(:faint) < door.int("x") - Style.faint.width(door.text)
       }
 
+      for box in lane.shapes.filter(shape => shape.tag == "rect" and shape.y() > lane.top) {
+        is_level = box.y() < row.y() + 3 and row.y() - 10 < box.y() + box.int("height")
+        expect not is_level or row.right(:faint) < box.int("x")
+      }
+
       above = row.y()
     }
 
@@ -244,12 +249,12 @@ fn expect_lists(picture: Picture, names: [Text]) {
   }
 }
 
-test "a lane lists all of its roles in full, clear of the doors and the next lane" (seed: u32) {
+test "a lane lists all of its roles in full, clear of all else" (seed: u32) {
   sketch = paced(seed)
   var rng = random.new(seed)
   roles = role_names(sketch.costume_of.size, edit rng)
   others = longer_names("p", sketch.willing.size, edit rng) + longer_names("d", 3, edit rng)
-  expect_lists(Picture.of(sketch, 5, roles + each(others, [])), roles.map(role => role.1))
+  expect_lists(Picture.of(sketch, 99, roles + each(others, [])), roles.map(role => role.1))
 }
 
 test "a lane lists any number of roles" (count: u8) {
@@ -267,7 +272,7 @@ test "a lane lists any number of roles" (count: u8) {
     scene_ends: [400],
   }
 
-  expect_lists(Picture.of(sketch, 5), List.filled_by(count, role => "r{role}"))
+  expect_lists(Picture.of(sketch, each(5, 99)), List.filled_by(count, role => "r{role}"))
 }
 
 test "the problems are printed on the page in the sheet's words, however long the names" (
