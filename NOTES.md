@@ -48,7 +48,7 @@ None.
 - A callout is red with under 1:00 to spare. Stepping out and back in by the same door, as the same
   role, is never called out.
 - If a lane has more callouts than room for their badges, the tightest get one. The rest are still
-  shaded, and listed under the chart.
+  shaded, and listed under the chart. A badge never covers the lane's list of roles.
 - Of two changes that are equally tight, the one that starts earlier is called out first.
 - A scene's cues may be listed in any order, but a role that steps out and back in at the same moment
   needs its exit listed first.

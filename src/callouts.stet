@@ -38,9 +38,10 @@ fn Callout.middle(self, lane: Lane) -> Int {
 // Hangs a badge under each of a lane's callouts, with a line back to its change. They're given
 // tightest first, so if the lane runs out of room, it's the loosest that go without.
 pub fn badges(lane: Lane, callouts: [Callout]) -> List<Html> {
+  start = lane.footroom_left()
   limit = lane.grid.width() - 4
-  in_order = that_fit(callouts, limit).sorted_by(callout => callout.middle(lane))
-  lefts = spread(in_order.map(callout => (callout.middle(lane), callout.width())), limit)
+  in_order = that_fit(callouts, limit - start).sorted_by(callout => callout.middle(lane))
+  lefts = spread(in_order.map(callout => (callout.middle(lane), callout.width())), start, limit)
   var lines = List<Html>(), labels = List<Html>()
   top = lane.segment_bottom() + 6
   for at, callout in in_order {
@@ -52,10 +53,10 @@ pub fn badges(lane: Lane, callouts: [Callout]) -> List<Html> {
   lines + labels
 }
 
-fn that_fit(callouts: [Callout], limit: Int) -> [Callout] {
+fn that_fit(callouts: [Callout], room: Int) -> [Callout] {
   var used = 0
   for at, callout in callouts {
-    if used + callout.width() > limit { return callouts[..at] }
+    if used + callout.width() > room { return callouts[..at] }
     used += callout.width() + 4
   }
 
@@ -63,9 +64,9 @@ fn that_fit(callouts: [Callout], limit: Int) -> [Callout] {
 }
 
 // Takes the middle and width of each badge, from left to right, and returns left edges at which
-// none overlaps the next or passes the limit.
-fn spread(badges: [(Int, Int)], limit: Int) -> List<Int> {
-  var lefts = List<Int>(), free_from = 0
+// none overlaps the next, and all are between the start and the limit.
+fn spread(badges: [(Int, Int)], start: Int, limit: Int) -> List<Int> {
+  var lefts = List<Int>(), free_from = start
   for (middle, width) in badges {
     left = max(middle - width / 2, free_from)
     lefts.push(left)
@@ -81,6 +82,7 @@ fn spread(badges: [(Int, Int)], limit: Int) -> List<Int> {
   lefts
 }
 
-expect spread([(100, 40), (300, 40)], 500) == [80, 280]
-expect spread([(100, 40), (110, 40)], 500) == [80, 124]
-expect spread([(480, 40), (490, 40)], 500) == [416, 460]
+expect spread([(100, 40), (300, 40)], 0, 500) == [80, 280]
+expect spread([(100, 40), (110, 40)], 0, 500) == [80, 124]
+expect spread([(480, 40), (490, 40)], 0, 500) == [416, 460]
+expect spread([(100, 40), (300, 40)], 90, 500) == [90, 280]

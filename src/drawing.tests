@@ -400,7 +400,7 @@ test "a lane with more callouts than it has room for labels the tightest" {
   expect lane.with_attribute("rx", "8")
     .all(badge => badge.span().0 >= 0 and badge.span().1 <= picture.width)
   expect lane.with_attribute("font-size", "11").map(text => text.text)
-    == List.filled_by(13, at => "#{at + 1} · {clock(at + 1)} spare")
+    == List.filled_by(12, at => "#{at + 1} · {clock(at + 1)} spare")
 }
 
 // One performer plays them all, a second apart, from this time on.

@@ -75,6 +75,20 @@ pub fn Lane.segment_top(self) -> Int { @top + headroom }
 
 pub fn Lane.segment_bottom(self) -> Int { @segment_top() + @grid.segment_height }
 
+fn Lane.caption_y(self, row: Size) -> Int { @top + caption_top + caption_row_height * row }
+
+// Returns where the space under the segments starts, which is past any of the caption's rows there.
+pub fn Lane.footroom_left(self) -> Int {
+  var left = 0
+  for at, row in @caption {
+    if @caption_y(at) < @segment_bottom() { continue }
+    width = Style.faint.width(row)
+    left = max(left, if width > @grid.name_width { @grid.time_left } else { margin + width + 1 })
+  }
+
+  left
+}
+
 pub fn Lane.rail(self, door: Size) -> Int {
   @segment_top() + (2 * door + 1) * @grid.segment_height / (2 * @grid.doors)
 }
@@ -85,9 +99,7 @@ pub fn Lane.frame(self, play: Play, name: Str) -> List<Html> {
   right = @grid.x(@grid.duration)
   var parts: List<Html> = ["<path d='M{margin} {@top}H{right}' stroke='#d9d0bf'/>\n"]
   parts.push(Style.heading.draw(name, margin, @top + 27))
-  for at, row in @caption {
-    parts.push(Style.faint.draw(row, margin, @top + caption_top + caption_row_height * at))
-  }
+  for at, row in @caption { parts.push(Style.faint.draw(row, margin, @caption_y(at))) }
 
   for door, place in play.doors {
     y = @rail(door)
