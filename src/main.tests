@@ -112,3 +112,29 @@ test "whatever keeps the output from being saved, the exit code is 3" with scena
     expect result.stderr.starts_with("doubling: {out}: ")
   })
 }
+
+test "a colon in a name is refused at the line that declares it" with scenarios {
+  performer = """
+    doors: Left
+    costume Cloak: on 0:30
+    roles in Cloak: Mary
+    performer Year 3: Ann: any
+    scene Act 1: Dawn: 2:00
+      0:00 enter Left: Mary
+      1:00 exit Left: Mary
+    """
+  role = """
+    doors: Left
+    costume Cloak: on 0:30
+    roles in Cloak: Angel: Gabriel
+    performer Ann: any
+    scene Act 1: Dawn: 2:00
+      0:00 enter Left: Angel: Gabriel
+      1:00 exit Left: Angel: Gabriel
+    """
+  message = "the name of a door, costume, role or performer can't have a colon"
+  with_cast(pair, () => {
+    expect run_command("- --sheet", input: performer) == refused(2, "-:4: {message}")
+    expect run_command("- --sheet", input: role) == refused(2, "-:3: {message}")
+  })
+}
