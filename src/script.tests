@@ -124,3 +124,65 @@ test "comments and the kind of line break change nothing, and each line is count
   line = statements.read("{text}title: End").last()?.number
   expect line == lines.size + 1
 }
+
+// Returns the lines of a generated play that has colons in its title and scenes. All but the scenes
+// and cues are shuffled in among them, so a name is often used above the line that declares it.
+fn shuffled_lines(seed: u32) -> List<Text> {
+  text = "title: Noel: a pageant\n{Sketch.new(seed).text()}".replace("scene ", "scene Act 1: ")
+  var rng = random.new(seed), lines = List<Text>(), others = List<Text>()
+  for line in text.lines() {
+    if line.starts_with("scene") or line[0].is_digit() {
+      lines.push(line)
+    } else {
+      others.push(line)
+    }
+  }
+
+  for line in others { lines.insert(rng.below(lines.size + 1), line) }
+  lines
+}
+
+// Each is a name that every generated play has, and how the line that declares it begins.
+const declared: List<(Text, Text)> = [
+  ("d0", "doors"),
+  ("d2", "doors"),
+  ("c0", "costume"),
+  ("r0", "roles"),
+  ("p0", "performer"),
+]
+
+test "a name with a colon is refused where it's declared, wherever it's used" (seed: u32) {
+  lines = shuffled_lines(seed)
+  expect read(lines.join("\n")).title == "Noel: a pageant"
+  for (name, keyword) in declared {
+    at = lines.find_where(line => line.starts_with(keyword) and line.contains(name))
+      else panic("it's declared")
+    for form in [
+      "Year 3: _", "_:x", ":_", "_:", "John 3:16 _", "_ 1:00", "_: on stage", "_: any", "a: b: _",
+    ] {
+      text = lines.join("\n").replace(name, form.replace("_", name))
+      expect mistake_in(text) is some(mistake)
+        and mistake.line == at + 1
+        and mistake.message.contains("colon")
+    }
+  }
+}
+
+fn mistake_in(text: Str) -> Mistake? {
+  _ = read(text) catch e { return e }
+  none
+}
+
+test "a colon that's left in a name where it's used is pointed out too" {
+  line = each(
+    "walk Stage: Left, Right: 1:00",
+    "walk Left, Stage: Right: 1:00",
+    "roles in Act 1: Cloak: Page",
+    "performer Cy: Angel: Gabriel",
+    "fix Angel: Gabriel: Ann",
+    "fix Ox: Year 3: Ann",
+    "1:00 enter Stage: Left: Ox",
+    "1:00 enter Left: Angel: Gabriel",
+  )
+  expect complaint(line) == "13: the name of a door, costume, role or performer can't have a colon"
+}
