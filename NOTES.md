@@ -53,8 +53,9 @@ None.
 - A scene's cues may be listed in any order, but a role that steps out and back in at the same moment
   needs its exit listed first.
 - Any kind of line break ends a line, even a word processor's soft one.
-- Names ignore case. Only the title and a scene's name may have a comma, and only they are sure to
-  be accepted with a colon.
+- Names ignore case. Only the title and a scene's name may have a comma.
+- A colon in a name is reported before any other mistake, at the line that declares the name. If no
+  line declares it, a line that uses it gets the same message.
 - A role that never comes on stage, or never exits, is a mistake in the play.
 - Problems are also listed on standard error, unless the sheet is being printed.
 - The output is never saved over a file that holds just what was read as the play, even if that

@@ -24,16 +24,50 @@ pub type Offer = only(List<Text>) | any_except(List<Text>)
 pub data Line { number: Size, statement: Statement }
 
 pub fn read(text: Str) -> List<Line> {
-  var lines = List<Line>()
+  var written = List<(Size, Text)>()
   for index, raw in with_plain_breaks(text).lines() {
-    number = index + 1
     line = unicode.words(raw).join(" ")
-    if line.is_empty() or line.starts_with("#") { continue }
+    if not line.is_empty() and not line.starts_with("#") { written.push((index + 1, line)) }
+  }
+
+  refuse_colons(written)
+  var lines = List<Line>()
+  for (number, line) in written {
     statement = read_statement(line) catch e { fail Mistake { line: number, message: e.message } }
     lines.push(Line { number, statement })
   }
 
   lines
+}
+
+// A kind of line only uses names that the kinds above it declare.
+type Naming = doors | costume | roles | performer | other
+
+// A colon in a name makes every line that has the name split in the wrong place. This blames the
+// line that declares it, even if one that uses it comes first.
+fn refuse_colons(lines: [(Size, Text)]) {
+  found = lines.filter_map(((number, line)) => colon_in_name(line).map(kind => (Int(kind), number)))
+  (_, line) = found.min() else return
+  fail Mistake {
+    line,
+    message: "the name of a door, costume, role or performer can't have a colon",
+  }
+}
+
+// Returns the kind of line, if it has a colon that isn't part of its form or of a time.
+fn colon_in_name(line: Str) -> Naming? {
+  if line.cut(':').0.trim().equals_no_case_ascii("doors") and line.count(":") > 1 { return :doors }
+  (first_word, some(rest)) = line.cut(' ') else return none
+  body = try rest.cut(':').1
+  match first_word.lower_ascii()[..] {
+    "costume" if body.contains(": on ") or body.contains(":on ") => :costume
+    "roles" if body.has(':') => :roles
+    "performer" if body.has(':') => :performer
+    "walk" if body.cut_last(' ').0.ends_with(":") => :other
+    "fix" if body.has(':') => :other
+    _ if line[0].is_digit() and (rest.cut(' ').1 else "").count(":") > 1 => :other
+    else => none
+  }
 }
 
 // Text from a word processor may have other line breaks than LF, which look just the same.

@@ -53,6 +53,10 @@ test "a malformed line is shown its proper form" {
     "0:30",
     "0:30 enter: Ox",
     "0:30 dance Left: Ox",
+    "costume: Hat: on 1:00",
+    "performer: Ann: any",
+    "fix: Mary: Ann",
+    "0:30 enter: Left: Ox",
   )
   expect complaint(line).starts_with("expected a line like")
 }
