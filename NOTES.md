@@ -1,7 +1,10 @@
 # Notes
 
 ## Open questions about the spec
-None.
+- **Does rule 7 count roles that a conflict isn't judged against?** We say no. A conflict may list a
+  shortfall although its role overlaps one that the performer was merely given, or is fixed to
+  further down, since that one would have to give way. If the first role is also uncast, its own
+  reasons name the overlap.
 
 ## Rules that must always hold
 1. Nobody plays two roles that are on stage together.
