@@ -1,12 +1,11 @@
 # Notes
 
 ## Open questions about the spec
-- **Does rule 7 count roles that a conflict isn't judged against?** We say no. A conflict may list a
-  shortfall although its role overlaps one that the performer was merely given, or is fixed to
-  further down, since that one would have to give way. If the first role is also uncast, its own
-  reasons name the overlap.
+None.
 
 ## Rules that must always hold
+A role *gives way* to one of higher rank, unless it's fixed to its performer.
+
 1. Nobody plays two roles that are on stage together.
 2. Each role keeps one performer throughout.
 3. Every change allows the stated dressing and walking time.
@@ -15,9 +14,15 @@
 6. No role goes missing: it's cast or it's called out, and it's never left uncast while a willing
    performer could fit it in.
 7. The director is never told that a change is short of time when that performer would also be on
-   stage in two roles at once.
-8. If all the time that's listed against a performer is found, they can take the uncast role.
+   stage in two roles at once, leaving aside roles that would give way. For a conflict, that's all
+   but the fixed assignments that are kept above it.
+8. If all the time that's listed against a performer is found, they can take the missing role, by
+   giving up the roles that would give way.
 9. Every role's full name can be read in its lane, on paper.
+10. Even if the search stops early, no role is left out when a willing performer could play it by
+    giving up all their unfixed roles of lower rank.
+11. Ranks never cost the director a fixed assignment.
+12. Anyone whom the director is told to ask can play that role with no other change to the casting.
 
 ## Other rules
 - Fixing a role doesn't overrule a performer who didn't offer to play it. The assignment is reported
@@ -33,21 +38,36 @@
   door would be quicker.
 - A role that leaves by one door and returns by another needs the walk too. If there's no time, the
   role is uncast, unless its performer can cross the stage as another role in between.
-- Castings are compared by fixed assignments kept, then roles cast, then performers who have a
-  part, then changes with under 3:00 to spare, and then how evenly appearances are shared. All roles
-  count the same, so fix a lead that mustn't be the one left out.
+- A role may be given its rank more than once. An empty list of leads or optional roles, or an
+  unknown role in one, is a mistake at its line. So is a role that's both, at the first line that
+  makes it so.
+- Castings are compared by fixed assignments kept, then leads cast, then ordinary roles cast, then
+  optional roles cast, then performers who have a part, then changes with under 3:00 to spare, and
+  then how evenly appearances are shared.
+- The report says that the search was cut short whenever a casting that's better by rank may have
+  been missed. In a play with ranks, it doesn't say by how many roles. That notice doesn't change
+  the exit code, and is listed on standard error even if only optional roles are missing.
 - The search counts steps, so a play always gets the same chart. If it runs out of them while looking
   for a way across the stage for a fixed role, that assignment is reported as conflicting, and the
   report says that the search was cut short.
-- An uncast role's reasons take each willing performer in the play's order. If the role is ever on
-  stage with one of theirs, they get one line, for the overlap that begins first. Otherwise they get
-  a line for each change that's short of time, in time order, and the role's own returns count.
+- If there are leads, the summary says how many are cast. After the conflicts, the report gives the
+  uncast leads, the uncast ordinary roles and the cut optional ones, each in the play's order. The
+  chart's lanes for them are in the same order.
+- An uncast or cut role's reasons take each willing performer in the play's order, without their
+  roles that would give way. If the role is ever on stage with one of the rest, they get one line,
+  for the overlap that begins first. Otherwise they get a line for each change that would be short
+  of time, in time order, even one between other roles.
+- Those reasons end with a line for each performer who hasn't offered the role, but could add it to
+  all that they have, in the play's order. Nobody is asked who refused it by `any except`. Each line
+  stands alone, so one person may be named for two roles that clash.
 - A conflict that's blamed on a clash follows the same two rules, and lists only clashes that involve
   its role. Like any conflict, it's judged against just the fixed assignments that are kept above it.
 - Performers and doors are always named in full on the chart, which widens to fit them.
 - A lane lists all of its roles in full, in order of first entrance, and grows taller to hold them.
   The problems under the chart are in the sheet's words. In both, the chart widens for a long word.
   Labels on segments, scene headings, the title and the list of tightest changes may be shortened.
+- A lane's list marks a lead "(lead)" or "(lead, fixed)", and so does an uncast lead's own lane. A
+  cut role's lane is headed "Cut", and neither it nor its entry below is red.
 - A callout is red with under 1:00 to spare. Stepping out and back in by the same door, as the same
   role, is never called out.
 - If a lane has more callouts than room for their badges, the tightest get one. The rest are still
@@ -60,6 +80,6 @@
 - A colon in a name is reported before any other mistake, at the line that declares the name. If no
   line declares it, a line that uses it gets the same message.
 - A role that never comes on stage, or never exits, is a mistake in the play.
-- Problems are also listed on standard error, unless the sheet is being printed.
+- Problems are also listed on standard error, unless the sheet is being printed. Cut roles aren't.
 - The output is never saved over a file that holds just what was read as the play, even if that
   came from standard input. So an exact copy of the play is refused too.
