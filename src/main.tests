@@ -138,3 +138,21 @@ test "a colon in a name is refused at the line that declares it" with scenarios 
     expect run_command("- --sheet", input: role) == refused(2, "-:3: {message}")
   })
 }
+
+test "a role that's both a lead and optional is refused" with scenarios {
+  play = """
+    doors: Left
+    costume Cloak: on 0:30
+    roles in Cloak: Mary, Lamb
+    leads: Mary
+    optional: Lamb, mary
+    performer Ann: any
+    scene Stable: 2:00
+      0:00 enter Left: Mary, Lamb
+      1:00 exit Left: Mary, Lamb
+    """
+  with_cast(pair, () => {
+    expect run_command("- --sheet", input: play)
+      == refused(2, "-:5: Mary can't be both a lead and optional")
+  })
+}

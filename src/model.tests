@@ -12,6 +12,8 @@ pub data Sketch {
   willing: List<List<Bool>>,  // By performer, and then by role.
   stints: List<Stint>,
   fixes: List<(Size, Size)>,  // A role and a performer.
+  leads: List<Size> = [],
+  optional: List<Size> = [],
   scene_ends: List<Size>,
   layout: u32,  // Chooses among the ways to write the same play.
 }
@@ -92,6 +94,25 @@ pub fn Sketch.with_crossing(self) -> Sketch {
   }
 }
 
+// Returns the play with a rank drawn for each role.
+pub fn Sketch.ranked(self) -> Sketch {
+  var rng = random.stream(@layout, 2), leads = List<Size>(), optional = List<Size>()
+  for role in 0..@costume_of.size {
+    match rng.below(3) {
+      0 => leads.push(role)
+      1 => optional.push(role)
+      else => {}
+    }
+  }
+
+  Sketch { ..self, leads, optional }
+}
+
+// This is 0 for a lead, 1 for an ordinary role and 2 for an optional one.
+pub fn Sketch.rank(self, role: Size) -> Int {
+  if @leads.has(role) { 0 } else if @optional.has(role) { 2 } else { 1 }
+}
+
 pub fn Sketch.duration(self) -> Size { @scene_ends[@scene_ends.size - 1] }
 
 pub fn Sketch.scene_start(self, scene: Size) -> Size {
@@ -117,6 +138,11 @@ pub fn Sketch.text(self) -> Text {
   for role, costume in @costume_of { lines.push("roles in c{costume}: r{role}") }
   for performer, row in @willing { lines.push("performer p{performer}: {offer(row, edit rng)}") }
   for (role, performer) in @fixes { lines.push("fix r{role}: p{performer}") }
+  for role in @leads { lines.push("leads: r{role}") }
+  if not @optional.is_empty() {
+    lines.push("optional: {@optional.map(role => "r{role}").join(", ")}")
+  }
+
   scenes = @scene_lines(edit rng)
   (if rng.chance(0.5) { lines + scenes } else { scenes + lines }).join("\n")
 }

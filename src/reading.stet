@@ -1,6 +1,6 @@
 // What a play's statements mean, as terms for claims. They share no code with script.stet.
 import unicode
-import ./play { Appearance, Costume, Cue, Door, Fix, Performer, Play, Role, Scene }
+import ./play { Appearance, Costume, Cue, Door, Fix, Performer, Play, Rank, Role, Scene }
 import ./rules
 import ./statements { Direction, Line, Offer }
 
@@ -151,6 +151,20 @@ pub spec fn has_roles(lines: [Line], costumes: [Text], roles: [Role]) -> Bool {
         }
       }
     }
+  }
+}
+
+pub spec fn gives_rank(line: Line, role: Str, rank: Rank) -> Bool {
+  line.statement is :ranked(stated, names)
+    and stated == rank
+    and any name in names { same_name(role, name) }
+}
+
+// The leads and the optional roles are just those that are listed as such.
+pub spec fn has_ranks(lines: [Line], roles: [Role]) -> Bool {
+  every role in roles {
+    (role.rank == :lead) == (any line in lines { gives_rank(line, role.name, :lead) })
+      and (role.rank == :optional) == any line in lines { gives_rank(line, role.name, :optional) }
   }
 }
 

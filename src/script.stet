@@ -3,7 +3,7 @@ part script_terms
 
 import unicode
 import ./play {
-  Appearance, Costume, Cue, Door, Fix, Performer, Play, Role, RoleId, Scene, Seconds, clock,
+  Appearance, Costume, Cue, Door, Fix, Performer, Play, Rank, Role, RoleId, Scene, Seconds, clock,
 }
 import ./reading
 import ./rules
@@ -29,6 +29,7 @@ fn build(lines: [Line]) -> Play {
       and reading.has_fixes(lines, roles, performers, result.fixes)
   }
 
+  claim if succeeds { reading.has_ranks(lines, result.roles) }
   claim if succeeds { reading.are_scenes(lines, result.scenes) }
   claim if succeeds { reading.adds_no_cue(lines, result) }
   claim if succeeds { reading.misses_no_cue(lines, result) }
@@ -37,7 +38,8 @@ fn build(lines: [Line]) -> Play {
   var names = Names {}
   doors = read_doors(lines, edit names)
   costumes = read_costumes(lines, edit names)
-  roles = read_roles(lines, edit names)
+  var roles = read_roles(lines, edit names)
+  for role, rank in read_ranks(lines, names.roles) { roles[role].rank = rank }
   performers = read_performers(lines, edit names)
   (scenes, movements) = read_scenes(lines, names)
   appearances = pair_up(movements.sorted_by(movement => movement.cue.time), names.roles)
@@ -210,6 +212,24 @@ fn read_roles(lines: [Line], edit names: Names) -> List<Role> {
   }
 
   roles
+}
+
+// Returns the rank of each role.
+fn read_ranks(lines: [Line], roles: Register) -> List<Rank> {
+  var ranks = List.filled(roles.definitions.size, Rank.ordinary)
+  for Line { number, statement } in lines {
+    :ranked(rank, listed) = statement else continue
+    for role in roles.find_all(listed, number) {
+      if ranks[role] != :ordinary and ranks[role] != rank {
+        message = "{roles.definitions[role].name} can't be both a lead and optional"
+        fail Mistake { line: number, message }
+      }
+
+      ranks[role] = rank
+    }
+  }
+
+  ranks
 }
 
 fn read_performers(lines: [Line], edit names: Names) -> List<Performer> {

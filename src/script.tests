@@ -46,6 +46,18 @@ test "a name has to be defined once" {
   expect complaint("title: A\ntitle: B") == "14: there's already a title"
 }
 
+test "a role is ordinary unless it's ranked, which may be done again" {
+  expect read(small).roles.map(role => role.rank) == [:ordinary, :ordinary]
+  expect read("leads: ass, Ass\n{small}\noptional: Ox\nleads: Ass").roles.map(role => role.rank)
+    == [:optional, :lead]
+}
+
+test "a rank needs a known role, and a role has one rank" {
+  expect complaint("{each("leads", "optional")}: Ox, Camel") == "13: no role is called Camel"
+  expect complaint("leads: Ox\noptional: Ass\nleads: Ox, ass\noptional: Ox")
+    == "15: Ass can't be both a lead and optional"
+}
+
 test "every pair of doors needs one walking time" {
   expect complaint("doors: Porch\nwalk Porch, Left: 1:00")
     == "13: the time between two doors is missing: add `walk Right, Porch: 1:00`"
@@ -72,7 +84,7 @@ test "a cue has to fall inside a scene" {
 }
 
 test "a generated play is read just as it was written" (seed: u32) {
-  sketch = Sketch.new(seed).slowed(each(1, 37, 1801))
+  sketch = Sketch.new(seed).ranked().slowed(each(1, 37, 1801))
   play = read(sketch.text())
   expect play.appearances == sketch.stints.sorted_by(stint => (stint.on, stint.role)).map(stint => {
     Appearance {
@@ -91,6 +103,8 @@ test "a generated play is read just as it was written" (seed: u32) {
   expect play.costumes.map(costume => costume.on) == sketch.on
   expect play.costumes.map(costume => costume.off) == sketch.off
   expect play.roles.map(role => role.costume) == sketch.costume_of
+  expect play.roles.map(role => Int(role.rank))
+    == List.filled_by(play.roles.size, role => sketch.rank(role))
   expect sketch.willing == play.performers.map(performer => {
     List.filled_by(play.roles.size, role => performer.willing.has(role))
   })
@@ -128,7 +142,8 @@ test "comments and the kind of line break change nothing, and each line is count
 // Returns the lines of a generated play that has colons in its title and scenes. All but the scenes
 // and cues are shuffled in among them, so a name is often used above the line that declares it.
 fn shuffled_lines(seed: u32) -> List<Text> {
-  text = "title: Noel: a pageant\n{Sketch.new(seed).text()}".replace("scene ", "scene Act 1: ")
+  text =
+    "title: Noel: a pageant\n{Sketch.new(seed).ranked().text()}".replace("scene ", "scene Act 1: ")
   var rng = random.new(seed), lines = List<Text>(), others = List<Text>()
   for line in text.lines() {
     if line.starts_with("scene") or line[0].is_digit() {
@@ -179,6 +194,8 @@ test "a colon that's left in a name where it's used is pointed out too" {
     "walk Left, Stage: Right: 1:00",
     "roles in Act 1: Cloak: Page",
     "performer Cy: Angel: Gabriel",
+    "leads: Angel: Gabriel",
+    "optional:Ox, Angel: Gabriel",
     "fix Angel: Gabriel: Ann",
     "fix Ox: Year 3: Ann",
     "1:00 enter Stage: Left: Ox",

@@ -1,6 +1,6 @@
 // Splits a play's file into statements. What the names in them refer to is left to script.stet.
 import unicode
-import ./play { Seconds }
+import ./play { Rank, Seconds }
 import ./rules
 
 // Something that the director has to correct.
@@ -14,6 +14,7 @@ pub type Statement =
   | walk(from: Text, to: Text, time: Seconds)
   | costume(name: Text, on: Seconds, off: Seconds)
   | roles(costume: Text, names: List<Text>)
+  | ranked(rank: Rank, roles: List<Text>)
   | performer(name: Text, offer: Offer)
   | fix(role: Text, performer: Text)
   | scene(name: Text, length: Seconds)
@@ -56,7 +57,12 @@ fn refuse_colons(lines: [(Size, Text)]) {
 
 // Returns the kind of line, if it has a colon that isn't part of its form or of a time.
 fn colon_in_name(line: Str) -> Naming? {
-  if line.cut(':').0.trim().equals_no_case_ascii("doors") and line.count(":") > 1 { return :doors }
+  if line.count(":") > 1 {
+    head = line.cut(':').0.trim().lower_ascii()
+    if head == "doors" { return :doors }
+    if head == "leads" or head == "optional" { return :other }
+  }
+
   (first_word, some(rest)) = line.cut(' ') else return none
   body = try rest.cut(':').1
   match first_word.lower_ascii()[..] {
@@ -110,6 +116,10 @@ fn read_statement(line: Str) -> Statement {
 
       :roles(costume, roles)
     }
+    "leads" if subject.is_empty() and names(body) is some(roles) => :ranked(:lead, roles)
+    "leads" => fail expected("leads: Mary, Joseph")
+    "optional" if subject.is_empty() and names(body) is some(roles) => :ranked(:optional, roles)
+    "optional" => fail expected("optional: Ox, Lamb")
     "performer" => {
       (some([name]), some(offer)) =
         (names(subject), read_offer(body)) else fail expected("performer Ann: Mary, Gabriel")
@@ -126,7 +136,8 @@ fn read_statement(line: Str) -> Statement {
   }
 }
 
-const line_kinds = "use title, doors, walk, costume, roles, performer, fix, scene or a time"
+const line_kinds =
+  "use title, doors, walk, costume, roles, leads, optional, performer, fix, scene or a time"
 
 // Returns the names in a list that's separated by commas, or none if one is blank.
 fn names(list: Str) -> List<Text>? {

@@ -17,6 +17,8 @@ test "each kind of line" {
   expect only_statement("costume Red cloak: on 1:00, off 0:05") == :costume("Red cloak", 60, 5)
   expect only_statement("costume Hat: on 0:10") == :costume("Hat", 10, 0)
   expect only_statement("roles in Hat: Guard #1, Page") == :roles("Hat", ["Guard #1", "Page"])
+  expect only_statement("leads: Ruth, Boaz") == :ranked(:lead, ["Ruth", "Boaz"])
+  expect only_statement("Optional :Lamb") == :ranked(:optional, ["Lamb"])
   expect only_statement("performer Ann: Mary") == :performer("Ann", :only(["Mary"]))
   expect only_statement("performer Ann: any") == :performer("Ann", :any_except([]))
   expect only_statement("performer Ann: any except Ox") == :performer("Ann", :any_except(["Ox"]))
@@ -45,6 +47,11 @@ test "a malformed line is shown its proper form" {
     "costume : on 1:00",
     "costume Hat: on 1:00, off 0:10, on 0:20",
     "roles: Ox",
+    "leads:",
+    "leads Ruth",
+    "leads Ruth: Ann",
+    "optional:",
+    "optional: Ox,",
     "performer Ann",
     "performer A, B: any",
     "fix Mary: Ann, Bob",
