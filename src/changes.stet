@@ -63,6 +63,13 @@ pub fn track_with(
   )
 }
 
+// Returns the track of someone who does all that's in both.
+pub fn merged(first: [Appearance], second: [Appearance]) -> List<Appearance> {
+  var track = first + second
+  track.sort_by(appearance => appearance.entrance.time)
+  track
+}
+
 // Only neighbors in a track need time for a change: someone who crosses the stage as one role
 // needn't also walk around it.
 pub fn along(play: Play, track: [Appearance]) -> List<Change> {

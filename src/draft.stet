@@ -53,9 +53,7 @@ pub fn Draft.release(edit self, role: RoleId) {
 }
 
 fn Draft.track_with(self, role: RoleId, performer: PerformerId) -> List<Appearance> {
-  var track = @tracks[performer] + @parts[role]
-  track.sort_by(appearance => appearance.entrance.time)
-  track
+  changes.merged(@tracks[performer], @parts[role])
 }
 
 pub fn Draft.first_clash(self, performer: PerformerId) -> Change? {

@@ -136,7 +136,7 @@ pub fn Sketch.text(self) -> Text {
   }
 
   for role, costume in @costume_of { lines.push("roles in c{costume}: r{role}") }
-  for performer, row in @willing { lines.push("performer p{performer}: {offer(row, edit rng)}") }
+  for performer in 0..@willing.size { lines.push("performer p{performer}: {@offer(performer)}") }
   for (role, performer) in @fixes { lines.push("fix r{role}: p{performer}") }
   for role in @leads { lines.push("leads: r{role}") }
   if not @optional.is_empty() {
@@ -147,13 +147,19 @@ pub fn Sketch.text(self) -> Text {
   (if rng.chance(0.5) { lines + scenes } else { scenes + lines }).join("\n")
 }
 
-fn offer(willing: [Bool], edit rng: random.Rng) -> Text {
+// Says whether a performer lists the roles that they offer, and so refuses none.
+pub fn Sketch.lists_offers(self, performer: Size) -> Bool {
+  var rng = random.stream(@layout, 3 + performer)
+  @willing[performer].has(true) and rng.chance(0.5)
+}
+
+fn Sketch.offer(self, performer: Size) -> Text {
   var offered = List<Text>(), refused = List<Text>()
-  for role, is_willing in willing {
+  for role, is_willing in @willing[performer] {
     if is_willing { offered.push("r{role}") } else { refused.push("r{role}") }
   }
 
-  if not offered.is_empty() and rng.chance(0.5) { return offered.join(", ") }
+  if @lists_offers(performer) { return offered.join(", ") }
   if refused.is_empty() { "any" } else { "any except {refused.join(", ")}" }
 }
 
@@ -202,6 +208,14 @@ fn Sketch.can_play(self, casting: [Size?], performer: Size) -> Bool {
   }
 
   true
+}
+
+// Says whether the casting would work as it is if this performer agreed to take the role too.
+pub fn Sketch.could_be_talked_into(self, casting: [Size?], performer: Size, role: Size) -> Bool {
+  var agreed = copy self, tried = copy casting
+  agreed.willing[performer][role] = true
+  tried[role] = performer
+  agreed.can_play(tried, performer)
 }
 
 // Returns every casting that keeps the rules, and each fixed assignment that can be kept along with

@@ -10,7 +10,7 @@ import ./rules
 // Why a willing performer can't take a role on top of those that they have.
 pub data Obstacle { performer: PerformerId, clashes: List<Change> }
 
-pub data Uncast { role: RoleId, obstacles: List<Obstacle> }
+pub data Uncast { role: RoleId, obstacles: List<Obstacle>, to_ask: List<PerformerId> }
 
 pub data LaneChange { performer: PerformerId, change: Change }
 
@@ -59,6 +59,22 @@ pub type Plan {
     every obstacle in uncast.obstacles { is_worth_finding(@play, @casting, uncast.role, obstacle) }
   }
 
+  // The people to ask are just those who could fit the role in, and neither offered nor refused it.
+  claim every uncast in @uncast { are_whom_to_ask(@play, @casting, uncast.role, uncast.to_ask) }
+
+spec fn are_whom_to_ask(
+  play: Play,
+  casting: [PerformerId?],
+  role: RoleId,
+  listed: [PerformerId],
+) -> Bool {
+  (every performer in listed { rules.is_worth_asking(play, casting, performer, role) })
+    and (every performer in 0..play.performers.size {
+      if rules.is_worth_asking(play, casting, performer, role) { listed.has(performer) }
+    })
+    and every at in 1..listed.size { listed[at - 1] < listed[at] }
+}
+
 // If any time is listed against the performer, it's all that keeps them from the role.
 spec fn is_worth_finding(
   play: Play,
@@ -101,10 +117,16 @@ pub fn Plan.new(
   claim result.undecided == old undecided
 
   if not is_valid(play, casting) { panic("the proposed casting breaks a rule") }
+  tracks =
+    List.filled_by(play.performers.size, performer => changes.track_of(play, casting, performer))
   var uncast = List<Uncast>()
   for role, performer in casting {
     if performer is none {
-      uncast.push(Uncast { role, obstacles: obstacles(play, casting, role) })
+      uncast.push(Uncast {
+        role,
+        obstacles: obstacles(play, casting, role),
+        to_ask: whom_to_ask(play, tracks, role),
+      })
     }
   }
 
@@ -157,6 +179,18 @@ fn obstacles(play: Play, casting: [PerformerId?], role: RoleId) -> List<Obstacle
 
     proof rules.only_the_new_role_clashes(play, play.appearances, casting, performer, role)
     found.push(Obstacle { performer, clashes })
+  }
+
+  found
+}
+
+// This goes by each performer's track, as going through the whole play for each would be slow.
+fn whom_to_ask(play: Play, tracks: [List<Appearance>], role: RoleId) -> List<PerformerId> {
+  part = play.appearances.filter(appearance => appearance.role == role)
+  var found = List<PerformerId>()
+  for performer, track in tracks {
+    if play.is_willing(performer, role) or play.performers[performer].refused.has(role) { continue }
+    if changes.first_clash(play, changes.merged(track, part)) is none { found.push(performer) }
   }
 
   found

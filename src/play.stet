@@ -16,7 +16,7 @@ pub type Rank = lead | ordinary | optional
 pub data Door { name: Text, walk_to: List<Seconds> }
 pub data Costume { name: Text, on: Seconds, off: Seconds }
 pub data Role { name: Text, costume: CostumeId, rank: Rank = :ordinary }
-pub data Performer { name: Text, willing: Set<RoleId> }
+pub data Performer { name: Text, willing: Set<RoleId>, refused: Set<RoleId> }
 pub data Scene { name: Text, start: Seconds, end: Seconds }
 pub data Fix { role: RoleId, performer: PerformerId }
 

@@ -175,13 +175,19 @@ pub spec fn offers(offer: Offer, role: Str) -> Bool {
   }
 }
 
-// Each performer is willing to play just what they offered to.
+pub spec fn refuses(offer: Offer, role: Str) -> Bool {
+  offer is :any_except(names) and any name in names { same_name(role, name) }
+}
+
+// Each performer is willing to play just what they offered to, and refuses just their exceptions.
 pub spec fn has_offers(lines: [Line], roles: [Text], performers: [Performer]) -> Bool {
   every line in lines {
     if line.statement is :performer(name, offer) {
       any performer in performers {
-        performer.name == name
-          and every id, role in roles { performer.willing.has(id) == offers(offer, role) }
+        performer.name == name and every id, role in roles {
+          performer.willing.has(id) == offers(offer, role)
+            and performer.refused.has(id) == refuses(offer, role)
+        }
       }
     }
   }

@@ -174,6 +174,10 @@ pub spec fn has_offered(play: Play, performer: Int, role: RoleId) -> Bool {
   0 <= performer < play.performers.size and play.performers[performer].willing.has(role)
 }
 
+pub spec fn has_refused(play: Play, performer: Int, role: RoleId) -> Bool {
+  0 <= performer < play.performers.size and play.performers[performer].refused.has(role)
+}
+
 pub spec fn track(play: Play, casting: [PerformerId?], performer: Int) -> [Appearance] {
   play.appearances.filter(appearance => plays(casting, performer, appearance.role))
 }
@@ -204,6 +208,18 @@ pub spec fn track_with(
 
 pub spec fn could_add(play: Play, casting: [PerformerId?], performer: Int, role: RoleId) -> Bool {
   has_offered(play, performer, role)
+    and is_playable(play, track_with(play, casting, performer, role))
+}
+
+pub spec fn is_worth_asking(
+  play: Play,
+  casting: [PerformerId?],
+  performer: Int,
+  role: RoleId,
+) -> Bool {
+  0 <= performer < play.performers.size
+    and not has_offered(play, performer, role)
+    and not has_refused(play, performer, role)
     and is_playable(play, track_with(play, casting, performer, role))
 }
 

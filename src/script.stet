@@ -245,15 +245,16 @@ fn read_performers(lines: [Line], edit names: Names) -> List<Performer> {
   for Line { number, statement } in lines {
     :performer(name, offer) = statement else continue
     names.performers.define(name, number)
-    willing = match offer {
-      :only(listed) => names.roles.find_all(listed, number)
+    (willing, refused) = match offer {
+      :only(listed) => (names.roles.find_all(listed, number), Set<RoleId>())
       :any_except(listed) => {
         everything = Set.of(List.filled_by(names.roles.definitions.size, role => RoleId(role)))
-        everything.difference(names.roles.find_all(listed, number))
+        exceptions = names.roles.find_all(listed, number)
+        (everything.difference(exceptions), exceptions)
       }
     }
 
-    performers.push(Performer { name, willing })
+    performers.push(Performer { name, willing, refused })
   }
 
   performers

@@ -34,6 +34,7 @@ test "walks go both ways, and offers become sets of roles" {
   expect play.doors.map(door => door.walk_to) == [[0, 120], [120, 0]]
   expect play.costumes == [Costume { name: "Cloak", on: 30, off: 10 }]
   expect play.performers.map(performer => performer.willing.keys()) == [[1], [0]]
+  expect play.performers.map(performer => performer.refused.keys()) == [[0], []]
   expect play.scenes.map(scene => (scene.start, scene.end)) == [(0, 180), (180, 300)]
 }
 

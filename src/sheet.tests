@@ -1,3 +1,4 @@
+import random
 import ./casting
 import ./model { Sketch, Stint, Switch, gaps }
 import ./script
@@ -74,6 +75,14 @@ fn Sketch.why_uncast(self, chosen: [Size?], role: Size) -> Text {
   }
 
   if lines.size == 1 { lines.push("Nobody is willing to play it.") }
+  for performer, offers in @willing {
+    if not offers[role]
+        and @lists_offers(performer)
+        and @could_be_talked_into(chosen, performer, role) {
+      lines.push("Ask p{performer}, who hasn't offered but could fit it in.")
+    }
+  }
+
   lines.join("\n  ")
 }
 
@@ -138,4 +147,17 @@ test "the sheet gives the model's reasons when one performer is fixed to every r
       fixes: List.filled_by(sketch.costume_of.size, role => (Size(role), 0)),
     })
   }
+}
+
+test "the sheet names the model's people to ask when few roles are offered" {
+  var asked = 0
+  for seed in 0..500 {
+    sketch = Sketch.new(u32(seed)).with_crossing()
+    var rng = random.new(seed)
+    shy = Sketch { ..sketch, willing: sketch.willing.map(row => row.map(_ => rng.chance(0.4))) }
+    expect_sheet(shy)
+    asked += casting.cast(script.read(shy.text())).uncast.sum(uncast => uncast.to_ask.size)
+  }
+
+  expect asked >= 100
 }

@@ -50,14 +50,15 @@ fn conflict_problem(plan: Plan, conflict: Conflict) -> Problem {
 
 fn uncast_problem(play: Play, uncast: Uncast) -> Problem {
   headline = "{play.roles[uncast.role].name} is uncast"
-  if uncast.obstacles.is_empty() {
-    return Problem { headline, reasons: ["Nobody is willing to play it."] }
-  }
-
-  reasons = uncast.obstacles.flat_map(obstacle => {
+  var reasons = uncast.obstacles.flat_map(obstacle => {
     performer = play.performers[obstacle.performer].name
     obstacle.clashes.map(change => "{performer}: {clash(play, change)}.")
   })
+
+  if uncast.obstacles.is_empty() { reasons.push("Nobody is willing to play it.") }
+  for performer in uncast.to_ask {
+    reasons.push("Ask {play.performers[performer].name}, who hasn't offered but could fit it in.")
+  }
 
   Problem { headline, reasons }
 }

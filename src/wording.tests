@@ -213,3 +213,47 @@ test "a conflict lists each change that's short of time" {
 
     """
 }
+
+test "someone who has just enough time is asked, unless they refused the role" {
+  play = """
+    doors: Left
+    costume Tabard: on 0:20, off 0:10
+    costume Robe: on 1:00, off 0:20
+    roles in Tabard: Guard
+    roles in Robe: Herod, Caesar, Isaiah
+    performer Walter: Herod, Guard
+    performer Tom: Caesar
+    performer Sam: Isaiah
+    performer Priya: any except Guard, Herod, Caesar, Isaiah
+    fix Herod: Walter
+    scene Decree: 2:00
+      0:00 enter Left: Caesar, Isaiah
+      1:20 exit Left: Caesar
+      1:21 exit Left: Isaiah
+    scene Court: 3:00
+      0:00 enter Left: Guard
+      0:30 enter Left: Herod
+      3:00 exit Left: Guard, Herod
+    """
+  expect sheet_of(play) == """
+    Doubling chart
+    3 of 4 roles cast among 4 performers
+
+    Walter
+      2:30   5:00  Herod in Court, Left to Left
+
+    Tom
+      0:00   1:20  Caesar in Decree, Left to Left
+
+    Sam
+      0:00   1:21  Isaiah in Decree, Left to Left
+
+    Priya
+      no role
+
+    Guard is uncast
+      Walter: Guard and Herod are on stage together in Court.
+      Ask Tom, who hasn't offered but could fit it in.
+
+    """
+}
