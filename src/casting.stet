@@ -36,5 +36,5 @@ fn cast_within(play: Play, steps_per_fix: Size, steps: Size) -> Plan {
   draft.fill()
   comfort.improve(edit draft, trade_limit(play))
   draft.fill()
-  Plan.new(play, draft.casting, outcome.least_uncast, outcome.undecided)
+  Plan.new(play, draft.casting, outcome.least_missing, outcome.undecided)
 }

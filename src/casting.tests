@@ -5,12 +5,15 @@ import ./script
 import ./wording
 
 test "the casting is one of the best that the model finds" (seed: u32) {
-  sketch = each(Sketch.new(seed), Sketch.new(seed).with_crossing())
+  plain = each(Sketch.new(seed), Sketch.new(seed).with_crossing())
+  sketch = each(plain, plain.ranked())
   plan = cast(script.read(sketch.text()))
   castings = sketch.castings()
   expect castings.has(plan.casting)
-  expect castings.map(gaps).min() == plan.uncast.size
-  expect plan.least_uncast == plan.uncast.size
+  expect castings.map(casting => sketch.gaps_by_rank(casting)).min()
+    == sketch.gaps_by_rank(plan.casting)
+  expect gaps(plan.casting) == plan.uncast.size
+  expect plan.least_missing == plan.play.missing(plan.casting)
   expect Set.of(plan.conflicts.map(conflict => (conflict.fix.role, conflict.fix.performer)))
     == Set.of(sketch.fixes.filter(((role, performer)) => plan.casting[role] != performer))
 }
@@ -21,7 +24,35 @@ test "a search that's cut short is still valid, and claims no more than is true"
   plan = cast_within(play, step_limit(play), each(0, 2))
   castings = sketch.castings()
   expect castings.has(plan.casting)
-  expect castings.all(casting => gaps(casting) >= plan.least_uncast)
+  expect castings.all(casting => gaps(casting) >= plan.least_missing[0])
+}
+
+test "whenever a casting that's better by rank was missed, the report says so" {
+  set_time_limit(120s)
+  var missed = 0
+  for seed in 0..1000 {
+    sketch = Sketch.new(u32(seed)).with_crossing().ranked()
+    play = script.read(sketch.text())
+    castings = sketch.castings()
+    best = castings.map(casting => sketch.gaps_by_rank(casting)).min()
+    for steps in [0, 3, 6, 12] {
+      var search = Search.new(play)
+      for fix in play.fixes { search.pin(fix, step_limit(play)) }
+      outcome = search.finish(steps)
+      expect castings.all(casting => play.missing(casting) >= outcome.least_missing)
+
+      // With no trading, the casting is often short of the best.
+      var draft = Draft.of(play, outcome.casting)
+      draft.fill()
+      expect castings.has(draft.casting)
+      if sketch.gaps_by_rank(draft.casting) == best { continue }
+      missed += 1
+      plan = Plan.new(play, draft.casting, outcome.least_missing)
+      expect wording.problems(plan).last()?.headline == "The search was cut short"
+    }
+  }
+
+  expect missed >= 50
 }
 
 const one_long_or_two_short = """
@@ -38,9 +69,23 @@ test "a role is given up if that gets two others cast" {
 }
 
 test "the director is told when the search was cut short" {
-  plan = Plan.new(staged(one_long_or_two_short), [0, none, none], 1)
+  plan = Plan.new(staged(one_long_or_two_short), [0, none, none], [1])
   expect wording.problems(plan).last()?.reasons
     == ["There were too many castings to try. Another might cover up to 1 more role."]
+}
+
+test "a lead outweighs any number of ordinary roles, and an ordinary role any optional ones" {
+  ranks = each("leads: Narrator", "optional: Ox, Ass")
+  expect cast(staged("{one_long_or_two_short}\n{ranks}")).casting == [0, none, none]
+}
+
+test "with ranks, a search that was cut short may have missed more important roles" {
+  play = staged(
+    "{one_long_or_two_short}\n{each("leads: Narrator, Ox, Ass", "optional: Narrator, Ox, Ass")}"
+  )
+  expect wording.problems(Plan.new(play, [0, none, none], [1])).last()?.reasons == [
+    "There were too many castings to try. Another might cover more roles, or more important ones.",
+  ]
 }
 
 test "a role that needs a bridge goes to someone who will play that too" {
@@ -144,12 +189,15 @@ test "unless the search was cut short, no casting could settle a conflict" {
 test "the search itself finds the best casting, with no help from trading" {
   set_time_limit(120s)
   for seed in 0..3000 {
-    sketch = Sketch { ..Sketch.new(u32(seed)), fixes: [] }
-    play = script.read(sketch.text())
-    var search = Search.new(play)
-    outcome = search.finish(step_limit(play))
-    castings = sketch.castings()
-    expect castings.has(outcome.casting)
-    expect castings.map(gaps).min() == gaps(outcome.casting)
+    plain = Sketch { ..Sketch.new(u32(seed)), fixes: [] }
+    castings = plain.castings()
+    for sketch in [plain, plain.ranked()] {
+      play = script.read(sketch.text())
+      var search = Search.new(play)
+      outcome = search.finish(step_limit(play))
+      expect castings.has(outcome.casting)
+      expect castings.map(casting => sketch.gaps_by_rank(casting)).min()
+        == sketch.gaps_by_rank(outcome.casting)
+    }
   }
 }

@@ -3,7 +3,7 @@ import random
 import ./changes
 import ./conflicts
 import ./draft { Draft }
-import ./play { PerformerId, RoleId }
+import ./play { Missing, PerformerId, RoleId }
 
 // A change with this many seconds to spare is no strain at all.
 const relaxed = 180
@@ -14,7 +14,7 @@ const memory = 100
 
 // Lower is better, and each field only matters when those above it are equal.
 data Score {
-  uncast: Size,
+  missing: Missing,
   idle: Size,   // Performers who have no role.
   strain: Int,  // Squared, so that one frantic change is worse than two brisk ones.
   unevenness: Int,
@@ -33,7 +33,7 @@ fn score(draft: Draft) -> Score {
   }
 
   Score {
-    uncast: draft.uncast,
+    missing: draft.missing,
     idle: draft.tracks.count(track => track.is_empty()),
     strain,
     unevenness: draft.tracks.sum(track => track.size * track.size),

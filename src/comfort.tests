@@ -25,3 +25,7 @@ test "someone with no role is given one" {
 test "a bridge isn't traded away" {
   expect improved("{crossing}\nperformer Ann: any\nperformer Bob: Page", [0, 0]) == [0, 0]
 }
+
+test "a lead isn't traded for an easier evening" {
+  expect improved("{trio}\nperformer Ann: any\nleads: Angel", [0, none, 0]) == [0, none, 0]
+}

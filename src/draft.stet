@@ -1,12 +1,13 @@
 // A casting that's still being worked on, and may have clashes.
 import ./changes { Change }
-import ./play { Appearance, PerformerId, Play, RoleId }
+import ./play { Appearance, Missing, PerformerId, Play, Rank, RoleId }
 
 pub type Draft {
   pub readonly play: read Play,
   pub readonly casting: List<PerformerId?>,
   pub readonly tracks: List<List<Appearance>>,  // What each performer does.
-  pub readonly uncast: Size,
+  pub readonly ranks: List<Rank>,
+  pub readonly missing: Missing,
   parts: List<List<Appearance>>,  // What each role does.
 }
 
@@ -14,11 +15,13 @@ pub type Draft {
 pub fn Draft.new(play: Play) -> Draft {
   var parts = List.filled(play.roles.size, List<Appearance>())
   for appearance in play.appearances { parts[appearance.role].push(appearance) }
+  casting: List<PerformerId?> = List.filled(play.roles.size, none)
   Draft {
     play,
-    casting: List.filled(play.roles.size, none),
     tracks: List.filled(play.performers.size, List<Appearance>()),
-    uncast: play.roles.size,
+    ranks: play.ranks(),
+    missing: play.missing(casting),
+    casting,
     parts,
   }
 }
@@ -42,14 +45,18 @@ pub fn Draft.assign(edit self, role: RoleId, performer: PerformerId) {
 
   @tracks[performer] = @track_with(role, performer)
   @casting[role] = performer
-  @uncast -= 1
+  for level, rank in @ranks {
+    if not @play.roles[role].rank.is_below(rank) { @missing[level] -= 1 }
+  }
 }
 
 pub fn Draft.release(edit self, role: RoleId) {
   performer = @casting[role] else return
   @tracks[performer].retain(appearance => appearance.role != role)
   @casting[role] = none
-  @uncast += 1
+  for level, rank in @ranks {
+    if not @play.roles[role].rank.is_below(rank) { @missing[level] += 1 }
+  }
 }
 
 fn Draft.track_with(self, role: RoleId, performer: PerformerId) -> List<Appearance> {
@@ -70,13 +77,13 @@ pub fn Draft.fits(self, role: RoleId, performer: PerformerId) -> Bool {
 // the stage can put another within reach.
 pub fn Draft.fill(edit self) {
   loop {
-    before = @uncast
+    before = copy @missing
     for role in 0..@play.roles.size {
       for performer in 0..@play.performers.size {
         if @casting[role] is none and @fits(role, performer) { @assign(role, performer) }
       }
     }
 
-    if @uncast == before { return }
+    if @missing == before { return }
   }
 }

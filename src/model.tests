@@ -283,6 +283,16 @@ pub fn Sketch.tightest(self, casting: [Size?]) -> List<Switch> {
 
 pub fn gaps(casting: [Size?]) -> Size { casting.count(performer => performer is none) }
 
+// Counts the uncast leads, ordinary roles and optional roles. Less is better.
+pub fn Sketch.gaps_by_rank(self, casting: [Size?]) -> List<Size> {
+  var counts: List<Size> = [0, 0, 0]
+  for role, performer in casting {
+    if performer is none { counts[@rank(role)] += 1 }
+  }
+
+  counts
+}
+
 test "the plays have roles that stay on across scenes, and changes that span an interval" {
   sketches = List.filled_by(100, seed => Sketch.new(u32(seed)))
   expect sketches.count(sketch => sketch.has_role_that_stays_on()) >= 20

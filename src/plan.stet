@@ -4,7 +4,7 @@ part tightest
 
 import ./changes { Change }
 import ./conflicts { Conflict }
-import ./play { Appearance, Fix, PerformerId, Play, RoleId }
+import ./play { Appearance, Fix, Missing, PerformerId, Play, RoleId }
 import ./rules
 
 // Why a willing performer can't take a role on top of those that they have.
@@ -19,8 +19,8 @@ pub type Plan {
   pub readonly casting: List<PerformerId?>,  // Who plays each role.
   pub readonly uncast: List<Uncast>,
   pub readonly conflicts: List<Conflict>,
-  pub readonly least_uncast: Size,  // As far as the search could tell, this few might be possible.
-  pub readonly undecided: List<Fix>,  // The search ran out of steps while it tried to keep these.
+  pub readonly least_missing: Missing,  // As far as the search could tell, this might be possible.
+  pub readonly undecided: List<Fix>,    // The search ran out of steps while it tried to keep these.
 }
   // Every change allows its dressing and walking time, and everyone is willing.
   claim rules.is_valid(@play, @casting)
@@ -110,7 +110,7 @@ spec fn explains(play: Play, casting: [PerformerId?], role: RoleId, obstacles: [
 pub fn Plan.new(
   take play: Play,
   take casting: List<PerformerId?>,
-  least_uncast: Size,
+  take least_missing: Missing,
   take undecided: List<Fix> = [],
 ) -> Plan {
   claim identical(result.play, old play) and result.casting == old casting
@@ -135,7 +135,7 @@ pub fn Plan.new(
     play,
     casting,
     uncast,
-    least_uncast,
+    least_missing,
     undecided,
   }
 }
@@ -234,6 +234,9 @@ pub fn Plan.roles_of(self, performer: PerformerId) -> List<RoleId> {
 }
 
 pub fn Plan.is_fixed(self, role: RoleId) -> Bool { conflicts.is_fixed(@play, @casting, role) }
+
+// Says whether a casting that's better by rank may have been missed.
+pub fn Plan.is_cut_short(self) -> Bool { @play.missing(@casting) > @least_missing }
 
 pub fn Plan.is_complete(self) -> Bool {
   claim result

@@ -24,7 +24,7 @@ test "a role may be playable only along with another" {
 }
 
 test "an uncast role comes with what stops each willing performer" {
-  plan = Plan.new(staged("{trio}\nperformer Ann: any\nperformer Bob: Angel"), [ann, none, ann], 1)
+  plan = Plan.new(staged("{trio}\nperformer Ann: any\nperformer Bob: Angel"), [ann, none, ann], [1])
   expect plan.roles_of(ann) == [0, 2]
   expect plan.changes(ann).map(change => change.spare()) == [10]
   expect plan.uncast.map(uncast => uncast.role) == [1]
@@ -36,7 +36,7 @@ test "the tightest changes come first, and stepping out and back in isn't one" {
   returns =
     "5:01 enter Right: Shepherd\n6:00 exit Left: Shepherd\n3:35 enter Left: Ox\n3:50 exit Left: Ox"
   play = staged("{trio}\n{returns}\nperformer Ann: any\nperformer Bob: Ox")
-  plan = Plan.new(play, [ann, bob, ann], 0)
+  plan = Plan.new(play, [ann, bob, ann], [0])
   expect plan.tightest(9).map(tight => (tight.performer, tight.change.spare()))
     == [(bob, 5), (ann, 10)]
   expect plan.tightest(1).map(tight => tight.performer) == [bob]

@@ -13,6 +13,8 @@ pub type PerformerId = Size
 // The highest comes first.
 pub type Rank = lead | ordinary | optional
 
+pub fn Rank.is_below(self, other: Rank) -> Bool { Int(self) > Int(other) }
+
 pub data Door { name: Text, walk_to: List<Seconds> }
 pub data Costume { name: Text, on: Seconds, off: Seconds }
 pub data Role { name: Text, costume: CostumeId, rank: Rank = :ordinary }
@@ -42,6 +44,26 @@ pub data Play {
 
 pub fn Play.is_willing(self, performer: PerformerId, role: RoleId) -> Bool {
   @performers[performer].willing.has(role)
+}
+
+// Returns the ranks that the play's roles have, highest first.
+pub fn Play.ranks(self) -> List<Rank> {
+  Rank.all.filter(rank => @roles.any(role => role.rank == rank))
+}
+
+pub fn Play.has_ranks(self) -> Bool { @roles.any(role => role.rank != :ordinary) }
+
+// For each of a play's ranks, how many roles of that rank or higher are uncast. Of two castings,
+// the one whose list is less is better by rank.
+pub type Missing = List<Size>
+
+pub fn Play.missing(self, casting: [PerformerId?]) -> Missing {
+  var left_out = List<Rank>()
+  for role, chosen in casting {
+    if chosen is none { left_out.push(@roles[role].rank) }
+  }
+
+  @ranks().map(lowest => left_out.count(rank => not rank.is_below(lowest)))
 }
 
 // Formats a time as minutes and seconds.

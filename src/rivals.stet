@@ -23,18 +23,18 @@ pub fn of_each_role(play: Play) -> List<Set<RoleId>> {
   rivals
 }
 
-// Splits the roles into groups whose members are all rivals. A group that outnumbers its performers
-// shows that roles must go uncast, so the largest are formed first.
-pub fn crowds(rivals: [Set<RoleId>]) -> List<List<RoleId>> {
-  var overlapping = List<List<RoleId>>(), covered = Set<RoleId>()
+// Splits the roles that aren't ignored into groups whose members are all rivals. A group that
+// outnumbers its performers shows that roles must go uncast, so the largest are formed first.
+pub fn crowds(rivals: [Set<RoleId>], ignored: Set<RoleId>) -> List<List<RoleId>> {
+  var overlapping = List<List<RoleId>>(), covered = copy ignored
   for seed in 0..rivals.size {
     if covered.has(seed) { continue }
-    crowd = crowd_around(seed, rivals, Set())
+    crowd = crowd_around(seed, rivals, ignored)
     covered.extend(crowd)
     overlapping.push(crowd)
   }
 
-  var found = List<List<RoleId>>(), placed = Set<RoleId>()
+  var found = List<List<RoleId>>(), placed = copy ignored
   for seed in overlapping.sorted_by(crowd => -crowd.size).flat_map(crowd => crowd) {
     if placed.has(seed) { continue }
     crowd = crowd_around(seed, rivals, placed)

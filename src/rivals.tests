@@ -21,4 +21,5 @@ test "a bridge has to be usable" {
   expect bridge(play, clash, role => role != 1) is none
 }
 
-expect crowds(of_each_role(staged(trio))) == [[0, 1], [2]]
+expect crowds(of_each_role(staged(trio)), Set()) == [[0, 1], [2]]
+expect crowds(of_each_role(staged(trio)), Set.of([0])) == [[1], [2]]

@@ -1,14 +1,17 @@
-// Finds the casting that leaves the fewest roles uncast, by branch and bound. Each step picks a
-// role and a performer, and tries the casting first with that pair and then without it.
+// Finds the casting that's best by rank, by branch and bound. Each step picks a role and a
+// performer, and tries the casting first with that pair and then without it.
+//
+// It runs once for each *level*, which is one of the play's ranks along with those above it. What
+// one run shows to be the best for its level lets the next cut off far more.
 import ./choices { Choices }
 import ./draft { Draft }
-import ./play { Fix, PerformerId, Play, RoleId }
+import ./play { Fix, Missing, PerformerId, Play, RoleId }
 import ./rivals
 
 pub data Outcome {
   casting: List<PerformerId?>,
-  // No casting leaves fewer roles uncast. This one leaves more only if the steps ran out.
-  least_uncast: Size,
+  // No casting is better than this by rank. The one above is worse only if the steps ran out.
+  least_missing: Missing,
   undecided: List<Fix>,  // The steps ran out before these could be pinned or ruled out.
 }
 
@@ -16,10 +19,10 @@ pub type Search {
   draft: Draft,
   choices: Choices,
   rivals: List<Set<RoleId>>,
-  crowds: List<List<RoleId>>,
-  best: List<PerformerId?>,  // This is always valid, and keeps every pinned assignment.
-  best_uncast: Size,
-  good_enough: Size = 0,  // The search stops at a casting that leaves no more than this uncast.
+  crowds: List<List<List<RoleId>>>,  // For each level.
+  best: List<PerformerId?>,          // This is always valid, and keeps every pinned assignment.
+  best_missing: Missing,
+  good_enough: Missing = [],  // Nothing better is looked for. It has just the levels in this run.
   steps_left: Size = 0,
   gave_up: Bool = false,
   undecided: List<Fix> = [],
@@ -34,12 +37,17 @@ pub fn Search.new(play: Play) -> Search {
   }
 
   draft = Draft.new(play)
+  roles = List.filled_by(play.roles.size, role => RoleId(role))
+  crowds = draft.ranks.map(rank => {
+    rivals.crowds(all_rivals, Set.of(roles.filter(role => play.roles[role].rank.is_below(rank))))
+  })
+
   Search {
     best: draft.casting,
-    best_uncast: draft.uncast,
+    best_missing: draft.missing,
     draft,
     choices,
-    crowds: rivals.crowds(all_rivals),
+    crowds,
     rivals: all_rivals,
   }
 }
@@ -50,32 +58,37 @@ pub fn Search.new(play: Play) -> Search {
 pub fn Search.pin(edit self, fix: Fix, steps: Size) {
   if not @is_open(fix.role) or not @choices.allows(fix.role, fix.performer) { return }
   mark = @choices.mark()
-  uncast_before = @best_uncast
+  missing_before = copy @best_missing
   @assign(fix.role, fix.performer)
 
-  // The best so far may lack the assignment, so any casting at all has to beat it.
+  // The best so far may lack the assignment, so any casting at all has to beat it. The first
+  // that's valid will do, so ranks play no part.
   roles = @rivals.size
-  @best_uncast = roles + 1
-  @run(steps, good_enough: roles)
-  if @best_uncast <= roles { return }
+  @best_missing = [roles + 1]
+  @run(steps, good_enough: [roles])
+  if @best_missing[0] <= roles { return }
 
   if @gave_up { @undecided.push(fix) }
   @draft.release(fix.role)
   @choices.undo(mark)
-  @best_uncast = uncast_before
+  @best_missing = missing_before
 }
 
 pub fn Search.finish(edit self, steps: Size) -> Outcome {
-  floor = @least_uncast()
-  @run(steps, good_enough: floor)
-  Outcome {
-    casting: @best,
-    least_uncast: if @gave_up { floor } else { @best_uncast },
-    undecided: @undecided,
+  levels = @draft.ranks.size
+  var floor: Missing = [], unspent = steps
+  for level in 0..levels {
+    floor.push(@least_uncast(level))
+    share = unspent / (levels - level)
+    @run(share, good_enough: floor)
+    unspent -= share - @steps_left
+    if not @gave_up { floor = @best_missing[..=level] }
   }
+
+  Outcome { casting: @best, least_missing: floor, undecided: @undecided }
 }
 
-fn Search.run(edit self, steps: Size, good_enough: Size) {
+fn Search.run(edit self, steps: Size, good_enough: [Size]) {
   @steps_left = steps
   @good_enough = good_enough
   @gave_up = false
@@ -110,7 +123,7 @@ fn Search.assign(edit self, role: RoleId, performer: PerformerId) {
 // Keeps the draft if it's the best so far, and returns the pair to decide on next. Returns none if
 // nothing better can come of this draft.
 fn Search.next_pair(edit self) -> (RoleId, PerformerId)? {
-  if @gave_up or @best_uncast <= @good_enough or @best_uncast <= @least_uncast() { return none }
+  if @gave_up or not @could_improve() { return none }
   var repair: (RoleId, PerformerId)? = none
   for performer in 0..@draft.tracks.size {
     clash = @draft.first_clash(performer) else continue
@@ -123,9 +136,9 @@ fn Search.next_pair(edit self) -> (RoleId, PerformerId)? {
   }
 
   if repair is not none { return repair }
-  if @draft.uncast < @best_uncast {
+  if @draft.missing < @best_missing {
     @best = @draft.casting
-    @best_uncast = @draft.uncast
+    @best_missing = @draft.missing
   }
 
   role = try @hardest_role()
@@ -136,12 +149,26 @@ fn Search.is_open(self, role: RoleId) -> Bool {
   @draft.casting[role] is none and @choices.count(role) > 0
 }
 
-fn Search.least_uncast(self) -> Size {
-  @draft.uncast - @crowds.sum(crowd => @choices.most_at_once(crowd.filter(role => @is_open(role))))
+fn Search.could_improve(self) -> Bool {
+  if @best_missing[..@good_enough.size] <= @good_enough { return false }
+  for level, floor in @good_enough {
+    least = max(floor, @least_uncast(level))
+    if least != @best_missing[level] { return least < @best_missing[level] }
+  }
+
+  false
+}
+
+fn Search.least_uncast(self, level: Size) -> Size {
+  @draft.missing[level]
+    - @crowds[level].sum(crowd => @choices.most_at_once(crowd.filter(role => @is_open(role))))
 }
 
 fn Search.hardest_role(self) -> RoleId? {
-  open = List.filled_by(@rivals.size, role => RoleId(role)).filter(role => @is_open(role))
+  lowest = @draft.ranks[@good_enough.size - 1]
+  open = List
+    .filled_by(@rivals.size, role => RoleId(role))
+    .filter(role => @is_open(role) and not @draft.play.roles[role].rank.is_below(lowest))
   open.min_by(role => (@choices.count(role), -@rivals[role].size))
 }
 

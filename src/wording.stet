@@ -10,13 +10,17 @@ pub data Problem { headline: Text, reasons: List<Text> }
 pub fn problems(plan: Plan) -> List<Problem> {
   var found = plan.conflicts.map(conflict => conflict_problem(plan, conflict))
   for uncast in plan.uncast { found.push(uncast_problem(plan.play, uncast)) }
-  if plan.uncast.size > plan.least_uncast {
-    most = (plan.uncast.size - plan.least_uncast).with_noun("more role", "more roles")
-    reason = "There were too many castings to try. Another might cover up to {most}."
+  if plan.is_cut_short() {
+    reason = "There were too many castings to try. Another might cover {possible_gain(plan)}."
     found.push(Problem { headline: "The search was cut short", reasons: [reason] })
   }
 
   found
+}
+
+fn possible_gain(plan: Plan) -> Text {
+  if plan.play.has_ranks() { return "more roles, or more important ones" }
+  "up to {(plan.uncast.size - plan.least_missing[0]).with_noun("more role", "more roles")}"
 }
 
 pub fn summary(plan: Plan) -> Text {
