@@ -55,6 +55,30 @@ test "whenever a casting that's better by rank was missed, the report says so" {
   expect missed >= 50
 }
 
+test "however early the search stops, no role is left out that lesser ones could make way for" {
+  set_time_limit(120s)
+  for seed in 0..1000 {
+    sketch = Sketch.new(u32(seed)).with_crossing().ranked()
+    play = script.read(sketch.text())
+
+    // Filling alone has to see to it, from any casting that's valid.
+    castings = sketch.castings()
+    var draft = Draft.of(play, castings[seed % castings.size])
+    draft.fill()
+    for casting in [draft.casting, cast_within(play, step_limit(play), seed % 7).casting] {
+      expect castings.has(casting)
+      for role, chosen in casting {
+        if chosen is not none { continue }
+        for performer in 0..sketch.willing.size {
+          var tried = sketch.giving_way(casting, performer, role)
+          tried[role] = performer
+          expect not sketch.can_play(tried, performer)
+        }
+      }
+    }
+  }
+}
+
 const one_long_or_two_short = """
   roles in Cloak: Narrator, Ox, Ass
   performer Ann: any

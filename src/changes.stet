@@ -1,5 +1,5 @@
 // The time that one person needs between an exit and their next entrance.
-import ./play { Appearance, PerformerId, Play, RoleId, Seconds }
+import ./play { Appearance, Fix, PerformerId, Play, RoleId, Seconds }
 import ./rules
 
 pub data Change {
@@ -63,6 +63,22 @@ pub fn track_with(
   )
 }
 
+// Like `track_with`, but without the roles that would give way to this one.
+pub fn track_making_way(
+  play: Play,
+  fixes: Set<Fix>,
+  casting: [PerformerId?],
+  performer: PerformerId,
+  role: RoleId,
+) -> List<Appearance> {
+  proved require every fix: Fix { fixes.has(fix) == play.fixes.has(fix) }
+
+  claim result == rules.track_making_way(play, casting, performer, role)
+
+  track_with(play, casting, performer, role)
+    .filter(appearance => not play.gives_way(fixes, performer, appearance.role, role))
+}
+
 // Returns the track of someone who does all that's in both.
 pub fn merged(first: [Appearance], second: [Appearance]) -> List<Appearance> {
   var track = first + second
@@ -93,15 +109,24 @@ pub fn first_clash(play: Play, track: [Appearance]) -> Change? {
   none
 }
 
-// Returns what keeps one person from playing a role along with the rest of the track. No amount of
-// time mends an overlap, so if it has one, this is just the first. Otherwise it's each of the
-// role's changes that there isn't time for.
+// Returns what keeps one person from playing the track. No amount of time mends an overlap, so if
+// it has one, this is just the first. Otherwise it's each change that there isn't time for.
+pub fn all_in_the_way(play: Play, track: [Appearance]) -> List<Change> {
+  proved require rules.is_in_order(track)
+
+  claim rules.are_all_reasons(play, result, track)
+  claim result.is_empty() == rules.is_playable(play, track)
+
+  clashes = along(play, track).filter(change => change.is_clash())
+  if clashes.first_where(clash => clash.gap() < 0) is some(overlap) { [overlap] } else { clashes }
+}
+
+// Returns those of them that involve this role.
 pub fn in_the_way(play: Play, track: [Appearance], role: RoleId) -> List<Change> {
   proved require rules.is_in_order(track), rules.others_are_apart(track, role)
 
   claim rules.are_reasons(play, result, track, role)
   claim (result.size > 0) == rules.clashes(play, track, role)
 
-  clashes = along(play, track).filter(change => change.is_clash() and change.involves(role))
-  if clashes.first_where(clash => clash.gap() < 0) is some(overlap) { [overlap] } else { clashes }
+  all_in_the_way(play, track).filter(clash => clash.involves(role))
 }

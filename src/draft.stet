@@ -1,6 +1,6 @@
 // A casting that's still being worked on, and may have clashes.
 import ./changes { Change }
-import ./play { Appearance, Missing, PerformerId, Play, Rank, RoleId }
+import ./play { Appearance, Fix, Missing, PerformerId, Play, Rank, RoleId }
 
 pub type Draft {
   pub readonly play: read Play,
@@ -73,17 +73,38 @@ pub fn Draft.fits(self, role: RoleId, performer: PerformerId) -> Bool {
     and changes.first_clash(@play, @track_with(role, performer)) is none
 }
 
-// Hands out uncast roles until none fits anywhere. One pass isn't enough, as a role that crosses
-// the stage can put another within reach.
+// Hands out uncast roles, highest rank first, until none fits anywhere, even in place of roles that
+// would give way. One pass isn't enough, as a role that crosses the stage can put another within
+// reach. Each change makes the casting better by rank, so the passes come to an end.
 pub fn Draft.fill(edit self) {
+  fixes = Set.of(@play.fixes)
+  var roles = List.filled_by(@play.roles.size, role => RoleId(role))
+  roles.sort_by(role => Int(@play.roles[role].rank))
   loop {
     before = copy @missing
-    for role in 0..@play.roles.size {
+    for role in roles {
       for performer in 0..@play.performers.size {
         if @casting[role] is none and @fits(role, performer) { @assign(role, performer) }
+      }
+
+      for performer in 0..@play.performers.size {
+        if @casting[role] is none { @make_way(role, performer, fixes) }
       }
     }
 
     if @missing == before { return }
   }
+}
+
+// Gives a performer an uncast role in place of all those that would give way, if that works.
+fn Draft.make_way(edit self, role: RoleId, performer: PerformerId, fixes: Set<Fix>) {
+  if not @play.is_willing(performer, role) { return }
+  given_up = @tracks[performer].filter(held => @play.gives_way(fixes, performer, held.role, role))
+  if given_up.is_empty() { return }
+  kept = @tracks[performer].filter(held => not @play.gives_way(fixes, performer, held.role, role))
+
+  // One of those may be the bridge that a kept role needs, so the whole track is checked.
+  if changes.first_clash(@play, changes.merged(kept, @parts[role])) is not none { return }
+  for appearance in given_up { @release(appearance.role) }
+  @assign(role, performer)
 }

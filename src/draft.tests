@@ -17,3 +17,18 @@ test "filling comes back for a role that another has put within reach" {
   draft.fill()
   expect draft.missing == [0]
 }
+
+test "filling puts a lead in place of lesser roles, and casts those again where they fit" {
+  play = staged("{trio}\nleads: Angel\nperformer Ann: any\nperformer Bob: Ox")
+  var draft = Draft.of(play, [none, 0, 0])
+  draft.fill()
+  expect draft.casting == [0, 1, 0]
+}
+
+test "neither a fixed role nor its bridge makes way for a lead" {
+  king = "roles in Cloak: King\nleads: King\n1:05 enter Left: King\n1:10 exit Left: King"
+  play = staged("{crossing}\n{king}\nperformer Ann: any\nfix {each("Guard", "Page")}: Ann")
+  var draft = Draft.of(play, [0, 0, none])
+  draft.fill()
+  expect draft.casting == [0, 0, none]
+}

@@ -187,7 +187,7 @@ fn Sketch.scene_lines(self, edit rng: random.Rng) -> List<Text> {
 }
 
 // Acts out one performer's evening, a second at a time.
-fn Sketch.can_play(self, casting: [Size?], performer: Size) -> Bool {
+pub fn Sketch.can_play(self, casting: [Size?], performer: Size) -> Bool {
   var last: Stint? = none
   for second in 0..@duration() {
     for stint in @stints {
@@ -216,6 +216,17 @@ pub fn Sketch.could_be_talked_into(self, casting: [Size?], performer: Size, role
   agreed.willing[performer][role] = true
   tried[role] = performer
   agreed.can_play(tried, performer)
+}
+
+// Returns the casting without this performer's unfixed roles that rank below the one that's wanted.
+pub fn Sketch.giving_way(self, casting: [Size?], performer: Size, wanted: Size) -> List<Size?> {
+  var left = copy casting
+  for role, chosen in casting {
+    if chosen != performer or @fixes.has((role, performer)) { continue }
+    if @rank(role) > @rank(wanted) { left[role] = none }
+  }
+
+  left
 }
 
 // Returns every casting that keeps the rules, and each fixed assignment that can be kept along with

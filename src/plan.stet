@@ -7,7 +7,7 @@ import ./conflicts { Conflict }
 import ./play { Appearance, Fix, Missing, PerformerId, Play, RoleId }
 import ./rules
 
-// Why a willing performer can't take a role on top of those that they have.
+// Why a willing performer can't take a role, even by giving up those that would give way.
 pub data Obstacle { performer: PerformerId, clashes: List<Change> }
 
 pub data Uncast { role: RoleId, obstacles: List<Obstacle>, to_ask: List<PerformerId> }
@@ -51,6 +51,13 @@ pub type Plan {
     }
   }
 
+  // Nor could they by giving up all their unfixed roles of lower rank.
+  claim every uncast in @uncast {
+    every performer in 0..@play.performers.size {
+      not rules.could_make_way(@play, @casting, performer, uncast.role)
+    }
+  }
+
   // The reasons that are given for an uncast role are true.
   claim every uncast in @uncast { explains(@play, @casting, uncast.role, uncast.obstacles) }
 
@@ -82,7 +89,7 @@ spec fn is_worth_finding(
   role: RoleId,
   obstacle: Obstacle,
 ) -> Bool {
-  track = rules.track_with(play, casting, obstacle.performer, role)
+  track = rules.track_making_way(play, casting, obstacle.performer, role)
   if any clash in obstacle.clashes { not rules.are_on_together(clash.from, clash.to) } {
     not rules.has_overlap(track) and every at in 1..track.size {
       rules.has_time_or_is_listed(play, obstacle.clashes, track[at - 1], track[at])
@@ -99,10 +106,10 @@ spec fn explains(play: Play, casting: [PerformerId?], role: RoleId, obstacles: [
     }
   })
     and every obstacle in obstacles {
-      track = rules.track_with(play, casting, obstacle.performer, role)
+      track = rules.track_making_way(play, casting, obstacle.performer, role)
       rules.has_offered(play, obstacle.performer, role)
         and obstacle.clashes.size > 0
-        and rules.are_reasons(play, obstacle.clashes, track, role)
+        and rules.are_all_reasons(play, obstacle.clashes, track)
     }
 }
 
@@ -119,12 +126,13 @@ pub fn Plan.new(
   if not is_valid(play, casting) { panic("the proposed casting breaks a rule") }
   tracks =
     List.filled_by(play.performers.size, performer => changes.track_of(play, casting, performer))
+  fixes = Set.of(play.fixes)
   var uncast = List<Uncast>()
   for role, performer in casting {
     if performer is none {
       uncast.push(Uncast {
         role,
-        obstacles: obstacles(play, casting, role),
+        obstacles: obstacles(play, fixes, casting, role),
         to_ask: whom_to_ask(play, tracks, role),
       })
     }
@@ -158,11 +166,11 @@ pub fn is_valid(play: Play, casting: [PerformerId?]) -> Bool {
   true
 }
 
-fn obstacles(play: Play, casting: [PerformerId?], role: RoleId) -> List<Obstacle> {
-  proved require rules.is_valid(play, casting)
+fn obstacles(play: Play, fixes: Set<Fix>, casting: [PerformerId?], role: RoleId) -> List<Obstacle> {
+  proved require every fix: Fix { fixes.has(fix) == play.fixes.has(fix) }
 
   claim every performer in 0..play.performers.size {
-    not rules.could_add(play, casting, performer, role)
+    not rules.could_make_way(play, casting, performer, role)
   }
 
   claim explains(play, casting, role, result)
@@ -171,13 +179,12 @@ fn obstacles(play: Play, casting: [PerformerId?], role: RoleId) -> List<Obstacle
   var found = List<Obstacle>()
   for performer in 0..play.performers.size {
     if not play.is_willing(performer, role) { continue }
-    proof rules.only_the_new_role_overlaps(play, casting, casting, performer, role)
-    clashes = changes.in_the_way(play, changes.track_with(play, casting, performer, role), role)
+    track = changes.track_making_way(play, fixes, casting, performer, role)
+    clashes = changes.all_in_the_way(play, track)
     if clashes.is_empty() {
-      panic("a role was left uncast although someone could play it")
+      panic("a role was left uncast although someone could make way for it")
     }
 
-    proof rules.only_the_new_role_clashes(play, play.appearances, casting, performer, role)
     found.push(Obstacle { performer, clashes })
   }
 
@@ -189,8 +196,12 @@ fn whom_to_ask(play: Play, tracks: [List<Appearance>], role: RoleId) -> List<Per
   part = play.appearances.filter(appearance => appearance.role == role)
   var found = List<PerformerId>()
   for performer, track in tracks {
-    if play.is_willing(performer, role) or play.performers[performer].refused.has(role) { continue }
-    if changes.first_clash(play, changes.merged(track, part)) is none { found.push(performer) }
+    if changes.first_clash(play, changes.merged(track, part)) is not none { continue }
+    if play.is_willing(performer, role) {
+      panic("a role was left uncast although someone could play it")
+    }
+
+    if not play.performers[performer].refused.has(role) { found.push(performer) }
   }
 
   found

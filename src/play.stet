@@ -53,6 +53,18 @@ pub fn Play.ranks(self) -> List<Rank> {
 
 pub fn Play.has_ranks(self) -> Bool { @roles.any(role => role.rank != :ordinary) }
 
+// Says whether a performer would give up a role that they hold for the one that's wanted. `fixes`
+// are the play's own, in a set for speed.
+pub fn Play.gives_way(
+  self,
+  fixes: Set<Fix>,
+  performer: PerformerId,
+  held: RoleId,
+  wanted: RoleId,
+) -> Bool {
+  @roles[held].rank.is_below(@roles[wanted].rank) and not fixes.has(Fix { role: held, performer })
+}
+
 // For each of a play's ranks, how many roles of that rank or higher are uncast. Of two castings,
 // the one whose list is less is better by rank.
 pub type Missing = List<Size>

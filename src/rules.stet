@@ -146,7 +146,23 @@ pub spec fn has_time_or_is_listed(
   has_time(play, from, to) or any change in listed { is_change(play, change, from, to) }
 }
 
-// What the director is told of a role in a track: the overlap that begins first, or if there's
+// What the director is told of a track with a missing role in it: the overlap that begins first, or
+// if there's none, every change that's short of time, once each and in order.
+pub spec fn are_all_reasons(play: Play, listed: [Change], track: [Appearance]) -> Bool {
+  (every change in listed { is_clash_in(play, change, track) })
+    and if has_overlap(track) {
+      listed.size == 1 and is_first_overlap(listed[0], track)
+    } else {
+      (every at in 1..track.size {
+        has_time_or_is_listed(play, listed, track[at - 1], track[at])
+      })
+        and every at in 1..listed.size {
+          listed[at - 1].to.entrance.time < listed[at].to.entrance.time
+        }
+    }
+}
+
+// What the director is told of a conflict's role: the overlap that begins first, or if there's
 // none, every change to or from the role that's short of time, once each and in order.
 pub spec fn are_reasons(play: Play, listed: [Change], track: [Appearance], role: RoleId) -> Bool {
   (every change in listed {
@@ -204,6 +220,43 @@ pub spec fn track_with(
   play.appearances.filter(
     appearance => plays(casting, performer, appearance.role) or appearance.role == role
   )
+}
+
+pub spec fn importance(play: Play, role: RoleId) -> Int {
+  match play.roles.get(role)?.rank else :ordinary {
+    :lead => 3
+    :ordinary => 2
+    :optional => 1
+  }
+}
+
+// The role that's held isn't fixed to this performer, and ranks below the one that's wanted.
+pub spec fn gives_way(play: Play, performer: Int, held: RoleId, wanted: RoleId) -> Bool {
+  importance(play, held) < importance(play, wanted)
+    and not any fix in play.fixes { fix.role == held and fix.performer == performer }
+}
+
+// What a performer would have to do if they took a role, and gave up all that give way to it.
+pub spec fn track_making_way(
+  play: Play,
+  casting: [PerformerId?],
+  performer: Int,
+  role: RoleId,
+) -> [Appearance] {
+  claim is_in_order(result)
+
+  track_with(play, casting, performer, role)
+    .filter(appearance => not gives_way(play, performer, appearance.role, role))
+}
+
+pub spec fn could_make_way(
+  play: Play,
+  casting: [PerformerId?],
+  performer: Int,
+  role: RoleId,
+) -> Bool {
+  has_offered(play, performer, role)
+    and is_playable(play, track_making_way(play, casting, performer, role))
 }
 
 pub spec fn could_add(play: Play, casting: [PerformerId?], performer: Int, role: RoleId) -> Bool {
@@ -291,29 +344,4 @@ pub proof fn only_the_new_role_overlaps(
   claim others_are_apart(track_with(play, some_of, performer, role), role)
 
   playable_never_overlaps(play, track(play, casting, performer))
-}
-
-// If they take it on top of all of them, so does any clash.
-pub proof fn only_the_new_role_clashes(
-  play: Play,
-  all: [Appearance],
-  casting: [PerformerId?],
-  performer: Int,
-  role: RoleId,
-) {
-  spec before = all.filter(appearance => plays(casting, performer, appearance.role))
-  spec after =
-    all.filter(appearance => plays(casting, performer, appearance.role) or appearance.role == role)
-
-  require is_playable(play, before)
-
-  claim every at in 1..after.size {
-    after[at - 1].role == role or after[at].role == role or has_time(play, after[at - 1], after[at])
-  }
-
-  claim if after.last() is some(last) and last.role != role { before.last() == last }
-
-  if all.size > 0 {
-    only_the_new_role_clashes(play, all[..all.size - 1], casting, performer, role)
-  }
 }

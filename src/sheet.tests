@@ -48,15 +48,22 @@ fn Sketch.first_overlap(self, tried: [Size?], performer: Size, role: Size) -> Te
   none
 }
 
-// Returns what keeps a performer from taking a role on top of those that they have.
-fn Sketch.in_the_way(self, chosen: [Size?], performer: Size, role: Size) -> List<Text> {
+// Returns what keeps a performer from taking a role on top of those that they have. A conflict
+// leaves out the changes between other roles.
+fn Sketch.in_the_way(
+  self,
+  chosen: [Size?],
+  performer: Size,
+  role: Size,
+  is_conflict: Bool,
+) -> List<Text> {
   var tried = copy chosen
   tried[role] = performer
   if @first_overlap(tried, performer, role) is some(overlap) { return [overlap] }
   var lines = List<Text>()
   for switch in @switches(tried, performer) {
     Switch { from, to, undress, walk, dress, spare, .. } = switch
-    if spare < 0 and (from.role == role or to.role == role) {
+    if spare < 0 and (not is_conflict or from.role == role or to.role == role) {
       needed = clock(undress + walk + dress)
       lines.push("{@place(switch)} needs {needed} and has {clock(to.on - from.off)}.")
     }
@@ -69,7 +76,7 @@ fn Sketch.why_uncast(self, chosen: [Size?], role: Size) -> Text {
   var lines: List<Text> = ["r{role} is uncast"]
   for performer, offers in @willing {
     if not offers[role] { continue }
-    reasons = @in_the_way(chosen, performer, role)
+    reasons = @in_the_way(@giving_way(chosen, performer, role), performer, role, is_conflict: false)
     if reasons.is_empty() { panic("nobody can fit it in") }
     for reason in reasons { lines.push("p{performer}: {reason}") }
   }
@@ -90,7 +97,7 @@ fn Sketch.why_uncast(self, chosen: [Size?], role: Size) -> Text {
 fn Sketch.why_not_fixed(self, kept: [Size?], performer: Size, role: Size) -> List<Text> {
   if not @willing[performer][role] { return ["p{performer} hasn't offered to play it."] }
   if kept[role] is some(other) { return ["It's also fixed to p{other}."] }
-  reasons = @in_the_way(kept, performer, role)
+  reasons = @in_the_way(kept, performer, role, is_conflict: true)
   if not reasons.is_empty() { return reasons }
   ["No way was found to keep it and get other fixed roles across the stage in time."]
 }
@@ -135,7 +142,23 @@ fn expect_sheet(sketch: Sketch) {
 }
 
 test "the sheet says what the model does" (seed: u32) {
-  expect_sheet(Sketch.new(seed).with_crossing().slowed(each(1, 37)))
+  sketch = Sketch.new(seed).with_crossing().slowed(each(1, 37))
+  expect_sheet(each(sketch, sketch.ranked()))
+}
+
+// Few small plays have a bridge that would give way, so this goes through many.
+test "the sheet gives the model's reasons in plays with ranks" {
+  var between_others = 0
+  for seed in 0..500 {
+    sketch = Sketch.new(u32(seed)).with_crossing().ranked()
+    expect_sheet(sketch)
+    for uncast in casting.cast(script.read(sketch.text())).uncast {
+      clashes = uncast.obstacles.flat_map(obstacle => obstacle.clashes)
+      between_others += clashes.count(clash => not clash.involves(uncast.role))
+    }
+  }
+
+  expect between_others >= 5
 }
 
 // Few small plays have a conflict with several clashes, so this goes through many.
