@@ -44,7 +44,7 @@ fn holds_play(path: Path, play: [u8]) -> Bool {
   stat.kind is :file and stat.size == play.size and io.read(path) == play
 }
 
-// Returns whether the casting has no problems.
+// Returns whether the casting has no problems, other than cut roles.
 fn run(options: Options) -> Bool {
   text = read_play(options)
   play = script.read(text) catch e {
@@ -64,10 +64,12 @@ fn run(options: Options) -> Bool {
 
   // Whoever ran the command may not have these in front of them.
   if not options.sheet or options.out is not none {
-    for problem in wording.problems(plan) { io.print_error("doubling: {problem.headline}") }
+    for problem in wording.problems(plan) {
+      if not problem.is_cut { io.print_error("doubling: {problem.headline}") }
+    }
   }
 
-  plan.is_complete()
+  plan.is_ready()
 }
 
 fn report(exit_code: u8, message: Str) -> u8 {
@@ -76,12 +78,12 @@ fn report(exit_code: u8, message: Str) -> u8 {
 
 fn main() -> u8 {
   options = cli.read<Options>("doubling") catch e { return cli.report(e) }
-  is_complete = run(options) catch failure {
+  is_ready = run(options) catch failure {
     return match failure {
       :bad_input(message) => report(2, message)
       :write_failed(message) => report(3, message)
     }
   }
 
-  if is_complete { 0 } else { 1 }
+  if is_ready { 0 } else { 1 }
 }

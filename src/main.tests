@@ -156,3 +156,22 @@ test "a role that's both a lead and optional is refused" with scenarios {
       == refused(2, "-:5: Mary can't be both a lead and optional")
   })
 }
+
+test "a cut role isn't listed on standard error, and the exit code is 0" with scenarios {
+  with_cast("performer Ann: any\noptional: Ox", () => {
+    expect run_command("play --sheet -o sheet") == CommandResult {}
+    expect (read_file("sheet") else "").contains("\nOx is cut\n")
+    expect run_command("play -o chart.svg") == CommandResult {}
+  })
+}
+
+test "beside a cut role, an uncast one or a conflict still exits with 1" with scenarios {
+  (lines, problem) = each(
+    ("leads: Shepherd", "Shepherd (lead) is uncast"),
+    ("", "Shepherd is uncast"),
+    ("optional: Shepherd\nfix Shepherd: Ann", "Conflict: Ann can't be fixed as Shepherd"),
+  )
+  with_cast("performer Ann: Angel, Ox\noptional: Ox\n{lines}", () => {
+    expect run_command("play -o chart.svg") == refused(1, problem)
+  })
+}

@@ -304,6 +304,18 @@ pub fn Sketch.gaps_by_rank(self, casting: [Size?]) -> List<Size> {
   counts
 }
 
+// Returns the uncast leads, then the uncast ordinary roles, and then the cut ones.
+pub fn Sketch.left_out(self, casting: [Size?]) -> List<Size> {
+  var roles = List<Size>()
+  for rank in 0..3 {
+    for role, performer in casting {
+      if performer is none and @rank(role) == rank { roles.push(role) }
+    }
+  }
+
+  roles
+}
+
 test "the plays have roles that stay on across scenes, and changes that span an interval" {
   sketches = List.filled_by(100, seed => Sketch.new(u32(seed)))
   expect sketches.count(sketch => sketch.has_role_that_stays_on()) >= 20

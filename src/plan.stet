@@ -44,6 +44,11 @@ pub type Plan {
   claim @uncast.size == @casting.count(chosen => chosen is none)
   claim every uncast in @uncast { uncast.role < @casting.size }
 
+  // Leads are called out first, and optional roles last.
+  claim every at in 1..@uncast.size {
+    rules.importance(@play, @uncast[at - 1].role) >= rules.importance(@play, @uncast[at].role)
+  }
+
   // No willing performer could fit in an uncast role.
   claim every uncast in @uncast {
     every performer in 0..@play.performers.size {
@@ -138,6 +143,7 @@ pub fn Plan.new(
     }
   }
 
+  uncast.sort_by(each => Int(play.roles[each.role].rank))
   Plan {
     conflicts: conflicts.find(play, casting, undecided),
     play,
@@ -255,4 +261,14 @@ pub fn Plan.is_complete(self) -> Bool {
       and every fix in @play.fixes { rules.plays(@casting, fix.performer, fix.role) })
 
   @uncast.is_empty() and @conflicts.is_empty()
+}
+
+// Says whether the play can go on as it's cast, which it can without its optional roles.
+pub fn Plan.is_ready(self) -> Bool {
+  claim result
+    == ((every role, chosen in @casting {
+      chosen is not none or @play.roles[role].rank == :optional
+    }) and every fix in @play.fixes { rules.plays(@casting, fix.performer, fix.role) })
+
+  @uncast.all(uncast => @play.roles[uncast.role].rank == :optional) and @conflicts.is_empty()
 }

@@ -73,7 +73,8 @@ fn Sketch.in_the_way(
 }
 
 fn Sketch.why_uncast(self, chosen: [Size?], role: Size) -> Text {
-  var lines: List<Text> = ["r{role} is uncast"]
+  fate = ["(lead) is uncast", "is uncast", "is cut"][@rank(role)]
+  var lines: List<Text> = ["r{role} {fate}"]
   for performer, offers in @willing {
     if not offers[role] { continue }
     reasons = @in_the_way(@giving_way(chosen, performer, role), performer, role, is_conflict: false)
@@ -124,8 +125,11 @@ fn expect_sheet(sketch: Sketch) {
   chosen = plan.casting
   roles = chosen.size.with_noun("role", "roles")
   performers = sketch.willing.size.with_noun("performer", "performers")
+  leads = sketch.leads.size.with_noun("lead", "leads")
+  leads_cast = sketch.leads.count(role => chosen[role] is not none)
+  ending = if sketch.leads.is_empty() { "" } else { ", including {leads_cast} of {leads}" }
   var expected: List<Text> = [
-    "Doubling chart\n{chosen.size - gaps(chosen)} of {roles} cast among {performers}",
+    "Doubling chart\n{chosen.size - gaps(chosen)} of {roles} cast among {performers}{ending}",
   ]
   for performer in 0..sketch.willing.size { expected.push(sketch.running_order(chosen, performer)) }
   tightest = sketch.tightest(chosen).first_items(3).map(switch => {
@@ -134,9 +138,7 @@ fn expect_sheet(sketch: Sketch) {
 
   if not tightest.is_empty() { expected.push("Tightest changes{tightest.join("")}") }
   expected.append(sketch.conflicts(chosen))
-  for role, performer in chosen {
-    if performer is none { expected.push(sketch.why_uncast(chosen, role)) }
-  }
+  for role in sketch.left_out(chosen) { expected.push(sketch.why_uncast(chosen, role)) }
 
   expect write(plan, 3).trim_end().split_text("\n\n").map(section => copy section) == expected
 }

@@ -4,8 +4,8 @@ import ./conflicts { Conflict }
 import ./plan { LaneChange, Plan, Uncast }
 import ./play { Cue, Play, Seconds, clock }
 
-// Something that the director has to sort out.
-pub data Problem { headline: Text, reasons: List<Text> }
+// Something that the director has to sort out, or if it's a cut role, just to know of.
+pub data Problem { headline: Text, reasons: List<Text>, is_cut: Bool = false }
 
 pub fn problems(plan: Plan) -> List<Problem> {
   var found = plan.conflicts.map(conflict => conflict_problem(plan, conflict))
@@ -28,7 +28,11 @@ pub fn summary(plan: Plan) -> Text {
   cast = play.roles.size - plan.uncast.size
   roles = play.roles.size.with_noun("role", "roles")
   performers = play.performers.size.with_noun("performer", "performers")
-  "{cast.with_commas()} of {roles} cast among {performers}"
+  overall = "{cast.with_commas()} of {roles} cast among {performers}"
+  leads = play.roles.count(role => role.rank == :lead)
+  if leads == 0 { return overall }
+  leads_cast = leads - plan.uncast.count(uncast => play.roles[uncast.role].rank == :lead)
+  "{overall}, including {leads_cast.with_commas()} of {leads.with_noun("lead", "leads")}"
 }
 
 fn conflict_problem(plan: Plan, conflict: Conflict) -> Problem {
@@ -53,7 +57,13 @@ fn conflict_problem(plan: Plan, conflict: Conflict) -> Problem {
 }
 
 fn uncast_problem(play: Play, uncast: Uncast) -> Problem {
-  headline = "{play.roles[uncast.role].name} is uncast"
+  role = play.roles[uncast.role]
+  headline = match role.rank {
+    :lead => "{role.name} (lead) is uncast"
+    :ordinary => "{role.name} is uncast"
+    :optional => "{role.name} is cut"
+  }
+
   var reasons = uncast.obstacles.flat_map(obstacle => {
     performer = play.performers[obstacle.performer].name
     obstacle.clashes.map(change => "{performer}: {clash(play, change)}.")
@@ -64,7 +74,7 @@ fn uncast_problem(play: Play, uncast: Uncast) -> Problem {
     reasons.push("Ask {play.performers[performer].name}, who hasn't offered but could fit it in.")
   }
 
-  Problem { headline, reasons }
+  Problem { headline, reasons, is_cut: role.rank == :optional }
 }
 
 fn clash(play: Play, change: Change) -> Text {

@@ -257,3 +257,202 @@ test "someone who has just enough time is asked, unless they refused the role" {
 
     """
 }
+
+test "a lead is cast in place of two walk-ons" {
+  play = """
+    doors: Left
+    costume Smock: on 0:30, off 0:15
+    roles in Smock: Messenger, Servant, Ruth
+    leads: Ruth
+    performer Bea: any
+    scene Moab: 8:00
+      0:00 enter Left: Ruth
+      1:00 enter Left: Messenger
+      1:10 exit Left: Messenger
+      6:00 enter Left: Servant
+      6:20 exit Left: Servant
+      8:00 exit Left: Ruth
+    """
+  expect sheet_of(play) == """
+    Doubling chart
+    1 of 3 roles cast among 1 performer, including 1 of 1 lead
+
+    Bea
+      0:00   8:00  Ruth in Moab, Left to Left
+
+    Messenger is uncast
+      Bea: Ruth and Messenger are on stage together in Moab.
+
+    Servant is uncast
+      Bea: Ruth and Servant are on stage together in Moab.
+
+    """
+}
+
+test "optional roles are cut to cast ordinary ones" {
+  play = """
+    optional: Lamb
+    doors: Left
+    costume Fur: on 0:45, off 0:15
+    costume Apron: on 0:20, off 0:10
+    roles in Fur: Ox, Lamb
+    roles in Apron: Innkeeper
+    performer Dev: any
+    performer Eve: Innkeeper
+    optional: Ox, Lamb
+    roles in Apron: Maid
+    scene Stable: 7:00
+      0:00 enter Left: Ox
+      1:00 exit Left: Ox
+      1:30 enter Left: Innkeeper, Maid
+      5:00 exit Left: Innkeeper, Maid
+      5:30 enter Left: Lamb
+      7:00 exit Left: Lamb
+    """
+  expect sheet_of(play) == """
+    Doubling chart
+    2 of 4 roles cast among 2 performers
+
+    Dev
+      1:30   5:00  Maid in Stable, Left to Left
+
+    Eve
+      1:30   5:00  Innkeeper in Stable, Left to Left
+
+    Ox is cut
+      Dev: Ox → Maid in Stable needs 0:35 and has 0:30.
+
+    Lamb is cut
+      Dev: Maid → Lamb in Stable needs 0:55 and has 0:30.
+
+    """
+}
+
+test "a fixed walk-on keeps its performer from a lead" {
+  play = """
+    doors: Left
+    costume Fur: on 0:45, off 0:15
+    costume Mantle: on 1:00, off 0:30
+    roles in Fur: Star, Lamb, Donkey
+    roles in Mantle: Mary
+    leads: Mary
+    optional: Star, Lamb, Donkey
+    performer Poppy: Lamb, Mary
+    performer Dev: Donkey
+    fix Lamb: Poppy
+    fix Star: Dev
+    scene Stable: 9:00
+      0:00 enter Left: Mary
+      1:00 enter Left: Lamb
+      2:00 enter Left: Donkey
+      3:00 exit Left: Lamb, Donkey
+      4:00 exit Left: Mary
+      8:00 enter Left: Star
+      9:00 exit Left: Star
+    """
+  expect sheet_of(play) == """
+    Doubling chart
+    2 of 4 roles cast among 2 performers, including 0 of 1 lead
+
+    Poppy
+      1:00   3:00  Lamb in Stable, Left to Left
+
+    Dev
+      2:00   3:00  Donkey in Stable, Left to Left
+
+    Conflict: Dev can't be fixed as Star
+      Dev hasn't offered to play it.
+
+    Mary (lead) is uncast
+      Poppy: Mary and Lamb are on stage together in Stable.
+
+    Star is cut
+      Nobody is willing to play it.
+      Ask Poppy, who hasn't offered but could fit it in.
+      Ask Dev, who hasn't offered but could fit it in.
+
+    """
+}
+
+test "a role that would give way isn't blamed" {
+  play = """
+    doors: Left
+    costume Smock: on 0:30, off 0:15
+    costume Gown: on 1:00, off 0:30
+    roles in Smock: Messenger, Ruth
+    roles in Gown: Naomi
+    leads: Ruth, Naomi
+    performer Bea: any
+    scene Field: 4:00
+      0:00 enter Left: Ruth
+      1:00 enter Left: Messenger
+      1:10 exit Left: Messenger
+      4:00 exit Left: Ruth
+    scene Gate: 3:00
+      1:00 enter Left: Naomi
+      3:00 exit Left: Naomi
+    """
+  expect sheet_of(play) == """
+    Doubling chart
+    2 of 3 roles cast among 1 performer, including 1 of 2 leads
+
+    Bea
+      1:00   1:10  Messenger in Field, Left to Left
+                     (undress 0:15, dress 1:00; 2:35 to spare)
+      5:00   7:00  Naomi in Gate, Left to Left
+
+    Tightest changes
+      2:35 to spare for Bea: Messenger → Naomi in Gate
+
+    Ruth (lead) is uncast
+      Bea: Ruth → Naomi in Gate needs 1:15 and has 1:00.
+
+    """
+}
+
+test "a change between other roles is listed if its bridge would give way" {
+  play = """
+    doors: Left, Right
+    walk Left, Right: 3:00
+    costume Cloak: on 0:30
+    roles in Cloak: Beggar, Joseph, Crier, Isaiah
+    leads: Joseph, Isaiah
+    optional: Crier
+    performer Tom: any
+    fix Joseph: Tom
+    scene Road: 4:00
+      0:00 enter Left: Joseph
+      1:00 exit Left: Joseph
+      1:20 enter Left: Crier
+      2:00 exit Right: Crier
+      3:00 enter Right: Joseph
+      3:10 enter Right: Beggar
+      4:00 exit Right: Joseph, Beggar
+    scene Prophecy: 3:00
+      1:30 enter Right: Crier
+      2:00 enter Right: Isaiah
+      3:00 exit Right: Crier, Isaiah
+    """
+  expect sheet_of(play) == """
+    Doubling chart
+    2 of 4 roles cast among 1 performer, including 1 of 2 leads
+
+    Tom
+      0:00   1:00  Joseph in Road, Left to Left
+      1:20   2:00  Crier in Road, Left to Right
+      3:00   4:00  Joseph in Road, Right to Right
+      5:30   7:00  Crier in Prophecy, Right to Right
+
+    Tightest changes
+      0:20 to spare for Tom: Joseph → Crier in Road
+      1:00 to spare for Tom: Crier → Joseph in Road
+      1:30 to spare for Tom: Joseph → Crier in Prophecy
+
+    Isaiah (lead) is uncast
+      Tom: Joseph's return in Road needs 3:00 and has 2:00.
+
+    Beggar is uncast
+      Tom: Joseph and Beggar are on stage together in Road.
+
+    """
+}
