@@ -5,6 +5,7 @@ import ./curves
 import ./footer
 import ./lanes { Grid, Lane, margin }
 import ./lettering { Style }
+import ./palette
 import ./plan { Plan }
 import ./play { PerformerId, Play, RoleId, clock }
 import ./wording
@@ -15,7 +16,7 @@ const lanes_top = 144
 pub fn draw(plan: Plan, tightest: Size) -> Text {
   play = plan.play
   role_lists = List.filled_by(play.performers.size, performer => role_list(plan, performer))
-  grid = Grid.new(play, role_lists + plan.uncast.map(uncast => play.roles[uncast.role].name))
+  grid = Grid.new(play, role_lists + plan.uncast.map(uncast => marked_name(plan, uncast.role)))
   var called_out = List<Callout>()
   for at, tight in plan.tightest(tightest) { called_out.push(Callout { rank: at + 1, tight }) }
 
@@ -27,7 +28,7 @@ pub fn draw(plan: Plan, tightest: Size) -> Text {
   }
 
   for uncast in plan.uncast {
-    lane = Lane.new(grid, top, play.roles[uncast.role].name)
+    lane = Lane.new(grid, top, marked_name(plan, uncast.role))
     parts.append(uncast_lane(play, lane, uncast.role))
     top += lane.height()
   }
@@ -38,12 +39,16 @@ pub fn draw(plan: Plan, tightest: Size) -> Text {
 }
 
 fn role_list(plan: Plan, performer: PerformerId) -> Text {
-  roles = plan.roles_of(performer).map(role => {
-    name = plan.play.roles[role].name
-    if plan.is_fixed(role) { "{name} (fixed)" } else { "{name}" }
-  })
-
+  roles = plan.roles_of(performer).map(role => marked_name(plan, role))
   if roles.is_empty() { "no role" } else { roles.join(", ") }
+}
+
+fn marked_name(plan: Plan, role: RoleId) -> Text {
+  name = plan.play.roles[role].name
+  var marks = List<Text>()
+  if plan.play.roles[role].rank == :lead { marks.push("lead") }
+  if plan.is_fixed(role) { marks.push("fixed") }
+  if marks.is_empty() { name } else { "{name} ({marks.join(", ")})" }
 }
 
 fn performer_lane(
@@ -64,13 +69,14 @@ fn performer_lane(
 fn uncast_lane(play: Play, lane: Lane, role: RoleId) -> List<Html> {
   width = lane.grid.width() - 2 * margin + 10
   height = lane.height()
+  color = palette.missing(play, role)
   shade: Html = """
-    <rect x="{margin - 10}" y="{lane.top}" width="{width}" height="{height}" fill="#c62f25" opacity="0.09"/>
-    <rect x="{margin - 14}" y="{lane.top}" width="4" height="{height}" fill="#c62f25"/>
+    <rect x="{margin - 10}" y="{lane.top}" width="{width}" height="{height}" fill="{color}" opacity="0.09"/>
+    <rect x="{margin - 14}" y="{lane.top}" width="4" height="{height}" fill="{color}"/>
 
     """
   var parts: List<Html> = [shade]
-  parts.append(lane.frame(play, "Uncast"))
+  parts.append(lane.frame(play, if play.roles[role].rank == :optional { "Cut" } else { "Uncast" }))
   parts + lane.segments(
     play,
     play.appearances.filter(appearance => appearance.role == role),

@@ -125,3 +125,40 @@ test "a damaged play is refused or drawn, and never crashes" (position: u16, new
   play = script.read(bytes.utf8_lossy()) catch _ { return }
   expect draw(casting.cast(play), 5).ends_with("</svg>\n")
 }
+
+test "cut roles have their own lanes, and the chart doesn't say that every role is cast" {
+  play = """
+    optional: Lamb
+    doors: Left
+    costume Fur: on 0:45, off 0:15
+    costume Apron: on 0:20, off 0:10
+    roles in Fur: Ox, Lamb
+    roles in Apron: Innkeeper
+    performer Dev: any
+    performer Eve: Innkeeper
+    optional: Ox, Lamb
+    roles in Apron: Maid
+    scene Stable: 7:00
+      0:00 enter Left: Ox
+      1:00 exit Left: Ox
+      1:30 enter Left: Innkeeper, Maid
+      5:00 exit Left: Innkeeper, Maid
+      5:30 enter Left: Lamb
+      7:00 exit Left: Lamb
+    """
+  words = printed(draw(casting.cast(script.read(play)), 5))
+  expect words.contains(" 2 of 4 roles cast among 2 performers ")
+  expect words.contains(" Cut Ox Left ") and words.contains(" Cut Lamb Left ")
+  expect words.contains(
+    " To sort out Ox is cut Dev: Ox → Maid in Stable needs 0:35 and has 0:30. Lamb is cut "
+  )
+  expect not words.contains("Every role is cast") and not words.contains("Uncast")
+}
+
+test "leads are marked in their lanes, and counted in the summary" {
+  words =
+    printed(chart_of("{trio}\nperformer Ann: any\nfix Angel: Ann\nleads: Angel, Ox, Shepherd"))
+  expect words.contains(" 2 of 3 roles cast among 1 performer, including 2 of 3 leads ")
+  expect words.contains(" Ann Angel (lead, fixed), Shepherd (lead) Left ")
+  expect words.contains(" Uncast Ox (lead) Left ")
+}

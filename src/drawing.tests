@@ -109,8 +109,15 @@ fn Picture.x(self, time: Int) -> Int {
   left + time * (right - left) / @sketch.duration()
 }
 
-// These paces give the narrowest chart, a wider one, and the widest.
-fn paced(seed: u32) -> Sketch { Sketch.new(seed).with_crossing().slowed(each(1, 60, 301)) }
+// These paces give the narrowest chart, a wider one, and the widest. Half of the plays have ranks.
+fn paced(seed: u32) -> Sketch {
+  sketch = Sketch.new(seed).with_crossing().slowed(each(1, 60, 301))
+  if seed % 2 == 0 { sketch } else { sketch.ranked() }
+}
+
+fn Sketch.heading_for(self, missing: Size) -> Text {
+  if @optional.has(missing) { "Cut" } else { "Uncast" }
+}
 
 test "each scene, and each appearance in its own lane, is drawn at its times and doors" (
   seed: u32,
@@ -127,10 +134,10 @@ test "each scene, and each appearance in its own lane, is drawn at its times and
     expected.push(("p{performer}", "role", sketch.track(picture.casting, performer)))
   }
 
-  for role, chosen in picture.casting {
-    if chosen is none {
-      expected.push(("Uncast", "uncast", sketch.stints.filter(stint => stint.role == role)))
-    }
+  for role in sketch.left_out(picture.casting) {
+    expected.push(
+      (sketch.heading_for(role), "uncast", sketch.stints.filter(stint => stint.role == role))
+    )
   }
 
   expect picture.lanes.size == expected.size
@@ -169,9 +176,11 @@ test "a lane names its performer and its doors in full, clear of each other" (se
   doors = longer_names("d", 3, edit rng)
   picture = Picture.of(sketch, 5, performers + doors)
   expect picture.x(sketch.duration()) < picture.width
+  headings = performers.map(performer => performer.1)
+    + sketch.left_out(picture.casting).map(role => sketch.heading_for(role))
   for at, lane in picture.lanes {
     [heading] = lane.with_attribute("font-size", "15") else panic("a lane has one heading")
-    expect heading.text == (performers.get(at)?.1 else "Uncast")
+    expect heading.text == headings[at]
     labels = lane.with_attribute("text-anchor", "end")
     expect labels.map(label => label.text) == doors.map(door => door.1)
     for label in labels {
@@ -207,18 +216,25 @@ fn Shape.right(self, style: Style) -> Int {
   @int("x") + max(style.width(@text), truly)
 }
 
+table mark(is_lead: Bool, is_fixed: Bool) -> Str {
+  false | false => ""
+  false | true  => " (fixed)"
+  true  | false => " (lead)"
+  true  | true  => " (lead, fixed)"
+}
+
 fn expect_lists(picture: Picture, names: [Text]) {
   Picture { sketch, casting: chosen, .. } = picture
   var lists = List.filled_by(sketch.willing.size, performer => {
     roles = Set.of(sketch.track(chosen, performer).map(stint => stint.role)).keys().map(role => {
-      "{names[role]}{if sketch.fixes.has((role, performer)) { " (fixed)" } else { "" }}"
+      "{names[role]}{mark(sketch.leads.has(role), sketch.fixes.has((role, performer)))}"
     })
 
     if roles.is_empty() { "no role" } else { roles.join(", ") }
   })
 
-  for role, performer in chosen {
-    if performer is none { lists.push(names[role]) }
+  for role in sketch.left_out(chosen) {
+    lists.push("{names[role]}{mark(sketch.leads.has(role), false)}")
   }
 
   expect picture.lanes.size == lists.size
@@ -243,7 +259,7 @@ fn expect_lists(picture: Picture, names: [Text]) {
     }
 
     for door in doors { expect door.int("x") < picture.x(0) }
-    for shade in lane.with_attribute("fill", "#c62f25").filter(shape => shape.y() == lane.top) {
+    for shade in lane.shapes.filter(shape => shape.tag == "rect" and shape.y() == lane.top) {
       expect shade.int("height") == lane.bottom - lane.top
     }
   }
@@ -297,6 +313,29 @@ test "the problems are printed on the page in the sheet's words, however long th
   for row in rows {
     expect row.right(if row.get("font-weight") == "bold" { :alarm } else { :body })
       < shapes[0].int("width")
+  }
+}
+
+fn Shape.is_red(self) -> Bool {
+  [@get("fill"), @get("stroke"), @outline].any(color => color == "#c62f25" or color == "#b3261e")
+}
+
+test "an uncast role's lane and entry are red, and a cut one's aren't" (seed: u32) {
+  sketch = Sketch.new(seed).with_crossing().ranked()
+  picture = Picture.of(sketch, 5)
+  shapes = shapes_in(chart.draw(casting.cast(script.read(sketch.text())), 5))
+  for at, role in sketch.left_out(picture.casting) {
+    lane = picture.lanes[sketch.willing.size + at]
+    boxes = lane.shapes.filter(shape => shape.tag == "rect" or shape.tag == "circle")
+    entry = shapes.last_where(
+      shape => shape.text.starts_with("r{role} ") and shape.get("font-weight") == "bold"
+    ) else panic("it has an entry")
+    if sketch.optional.has(role) {
+      expect entry.text == "r{role} is cut" and not entry.is_red()
+      expect not lane.shapes.any(shape => shape.is_red())
+    } else {
+      expect entry.is_red() and boxes.all(shape => shape.is_red())
+    }
   }
 }
 

@@ -78,7 +78,7 @@ fn list_problems(edit column: Column, plan: Plan) {
   }
 
   for problem in wording.problems(plan) {
-    column.whole_paragraph(:alarm, problem.headline)
+    column.whole_paragraph(if problem.is_cut { :label } else { :alarm }, problem.headline)
     for reason in problem.reasons { column.whole_paragraph(:body, reason, 12) }
     column.bottom += 8
   }

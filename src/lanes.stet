@@ -138,7 +138,7 @@ fn Lane.segment(self, play: Play, appearance: Appearance, is_cast: Bool) -> Html
   Appearance { role, entrance, exit } = appearance
   x = @grid.x(entrance.time)
   width = max(@grid.x(exit.time) - x, 1)
-  outline = if is_cast { palette.outline(play, role) } else { colors.rgb(198, 47, 37) }
+  outline = if is_cast { palette.outline(play, role) } else { palette.missing(play, role) }
   fill = if is_cast { palette.fill(play, role) } else { colors.rgb(255, 255, 255) }
   class: Literal = if is_cast { "role" } else { "uncast" }
   dashes: Literal = if is_cast { "none" } else { "5 3" }

@@ -18,4 +18,13 @@ pub fn fill(play: Play, role: RoleId) -> Color {
   tint(costume, 0.78 + 0.032 * shade, 0.115 - 0.012 * shade)
 }
 
+// An uncast role is red. A cut one is gray, since nothing has to be done about it.
+pub fn missing(play: Play, role: RoleId) -> Color {
+  if play.roles[role].rank == :optional {
+    colors.rgb(125, 125, 125)
+  } else {
+    colors.rgb(198, 47, 37)
+  }
+}
+
 pub fn outline(play: Play, role: RoleId) -> Color { tint(play.roles[role].costume, 0.55, 0.12) }
