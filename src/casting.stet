@@ -31,6 +31,12 @@ fn trade_limit(play: Play) -> Size {
 fn cast_within(play: Play, steps_per_fix: Size, steps: Size) -> Plan {
   var search = Search.new(play)
   for fix in play.fixes { search.pin(fix, steps_per_fix) }
+
+  // An assignment that the search gave up on may still be kept by luck, which ranks mustn't spoil.
+  if search.has_undecided() and play.has_ranks() {
+    search.adopt(cast_within(play.without_ranks(), steps_per_fix, steps).casting)
+  }
+
   outcome = search.finish(steps)
   var draft = Draft.of(play, outcome.casting)
   draft.fill()

@@ -1,6 +1,7 @@
 import ./conflicts { Conflict, Reason }
 import ./fixtures { crossing, staged, trio }
 import ./model { Sketch, gaps }
+import ./play { Fix }
 import ./script
 import ./wording
 
@@ -207,6 +208,23 @@ test "unless the search was cut short, no casting could settle a conflict" {
   }
 
   expect reasons.has(:no_bridge) and reasons.has(:cut_short)
+}
+
+fn kept_fixes(plan: Plan) -> Set<Fix> {
+  Set.of(plan.play.fixes.filter(fix => plan.casting[fix.role] == fix.performer))
+}
+
+test "ranks never cost a fixed assignment, even one that the search gave up on" {
+  set_time_limit(120s)
+  for seed in 0..1000 {
+    sketch = Sketch.new(u32(seed)).with_crossing()
+    plain = script.read(sketch.text())
+    ranked = script.read(sketch.ranked().text())
+    for steps in [0, step_limit(plain)] {
+      expect kept_fixes(cast_within(ranked, steps, steps))
+        .has_all(kept_fixes(cast_within(plain, steps, steps)))
+    }
+  }
 }
 
 // Few small plays make the search take back a choice, so this goes through many.

@@ -53,6 +53,10 @@ pub fn Play.ranks(self) -> List<Rank> {
 
 pub fn Play.has_ranks(self) -> Bool { @roles.any(role => role.rank != :ordinary) }
 
+pub fn Play.without_ranks(self) -> Play {
+  Play { ..self, roles: @roles.map(role => Role { ..role, rank: :ordinary }) }
+}
+
 // Says whether a performer would give up a role that they hold for the one that's wanted. `fixes`
 // are the play's own, in a set for speed.
 pub fn Play.gives_way(

@@ -74,6 +74,19 @@ pub fn Search.pin(edit self, fix: Fix, steps: Size) {
   @best_missing = missing_before
 }
 
+pub fn Search.has_undecided(self) -> Bool { not @undecided.is_empty() }
+
+// Pins each undecided assignment that this casting keeps. It has to be valid, and to keep all that
+// are pinned already.
+pub fn Search.adopt(edit self, casting: [PerformerId?]) {
+  for fix in copy @undecided {
+    if casting[fix.role] == fix.performer { @assign(fix.role, fix.performer) }
+  }
+
+  @best = casting
+  @best_missing = @draft.play.missing(casting)
+}
+
 pub fn Search.finish(edit self, steps: Size) -> Outcome {
   levels = @draft.ranks.size
   var floor: Missing = [], unspent = steps
