@@ -29,6 +29,10 @@ roles in Fur and ears: Donkey, Lamb
 roles in Sheepskin: Old Shepherd, Young Shepherd
 roles in Gold tinsel: Star
 
+# Leads are cast first. Optional roles are cast wherever they fit, and are otherwise cut.
+leads: Mary, Joseph, Gabriel, Herod
+optional: Guard, Donkey, Lamb
+
 performer Ruth: Mary, Elizabeth, Gabriel
 performer Tom: Joseph, Isaiah, Caesar, Herod
 performer Grace: Gabriel, Herald Angel, Star, Anna, Elizabeth, Innkeeper's Wife

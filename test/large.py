@@ -11,6 +11,9 @@ SVG = "{http://www.w3.org/2000/svg}"
 WALKS = {"AB": 90, "AC": 120, "BC": 150}
 TIP = re.compile(r"r(\d+): on at (\d+):(\d+) by (.), off at (\d+):(\d+) by (.)")
 CONFLICT = re.compile(r"Conflict: p(\d+) can't be fixed as r(\d+)")
+ENTRY = re.compile(r"r(\d+) (?:\(lead\) is uncast|is uncast|is cut)")
+ASK = re.compile(r"Ask p(\d+), who hasn't offered but could fit it in\.")
+LEAD, ORDINARY, OPTIONAL = range(3)
 SCENE = 170  # This is shorter than many appearances, so roles stay on across scenes.
 INTERVAL = 60  # This is shorter than many changes.
 
@@ -22,7 +25,7 @@ def clock(seconds):
 class Play:
     """A random play with an interval halfway through."""
 
-    def __init__(self, roles, performers, minutes, fixes):
+    def __init__(self, roles, performers, minutes, fixes, has_ranks):
         rng = random.Random(roles)
         self.on = [rng.randint(10, 90) for _ in range(roles)]
         self.off = [rng.randint(5, 40) for _ in range(roles)]
@@ -39,6 +42,7 @@ class Play:
 
         drawn = [(rng.randrange(roles), rng.randrange(performers)) for _ in range(fixes)]
         self.fixes = list(dict.fromkeys(drawn))
+        self.ranks = [rng.randrange(3) if has_ranks else ORDINARY for _ in range(roles)]
 
     def text(self):
         lines = ["doors: A, B, C"]
@@ -47,6 +51,9 @@ class Play:
             lines.append(f"performer p{at}: " + ", ".join(f"r{role}" for role in offers))
 
         lines += [f"fix r{role}: p{performer}" for role, performer in self.fixes]
+        for keyword, rank in ("leads", LEAD), ("optional", OPTIONAL):
+            lines += [f"{keyword}: r{role}" for role, its_rank in enumerate(self.ranks) if its_rank == rank]
+
         starts = self.scene_starts
         scenes = [
             [f"scene s{at}: {clock(end - starts[at])}"] for at, end in enumerate(starts[1:] + [self.duration])
@@ -75,12 +82,15 @@ class Play:
         return role in self.willing[performer] and self.is_playable(track + self.parts[role])
 
 
-def check(roles, performers, minutes, fixes):
-    play = Play(roles, performers, minutes, fixes)
+def check(roles, performers, minutes, fixes, has_ranks):
+    """Returns the conflicts."""
+    play = Play(roles, performers, minutes, fixes, has_ranks)
     run = subprocess.run([os.environ["PROGRAM"], "-"], input=play.text().encode(), capture_output=True, timeout=50)
     lanes, uncast = read_lanes(run.stdout, play.duration)
     conflicts = [(int(role), int(performer)) for performer, role in CONFLICT.findall(run.stderr.decode())]
-    assert run.returncode == (1 if uncast or conflicts else 0), run.stderr
+    missing = sorted({appearance[2] for appearance in uncast}, key=lambda role: (play.ranks[role], role))
+    is_needed = any(play.ranks[role] != OPTIONAL for role in missing)
+    assert run.returncode == (1 if is_needed or conflicts else 0), run.stderr
     assert sorted(sum(lanes.values(), uncast)) == sorted(sum(play.parts, []))
     assert len(lanes) == performers
 
@@ -91,8 +101,15 @@ def check(roles, performers, minutes, fixes):
             assert lane_of.setdefault(appearance[2], performer) == performer
             assert appearance[2] in play.willing[performer]
 
-    for role in {appearance[2] for appearance in uncast}:
-        assert not any(play.fits(role, performer, track) for performer, track in lanes.items())
+    asked, listed = read_asked(run.stdout), set(play.fixes)
+    assert list(asked) == missing
+    for role in missing:
+        could_add = [performer for performer, track in lanes.items() if play.is_playable(track + play.parts[role])]
+        assert not any(role in play.willing[performer] for performer in could_add)
+        assert asked[role] == could_add
+        for performer, track in lanes.items():
+            kept = [on for on in track if play.ranks[on[2]] <= play.ranks[role] or (on[2], performer) in listed]
+            assert not play.fits(role, performer, kept)
 
     assert conflicts == [(role, performer) for role, performer in play.fixes if lane_of[role] != performer]
     assert fixes == 0 or 0 < len(conflicts) < len(play.fixes)
@@ -105,6 +122,21 @@ def check(roles, performers, minutes, fixes):
             tracks[performer] += play.parts[role]
         elif role not in fixed and play.fits(role, performer, tracks[performer]):
             assert not all(play.is_playable(track) for at, track in enumerate(tracks) if at != performer)
+
+    return conflicts
+
+
+def read_asked(svg):
+    """Returns whom to ask about each missing role, in the report's order."""
+    asked = {}
+    for element in ElementTree.fromstring(svg).iter(SVG + "text"):
+        if entry := ENTRY.fullmatch(element.text or ""):
+            role = int(entry[1])
+            asked[role] = []
+        elif ask := ASK.fullmatch(element.text or ""):
+            asked[role].append(int(ask[1]))
+
+    return asked
 
 
 def read_lanes(svg, duration):
@@ -136,4 +168,5 @@ def span(rect):
 
 for share_fixed in 0, 0.5:
     for roles, performers, minutes in (24, 9, 40), (300, 9, 60), (2000, 100, 300):
-        check(roles, performers, minutes, fixes=int(roles * share_fixed))
+        size = roles, performers, minutes, int(roles * share_fixed)
+        assert check(*size, has_ranks=True) == check(*size, has_ranks=False)
