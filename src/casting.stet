@@ -29,6 +29,8 @@ fn trade_limit(play: Play) -> Size {
 }
 
 fn cast_within(play: Play, steps_per_fix: Size, steps: Size) -> Plan {
+  claim identical(result.play, play)
+
   var search = Search.new(play)
   for fix in play.fixes { search.pin(fix, steps_per_fix) }
 

@@ -81,6 +81,8 @@ pub fn track_making_way(
 
 // Returns the track of someone who does all that's in both.
 pub fn merged(first: [Appearance], second: [Appearance]) -> List<Appearance> {
+  claim is_permutation(result, first + second) and rules.is_in_order(result)
+
   var track = first + second
   track.sort_by(appearance => appearance.entrance.time)
   track
@@ -117,16 +119,21 @@ pub fn all_in_the_way(play: Play, track: [Appearance]) -> List<Change> {
   claim rules.are_all_reasons(play, result, track)
   claim result.is_empty() == rules.is_playable(play, track)
 
-  clashes = along(play, track).filter(change => change.is_clash())
-  if clashes.first_where(clash => clash.gap() < 0) is some(overlap) { [overlap] } else { clashes }
+  first_overlap_or_all(along(play, track).filter(change => change.is_clash()))
 }
 
-// Returns those of them that involve this role.
+// Like `all_in_the_way`, but without the changes between other roles.
 pub fn in_the_way(play: Play, track: [Appearance], role: RoleId) -> List<Change> {
   proved require rules.is_in_order(track), rules.others_are_apart(track, role)
 
   claim rules.are_reasons(play, result, track, role)
   claim (result.size > 0) == rules.clashes(play, track, role)
 
-  all_in_the_way(play, track).filter(clash => clash.involves(role))
+  first_overlap_or_all(
+    along(play, track).filter(change => change.is_clash() and change.involves(role))
+  )
+}
+
+fn first_overlap_or_all(take clashes: List<Change>) -> List<Change> {
+  if clashes.first_where(clash => clash.gap() < 0) is some(overlap) { [overlap] } else { clashes }
 }

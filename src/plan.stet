@@ -138,7 +138,7 @@ pub fn Plan.new(
       uncast.push(Uncast {
         role,
         obstacles: obstacles(play, fixes, casting, role),
-        to_ask: whom_to_ask(play, tracks, role),
+        to_ask: whom_to_ask(play, casting, tracks, role),
       })
     }
   }
@@ -198,11 +198,28 @@ fn obstacles(play: Play, fixes: Set<Fix>, casting: [PerformerId?], role: RoleId)
 }
 
 // This goes by each performer's track, as going through the whole play for each would be slow.
-fn whom_to_ask(play: Play, tracks: [List<Appearance>], role: RoleId) -> List<PerformerId> {
+fn whom_to_ask(
+  play: Play,
+  casting: [PerformerId?],
+  tracks: [List<Appearance>],
+  role: RoleId,
+) -> List<PerformerId> {
+  require casting[role] is none
+  proved require tracks.size == play.performers.size
+  proved require every performer, track in tracks { track == rules.track(play, casting, performer) }
+
+  claim every performer in 0..play.performers.size {
+    not rules.could_add(play, casting, performer, role)
+  }
+
+  claim are_whom_to_ask(play, casting, role, result)
+
   part = play.appearances.filter(appearance => appearance.role == role)
   var found = List<PerformerId>()
   for performer, track in tracks {
-    if changes.first_clash(play, changes.merged(track, part)) is not none { continue }
+    merged = changes.merged(track, part)
+    proof rules.merging_decides(play, casting, performer, role, merged)
+    if changes.first_clash(play, merged) is not none { continue }
     if play.is_willing(performer, role) {
       panic("a role was left uncast although someone could play it")
     }

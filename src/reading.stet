@@ -161,11 +161,13 @@ pub spec fn gives_rank(line: Line, role: Str, rank: Rank) -> Bool {
 }
 
 // The leads and the optional roles are just those that are listed as such.
+pub spec fn is_rank_of(lines: [Line], role: Str, rank: Rank) -> Bool {
+  (rank == :lead) == (any line in lines { gives_rank(line, role, :lead) })
+    and (rank == :optional) == any line in lines { gives_rank(line, role, :optional) }
+}
+
 pub spec fn has_ranks(lines: [Line], roles: [Role]) -> Bool {
-  every role in roles {
-    (role.rank == :lead) == (any line in lines { gives_rank(line, role.name, :lead) })
-      and (role.rank == :optional) == any line in lines { gives_rank(line, role.name, :optional) }
-  }
+  every role in roles { is_rank_of(lines, role.name, role.rank) }
 }
 
 pub spec fn offers(offer: Offer, role: Str) -> Bool {

@@ -292,6 +292,27 @@ pub proof fn could_add_misses_nothing(
     == track_with(play, casting, performer, role)
 }
 
+// If someone who's asked says yes, the role is theirs and everyone is still on time.
+pub proof fn asking_upsets_nobody(
+  play: Play,
+  casting: [PerformerId?],
+  asked: PerformerId,
+  role: RoleId,
+  performer: PerformerId,
+) {
+  require is_valid(play, casting), role < casting.size and casting[role] is none
+  require is_worth_asking(play, casting, asked, role), performer < play.performers.size
+
+  claim is_playable(play, track(play, casting.with_item_at(role, some(asked)), performer))
+
+  prove track(play, casting.with_item_at(role, some(asked)), performer)
+    == if performer == asked {
+      track_with(play, casting, asked, role)
+    } else {
+      track(play, casting, performer)
+    }
+}
+
 // `could_add` only tries the appearances in the play's order, and no other order could do better.
 pub proof fn only_one_order_is_playable(
   play: Play,
@@ -310,6 +331,36 @@ pub proof fn only_one_order_is_playable(
     order,
     (a, b) => a.entrance.time < b.entrance.time,
   )
+}
+
+// Sorting an uncast role's appearances in among a performer's tells whether they could add it.
+pub proof fn merging_decides(
+  play: Play,
+  casting: [PerformerId?],
+  performer: Int,
+  role: RoleId,
+  merged: [Appearance],
+) {
+  spec theirs = track(play, casting, performer)
+  spec part = play.appearances.filter(appearance => appearance.role == role)
+  spec both = track_with(play, casting, performer, role)
+
+  require not plays(casting, performer, role)
+  require is_permutation(merged, theirs + part), is_in_order(merged)
+
+  claim is_playable(play, merged) == is_playable(play, both)
+
+  permutation_partition(
+    both,
+    appearance => appearance.role != role,
+    appearance => appearance.role == role,
+  )
+  permutation_transitive(merged, theirs + part, both)
+  if is_playable(play, merged) {
+    permutation_sorted(both, merged, (a, b) => a.entrance.time < b.entrance.time)
+  } else if is_playable(play, both) {
+    permutation_sorted(merged, both, (a, b) => a.entrance.time < b.entrance.time)
+  }
 }
 
 // Time for each change between neighbors keeps every two appearances apart.

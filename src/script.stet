@@ -38,8 +38,7 @@ fn build(lines: [Line]) -> Play {
   var names = Names {}
   doors = read_doors(lines, edit names)
   costumes = read_costumes(lines, edit names)
-  var roles = read_roles(lines, edit names)
-  for role, rank in read_ranks(lines, names.roles) { roles[role].rank = rank }
+  roles = read_roles(lines, edit names)
   performers = read_performers(lines, edit names)
   (scenes, movements) = read_scenes(lines, names)
   appearances = pair_up(movements.sorted_by(movement => movement.cue.time), names.roles)
@@ -200,6 +199,7 @@ fn read_roles(lines: [Line], edit names: Names) -> List<Role> {
 
   claim if succeeds { result.map(role => role.name) == names.roles.names() }
   claim if succeeds { reading.has_roles(lines, names.costumes.names(), result) }
+  claim if succeeds { reading.has_ranks(lines, result) }
 
   var roles = List<Role>()
   for line in lines {
@@ -211,15 +211,30 @@ fn read_roles(lines: [Line], edit names: Names) -> List<Role> {
     }
   }
 
-  roles
+  ranks = read_ranks(lines, names.roles)
+  List.filled_by(roles.size, id => Role { ..roles[id], rank: ranks[id] })
 }
 
 // Returns the rank of each role.
 fn read_ranks(lines: [Line], roles: Register) -> List<Rank> {
+  claim if succeeds { are_ranks(lines, roles, result) }
+
   var ranks = List.filled(roles.definitions.size, Rank.ordinary)
-  for Line { number, statement } in lines {
+  for at, Line { number, statement } in lines {
+    invariant are_ranks(lines[..at], roles, ranks)
+
     :ranked(rank, listed) = statement else continue
-    for role in roles.find_all(listed, number) {
+    spec before = ranks
+    named = roles.find_all(listed, number)
+    for role in named {
+      invariant ranks.size == before.size and every id in 0..ranks.size {
+        if named.has(id) and not _rest.has(id) {
+          ranks[id] == rank and (before[id] == :ordinary or before[id] == rank)
+        } else {
+          ranks[id] == before[id]
+        }
+      }
+
       if ranks[role] != :ordinary and ranks[role] != rank {
         message = "{roles.definitions[role].name} can't be both a lead and optional"
         fail Mistake { line: number, message }

@@ -70,3 +70,8 @@ spec fn has_walk(line: Line, doors: Register, walks: Map<(Size, Size), Seconds>)
 spec fn are_walks_from(from: Size, times: [Seconds], walks: Map<(Size, Size), Seconds>) -> Bool {
   every to, time in times { from == to or walks.get((from, to)) == time }
 }
+
+spec fn are_ranks(lines: [Line], roles: Register, ranks: [Rank]) -> Bool {
+  ranks.size == roles.definitions.size
+    and every id, rank in ranks { reading.is_rank_of(lines, roles.definitions[id].name, rank) }
+}
