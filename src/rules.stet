@@ -350,11 +350,6 @@ pub proof fn merging_decides(
 
   claim is_playable(play, merged) == is_playable(play, both)
 
-  permutation_partition(
-    both,
-    appearance => appearance.role != role,
-    appearance => appearance.role == role,
-  )
   permutation_transitive(merged, theirs + part, both)
   if is_playable(play, merged) {
     permutation_sorted(both, merged, (a, b) => a.entrance.time < b.entrance.time)
