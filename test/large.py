@@ -170,3 +170,10 @@ for share_fixed in 0, 0.5:
     for roles, performers, minutes in (24, 9, 40), (300, 9, 60), (2000, 100, 300):
         size = roles, performers, minutes, int(roles * share_fixed)
         assert check(*size, has_ranks=True) == check(*size, has_ranks=False)
+
+# With 24 roles, ranks don't make the search stop early.
+for performers in range(5, 11):
+    for minutes in range(40, 90, 10):
+        text = Play(24, performers, minutes, fixes=3, has_ranks=True).text()
+        run = subprocess.run([os.environ["PROGRAM"], "-", "--sheet"], input=text, text=True, capture_output=True)
+        assert " of 24 roles cast" in run.stdout and "cut short" not in run.stdout, (performers, minutes)
