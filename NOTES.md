@@ -1,7 +1,11 @@
 # Notes
 
 ## Open questions about the spec
-None.
+- Should `--reasons N` ever show only some of a performer's short changes? The ticket asks for just N
+  reasons, but that can break rule 8. If Ann is 0:30 short before a role and 0:01 short after it,
+  `--reasons 1` would list only the 0:01, and finding that second wouldn't get the role cast. Rule 8
+  is kept: a performer who has one of the N nearest reasons has all of theirs shown, so there may be
+  more than N. If exactly N matters more, rule 8 has to allow for reasons that aren't shown.
 
 ## Rules that must always hold
 A role *gives way* to one of higher rank, unless it's fixed to its performer.
@@ -23,6 +27,8 @@ A role *gives way* to one of higher rank, unless it's fixed to its performer.
     giving up all their unfixed roles of lower rank.
 11. Ranks never cost the director a fixed assignment.
 12. Anyone whom the director is told to ask can play that role with no other change to the casting.
+13. `--reasons` never changes who plays what, the lanes, standard error or the exit code.
+14. Every reason is either shown or counted.
 
 ## Other rules
 - Fixing a role doesn't overrule a performer who didn't offer to play it. The assignment is reported
@@ -62,6 +68,9 @@ A role *gives way* to one of higher rank, unless it's fixed to its performer.
   stands alone, so one person may be named for two roles that clash.
 - A conflict that's blamed on a clash follows the same two rules, and lists only clashes that involve
   its role. Like any conflict, it's judged against just the fixed assignments that are kept above it.
+- `--reasons N` picks each missing role's N nearest reasons, and then adds the same performers' other
+  reasons. An added one never takes the place of one of the N. The count of those that aren't shown
+  comes before the "Ask" lines, and has commas if it's large, as in "1,200 reasons aren't shown."
 - Performers and doors are always named in full on the chart, which widens to fit them.
 - A lane lists all of its roles in full, in order of first entrance, and grows taller to hold them.
   The problems under the chart are in the sheet's words. In both, the chart widens for a long word.
