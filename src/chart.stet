@@ -13,7 +13,7 @@ import ./wording
 const scenes_top = 92
 const lanes_top = 144
 
-pub fn draw(plan: Plan, tightest: Size) -> Text {
+pub fn draw(plan: Plan, tightest: Size, reason_limit: Size? = none) -> Text {
   play = plan.play
   role_lists = List.filled_by(play.performers.size, performer => role_list(plan, performer))
   grid = Grid.new(play, role_lists + plan.uncast.map(uncast => marked_name(plan, uncast.role)))
@@ -33,7 +33,7 @@ pub fn draw(plan: Plan, tightest: Size) -> Text {
     top += lane.height()
   }
 
-  (notes, corner) = footer.draw(plan, grid, called_out, top)
+  (notes, corner) = footer.draw(plan, grid, called_out, reason_limit, top)
   width = max(grid.width(), corner.x + margin)
   document(plan, width, corner.y + margin, scene_bands(play, grid, top) + parts + notes)
 }

@@ -43,7 +43,13 @@ fn Column.whole_paragraph(edit self, style: Style, text: Str, indent: Int = 0) {
 }
 
 // Returns the drawing and its bottom right corner.
-pub fn draw(plan: Plan, grid: Grid, called_out: [Callout], top: Int) -> (List<Html>, Point) {
+pub fn draw(
+  plan: Plan,
+  grid: Grid,
+  called_out: [Callout],
+  reason_limit: Size?,
+  top: Int,
+) -> (List<Html>, Point) {
   width = min((grid.width() - 3 * margin) / 2, 680)
   var left = Column { left: margin, width, bottom: top + 48 }
   list_callouts(edit left, plan.play, called_out)
@@ -53,7 +59,7 @@ pub fn draw(plan: Plan, grid: Grid, called_out: [Callout], top: Int) -> (List<Ht
     bottom: top + 48,
   }
 
-  list_problems(edit right, plan)
+  list_problems(edit right, plan, reason_limit)
   corner = Point { x: right.left + width + right.overhang, y: max(left.bottom, right.bottom) }
   (key(grid.time_left, top + 24) + left.parts + right.parts, corner)
 }
@@ -71,13 +77,13 @@ fn list_callouts(edit column: Column, play: Play, called_out: [Callout]) {
   }
 }
 
-fn list_problems(edit column: Column, plan: Plan) {
+fn list_problems(edit column: Column, plan: Plan, reason_limit: Size?) {
   column.heading("To sort out")
   if plan.is_complete() {
     column.paragraph(:body, "Nothing. Every role is cast, with no conflicts.")
   }
 
-  for problem in wording.problems(plan) {
+  for problem in wording.problems(plan, reason_limit) {
     column.whole_paragraph(if problem.is_cut { :label } else { :alarm }, problem.headline)
     for reason in problem.reasons { column.whole_paragraph(:body, reason, 12) }
     column.bottom += 8

@@ -1,4 +1,4 @@
-// doubling PLAY [--sheet] [--tightest N] [-o FILE]
+// doubling PLAY [--sheet] [--tightest N] [--reasons N] [-o FILE]
 import cli
 import io
 import system
@@ -14,6 +14,7 @@ data Options {
   out: cli.File?,        // save to this file instead of printing
   sheet: Bool,           // write a cast sheet in plain text instead of the chart
   tightest: Size = 5,    // how many changes to call out
+  reasons: Size?,        // show just the N nearest misses under each uncast or cut role
 }
 
 Options is cli.Cli { play as "PLAY", out as "-o --out FILE" }
@@ -53,9 +54,9 @@ fn run(options: Options) -> Bool {
 
   plan = casting.cast(play)
   output = if options.sheet {
-    sheet.write(plan, options.tightest)
+    sheet.write(plan, options.tightest, options.reasons)
   } else {
-    chart.draw(plan, options.tightest)
+    chart.draw(plan, options.tightest, options.reasons)
   }
 
   io.save_or_print(options.out?.path(), add => add(output)) catch e {

@@ -1,15 +1,17 @@
 // The sentences that the cast sheet and the chart share.
 import ./changes { Change }
 import ./conflicts { Conflict }
+import ./nearest
 import ./plan { LaneChange, Plan, Uncast }
 import ./play { Cue, Play, Seconds, clock }
 
 // Something that the director has to sort out, or if it's a cut role, just to know of.
 pub data Problem { headline: Text, reasons: List<Text>, is_cut: Bool = false }
 
-pub fn problems(plan: Plan) -> List<Problem> {
+// With a `reason_limit`, each missing role gets just its nearest reasons.
+pub fn problems(plan: Plan, reason_limit: Size? = none) -> List<Problem> {
   var found = plan.conflicts.map(conflict => conflict_problem(plan, conflict))
-  for uncast in plan.uncast { found.push(uncast_problem(plan.play, uncast)) }
+  for uncast in plan.uncast { found.push(uncast_problem(plan.play, uncast, reason_limit)) }
   if plan.is_cut_short() {
     reason = "There were too many castings to try. Another might cover {possible_gain(plan)}."
     found.push(Problem { headline: "The search was cut short", reasons: [reason] })
@@ -56,7 +58,7 @@ fn conflict_problem(plan: Plan, conflict: Conflict) -> Problem {
   Problem { headline: "Conflict: {performer} can't be fixed as {role}", reasons }
 }
 
-fn uncast_problem(play: Play, uncast: Uncast) -> Problem {
+fn uncast_problem(play: Play, uncast: Uncast, reason_limit: Size?) -> Problem {
   role = play.roles[uncast.role]
   headline = match role.rank {
     :lead => "{role.name} (lead) is uncast"
@@ -64,10 +66,21 @@ fn uncast_problem(play: Play, uncast: Uncast) -> Problem {
     :optional => "{role.name} is cut"
   }
 
-  var reasons = uncast.obstacles.flat_map(obstacle => {
+  shown = if reason_limit is some(limit) {
+    nearest.pick(uncast.obstacles, limit)
+  } else {
+    uncast.obstacles
+  }
+
+  var reasons = shown.flat_map(obstacle => {
     performer = play.performers[obstacle.performer].name
     obstacle.clashes.map(change => "{performer}: {clash(play, change)}.")
   })
+
+  hidden = uncast.obstacles.sum(obstacle => obstacle.clashes.size) - reasons.size
+  if hidden > 0 {
+    reasons.push("{hidden.with_noun("reason isn't", "reasons aren't")} shown.")
+  }
 
   if uncast.obstacles.is_empty() { reasons.push("Nobody is willing to play it.") }
   for performer in uncast.to_ask {
