@@ -50,6 +50,7 @@ test "whenever a casting that's better by rank was missed, the report says so" {
       missed += 1
       plan = Plan.new(play, draft.casting, outcome.least_missing)
       expect wording.problems(plan).last()?.headline == "The search was cut short"
+      expect wording.problems(plan, 0).last() == wording.problems(plan).last()
     }
   }
 

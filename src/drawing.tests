@@ -301,12 +301,13 @@ test "the problems are printed on the page in the sheet's words, however long th
   }
 
   plan = casting.cast(script.read(text))
-  shapes = shapes_in(chart.draw(plan, each(0, 5)))
+  reason_limit: Size? = each(none, 1)
+  shapes = shapes_in(chart.draw(plan, each(0, 5), reason_limit))
   start = shapes.find_where(shape => shape.text == "To sort out") else panic("there's a heading")
   rows = shapes[start + 1..].filter(shape => shape.tag == "text")
   if not plan.is_complete() {
-    problems =
-      wording.problems(plan).map(problem => "{problem.headline} {problem.reasons.join(" ")}")
+    problems = wording.problems(plan, reason_limit)
+      .map(problem => "{problem.headline} {problem.reasons.join(" ")}")
     expect rows.map(row => row.text).join(" ") == problems.join(" ")
   }
 
@@ -314,6 +315,21 @@ test "the problems are printed on the page in the sheet's words, however long th
     expect row.right(if row.get("font-weight") == "bold" { :alarm } else { :body })
       < shapes[0].int("width")
   }
+}
+
+test "a limit on reasons changes nothing that's drawn before the problems" (seed: u32) {
+  plan = casting.cast(script.read(paced(seed).text()))
+  limits: List<Size?> = [none, 0, 1]
+  drawings = limits.map(limit => {
+    shapes = shapes_in(chart.draw(plan, 5, limit))
+    end = shapes.find_where(shape => shape.text == "To sort out") else panic("there's a heading")
+
+    // The page itself may be smaller.
+    page = shapes.find_where(shape => shape.tag == "rect") else panic("there's a background")
+    copy shapes[page + 1..end]
+  })
+
+  expect drawings.all(drawing => drawing == drawings[0])
 }
 
 fn Shape.is_red(self) -> Bool {

@@ -1,6 +1,7 @@
 // These tests run the real main on a simulated machine.
 import server/scenarios { CommandResult, read_file, run_command, write_file }
 import ./fixtures { stage, trio }
+import ./model { Sketch }
 
 fn with_cast(performers: Str, scene: fn()) {
   scenarios.run(main, autostart: false, () => {
@@ -398,4 +399,23 @@ test "the number of reasons has to be a whole number, as for the tightest change
 
 test "the help mentions --reasons" with scenarios {
   with_cast(pair, () => { expect run_command("--help").stdout.contains("--reasons N") })
+}
+
+test "--reasons changes neither the casting, standard error nor the exit code" (seed: u32)
+    with scenarios {
+  with_cast(pair, () => {
+    write_file("play", Sketch.new(seed).with_crossing().ranked().text())
+    option = "--reasons {seed % 3}"
+    expect run_command("play -o chart.svg {option}") == run_command("play -o chart.svg")
+    expect without_reasons(run_command("play --sheet {option}"))
+      == without_reasons(run_command("play --sheet"))
+  })
+}
+
+fn without_reasons(result: CommandResult) -> CommandResult {
+  lines = result.stdout.lines().filter(line => {
+    not line.ends_with("t shown.") and not (line.starts_with("  p") and line.get(4) == ':')
+  })
+
+  CommandResult { ..result, stdout: lines.join("\n") }
 }

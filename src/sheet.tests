@@ -72,9 +72,50 @@ fn Sketch.in_the_way(
   lines
 }
 
-fn Sketch.why_uncast(self, chosen: [Size?], role: Size) -> Text {
+// Reads how short of time a change is from its words. An overlap has no such time.
+fn shortfall(reason: Str) -> Int? {
+  (_, some(times)) = reason.trim_suffix(".").cut_text(" needs ") else return none
+  (needed, some(given)) = times.cut_text(" and has ") else panic("it gives both times")
+  seconds(needed) - seconds(given)
+}
+
+fn seconds(time: Str) -> Int {
+  parts = time.split(':').filter_map(part => part.to_int())
+  60 * parts[0] + parts[1]
+}
+
+fn is_nearer(reasons: [Text], this: Int, that: Int) -> Bool {
+  match (shortfall(reasons[this]), shortfall(reasons[that])) {
+    (some(a), some(b)) if a != b => a < b
+    (some(_), none) => true
+    (none, some(_)) => false
+    else => this < that
+  }
+}
+
+// Keeps the nearest reasons and the same performers' others, and counts the rest.
+fn nearest_lines(reasons: [Text], limit: Size) -> List<Text> {
+  var named = Set<Text>()
+  for at, reason in reasons {
+    var nearer = 0
+    for other in 0..reasons.size {
+      if is_nearer(reasons, other, at) { nearer += 1 }
+    }
+
+    if nearer < limit { named.add(reason.cut(':').0) }
+  }
+
+  kept = reasons.filter(reason => named.has(reason.cut(':').0))
+  match reasons.size - kept.size {
+    0 => kept
+    1 => kept + ["1 reason isn't shown."]
+    else => kept + ["{reasons.size - kept.size} reasons aren't shown."]
+  }
+}
+
+fn Sketch.why_uncast(self, chosen: [Size?], role: Size, reason_limit: Size?) -> Text {
   fate = ["(lead) is uncast", "is uncast", "is cut"][@rank(role)]
-  var lines: List<Text> = ["r{role} {fate}"]
+  var lines = List<Text>()
   for performer, offers in @willing {
     if not offers[role] { continue }
     reasons = @in_the_way(@giving_way(chosen, performer, role), performer, role, is_conflict: false)
@@ -82,7 +123,12 @@ fn Sketch.why_uncast(self, chosen: [Size?], role: Size) -> Text {
     for reason in reasons { lines.push("p{performer}: {reason}") }
   }
 
-  if lines.size == 1 { lines.push("Nobody is willing to play it.") }
+  if lines.is_empty() {
+    lines.push("Nobody is willing to play it.")
+  } else if reason_limit is some(limit) {
+    lines = nearest_lines(lines, limit)
+  }
+
   for performer, offers in @willing {
     if not offers[role]
         and @lists_offers(performer)
@@ -91,7 +137,7 @@ fn Sketch.why_uncast(self, chosen: [Size?], role: Size) -> Text {
     }
   }
 
-  lines.join("\n  ")
+  "r{role} {fate}\n  " + lines.join("\n  ")
 }
 
 // `kept` is the casting of just the fixed assignments that were kept above this one.
@@ -138,9 +184,12 @@ fn expect_sheet(sketch: Sketch) {
 
   if not tightest.is_empty() { expected.push("Tightest changes{tightest.join("")}") }
   expected.append(sketch.conflicts(chosen))
-  for role in sketch.left_out(chosen) { expected.push(sketch.why_uncast(chosen, role)) }
-
-  expect write(plan, 3).trim_end().split_text("\n\n").map(section => copy section) == expected
+  limits: List<Size?> = [none, 0, 1, 2, 3]
+  for limit in limits {
+    missing = sketch.left_out(chosen).map(role => sketch.why_uncast(chosen, role, limit))
+    expect write(plan, 3, limit).trim_end().split_text("\n\n").map(section => copy section)
+      == expected + missing
+  }
 }
 
 test "the sheet says what the model does" (seed: u32) {
@@ -185,4 +234,26 @@ test "the sheet names the model's people to ask when few roles are offered" {
   }
 
   expect asked >= 100
+}
+
+// Few small plays have a performer with several short changes, so this goes through many.
+test "with a limit, no performer's time is listed in part, and no reason is lost" {
+  var shortened = 0, over_limit = 0
+  for seed in 0..500 {
+    plan = casting.cast(script.read(Sketch.new(u32(seed)).with_crossing().text()))
+    for limit in 0..4 {
+      limited = wording.problems(plan, limit)
+      for at, problem in wording.problems(plan) {
+        all = problem.reasons.filter(line => line.cut(' ').0.ends_with(":"))
+        shown = limited[at].reasons.filter(line => all.has(line))
+        hidden = limited[at].reasons.filter_map(line => line.cut(' ').0.to_int()).sum()
+        expect shown.size + hidden == all.size
+        expect shown == all.filter(line => shown.any(other => other.cut(':').0 == line.cut(':').0))
+        if hidden > 0 and limit > 0 { shortened += 1 }
+        if shown.size > limit { over_limit += 1 }
+      }
+    }
+  }
+
+  expect shortened >= 100 and over_limit >= 20
 }

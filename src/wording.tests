@@ -88,6 +88,15 @@ test "each change that's short of time is listed, performer by performer" {
       Bob: Narrator and Gabriel are on stage together in Annunciation.
 
     """
+
+  // Finding Ann's one second wouldn't get Gabriel cast, so her other change is shown with it.
+  expect sheet.write(casting.cast(script.read(play)), 5, reason_limit: 1).ends_with("""
+    Gabriel is uncast
+      Ann: Isaiah → Gabriel in Annunciation needs 1:10 and has 0:40.
+      Ann: Gabriel → Simeon in Temple needs 0:50 and has 0:49.
+      1 reason isn't shown.
+
+    """)
 }
 
 test "an uncast role's own return is listed too" {
