@@ -1,30 +1,104 @@
 // Picks the reasons for a missing role that come nearest to working.
 import ./changes { Change }
 import ./plan { Obstacle }
+import ./play { PerformerId }
+import ./rules
 
-// Less is nearer. It's whether the reason is an overlap, how short of time it is if not, and the
-// position of its obstacle.
-type Distance = (Bool, Int, Int)
+// Less is nearer. It's whether the reason is an overlap, how short of time it is if not, and whose
+// it is, since reasons are printed in the performers' order.
+type Distance = (Bool, Int, PerformerId)
 
-fn distance(clash: Change, at: Int) -> Distance {
-  if clash.gap() < 0 { (true, 0, at) } else { (false, -clash.spare(), at) }
+fn distance(clash: Change, performer: PerformerId) -> Distance {
+  if clash.gap() < 0 { (true, 0, performer) } else { (false, -clash.spare(), performer) }
 }
 
 // Returns the obstacles that have one of the `count` nearest reasons, in their order. Each is kept
 // whole, even if that makes more than `count` reasons, since finding only some of a performer's
 // time wouldn't get the role cast.
 pub fn pick(obstacles: [Obstacle], count: Size) -> List<Obstacle> {
-  var distances = List<Distance>()
-  for at, obstacle in obstacles {
-    distances.append(obstacle.clashes.map(clash => distance(clash, at)))
+  claim result == obstacles.filter(obstacle => any clash in obstacle.clashes {
+    reasons_nearer_than(obstacles, clash, obstacle.performer) < count
+  })
+
+  // The director is never shown just some of the time that a performer needs.
+  claim every obstacle in result { obstacles.has(obstacle) }
+
+  distances = all_distances(obstacles)
+  farthest = cutoff(distances, count) else return []
+  prove every obstacle in obstacles {
+    every clash in obstacle.clashes {
+      (distance(clash, obstacle.performer) <= farthest)
+        == (reasons_nearer_than(obstacles, clash, obstacle.performer) < count)
+    }
   }
 
-  distances.sort()
-  chosen = Set.of(distances.first_items(count).map(each => each.2))
-  var kept = List<Obstacle>()
-  for at, obstacle in obstacles {
-    if chosen.has(at) { kept.push(obstacle) }
+  obstacles.filter(
+    obstacle => obstacle.clashes.any(clash => distance(clash, obstacle.performer) <= farthest)
+  )
+}
+
+fn all_distances(obstacles: [Obstacle]) -> List<Distance> {
+  claim every obstacle in obstacles {
+    every clash in obstacle.clashes { result.has(distance(clash, obstacle.performer)) }
   }
 
-  kept
+  claim every clash: Change {
+    every performer: PerformerId {
+      result.count(other => other < distance(clash, performer))
+        == reasons_nearer_than(obstacles, clash, performer)
+    }
+  }
+
+  var all = List<Distance>()
+  for obstacle in obstacles {
+    all.append(obstacle.clashes.map(clash => distance(clash, obstacle.performer)))
+  }
+
+  all
+}
+
+// Returns the farthest of the `count` nearest distances.
+fn cutoff(distances: [Distance], count: Size) -> Distance? {
+  claim every each in distances {
+    (result is some(farthest) and each <= farthest)
+      == (distances.count(other => other < each) < count)
+  }
+
+  in_order = distances.sorted()
+  prove every each in distances {
+    distances.count(other => other < each) == in_order.count(other => other < each)
+  } by {
+    permutation_filter(in_order, distances, other => other < each)
+  }
+
+  prove every each in in_order {
+    every place in 0..in_order.size {
+      (each <= in_order[place]) == (in_order.count(other => other < each) <= place)
+    }
+  } by {
+    rank_in_sorted(in_order, each)
+  }
+
+  in_order.first_items(count).last()
+}
+
+// In a sorted list, the items that are less than a value are just the first so many.
+proof fn rank_in_sorted(in_order: [Distance], value: Distance) {
+  require every later in 0..in_order.size {
+    every earlier in 0..later { in_order[earlier] <= in_order[later] }
+  }
+
+  claim every at, each in in_order {
+    (each < value) == (at < in_order.count(other => other < value))
+  }
+
+  if in_order.size > 0 { rank_in_sorted(in_order[..in_order.size - 1], value) }
+}
+
+spec fn reasons_nearer_than(obstacles: [Obstacle], clash: Change, performer: PerformerId) -> Int {
+  obstacles.sum(
+    other => other.clashes.count(
+      theirs => rules.is_nearer(theirs, other.performer, clash, performer)
+    )
+  )
 }

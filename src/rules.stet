@@ -182,6 +182,20 @@ pub spec fn are_reasons(play: Play, listed: [Change], track: [Appearance], role:
     }
 }
 
+// How much more time the change needs, or none if it's an overlap, which no time would mend.
+pub spec fn shortfall(clash: Change) -> Int? {
+  off_stage = clash.to.entrance.time - clash.from.exit.time
+  if off_stage < 0 { none } else { clash.undress + clash.walk + clash.dress - off_stage }
+}
+
+// One performer's reason comes nearer to working than another's. The earlier performer wins a tie.
+pub spec fn is_nearer(this: Change, whose: Int, that: Change, other: Int) -> Bool {
+  if shortfall(this) == shortfall(that) { return whose < other }
+  this_short = shortfall(this) else return false
+  that_short = shortfall(that) else return true
+  this_short < that_short
+}
+
 pub spec fn plays(casting: [PerformerId?], performer: Int, role: Int) -> Bool {
   0 <= role < casting.size and casting[role] is some(chosen) and chosen == performer
 }
