@@ -64,35 +64,7 @@ fn cutoff(distances: [Distance], count: Size) -> Distance? {
       == (distances.count(other => other < each) < count)
   }
 
-  in_order = distances.sorted()
-  prove every each in distances {
-    distances.count(other => other < each) == in_order.count(other => other < each)
-  } by {
-    permutation_filter(in_order, distances, other => other < each)
-  }
-
-  prove every each in in_order {
-    every place in 0..in_order.size {
-      (each <= in_order[place]) == (in_order.count(other => other < each) <= place)
-    }
-  } by {
-    rank_in_sorted(in_order, each)
-  }
-
-  in_order.first_items(count).last()
-}
-
-// In a sorted list, the items that are less than a value are just the first so many.
-proof fn rank_in_sorted(in_order: [Distance], value: Distance) {
-  require every later in 0..in_order.size {
-    every earlier in 0..later { in_order[earlier] <= in_order[later] }
-  }
-
-  claim every at, each in in_order {
-    (each < value) == (at < in_order.count(other => other < value))
-  }
-
-  if in_order.size > 0 { rank_in_sorted(in_order[..in_order.size - 1], value) }
+  distances.sorted().first_items(count).last()
 }
 
 spec fn reasons_nearer_than(obstacles: [Obstacle], clash: Change, performer: PerformerId) -> Int {
