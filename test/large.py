@@ -13,6 +13,7 @@ TIP = re.compile(r"r(\d+): on at (\d+):(\d+) by (.), off at (\d+):(\d+) by (.)")
 CONFLICT = re.compile(r"Conflict: p(\d+) can't be fixed as r(\d+)")
 ENTRY = re.compile(r"r(\d+) (?:\(lead\) is uncast|is uncast|is cut)")
 ASK = re.compile(r"Ask p(\d+), who hasn't offered but could fit it in\.")
+REASON = re.compile(r"  (p\d+): .*?(?: needs (\d+):(\d+) and has (\d+):(\d+))?\.")
 LEAD, ORDINARY, OPTIONAL = range(3)
 SCENE = 170  # This is shorter than many appearances, so roles stay on across scenes.
 INTERVAL = 60  # This is shorter than many changes.
@@ -126,6 +127,36 @@ def check(roles, performers, minutes, fixes, has_ranks):
     return conflicts
 
 
+def check_nearest(text, limit):
+    """Compares the sheet that has a limit on reasons with the one that has them all."""
+    full, short = (
+        subprocess.run([os.environ["PROGRAM"], "-", "--sheet", *option], input=text, text=True, capture_output=True)
+        for option in ([], ["--reasons", str(limit)])
+    )
+    assert (short.returncode, short.stderr) == (full.returncode, full.stderr)
+    assert short.stdout.split("\n\n") == [shortened(section, limit) for section in full.stdout.split("\n\n")]
+    assert "reasons aren't shown." in short.stdout
+
+
+def shortened(section, limit):
+    headline, *lines = section.split("\n")
+    reasons = [reason for line in lines if (reason := REASON.fullmatch(line))]
+    named = {reason[1] for reason in sorted(reasons, key=shortfall)[:limit]}
+    kept = [reason[0] for reason in reasons if reason[1] in named]
+    if hidden := len(reasons) - len(kept):
+        kept.append("  1 reason isn't shown." if hidden == 1 else f"  {hidden:,} reasons aren't shown.")
+
+    return "\n".join([headline, *kept, *lines[len(reasons) :]])
+
+
+def shortfall(reason):
+    if reason[2] is None:
+        return float("inf")
+
+    m1, s1, m2, s2 = map(int, reason.groups()[1:])
+    return (m1 - m2) * 60 + s1 - s2
+
+
 def read_asked(svg):
     """Returns whom to ask about each missing role, in the report's order."""
     asked = {}
@@ -170,6 +201,9 @@ for share_fixed in 0, 0.5:
     for roles, performers, minutes in (24, 9, 40), (300, 9, 60), (2000, 100, 300):
         size = roles, performers, minutes, int(roles * share_fixed)
         assert check(*size, has_ranks=True) == check(*size, has_ranks=False)
+
+for roles, performers, minutes in (24, 9, 15), (300, 9, 60), (2000, 100, 300):
+    check_nearest(Play(roles, performers, minutes, fixes=roles // 8, has_ranks=True).text(), limit=3)
 
 # With 24 roles, ranks don't make the search stop early.
 for performers in range(5, 11):
