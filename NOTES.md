@@ -68,9 +68,8 @@ A role *gives way* to one of higher rank, unless it's fixed to its performer.
   stands alone, so one person may be named for two roles that clash.
 - A conflict that's blamed on a clash follows the same two rules, and lists only clashes that involve
   its role. Like any conflict, it's judged against just the fixed assignments that are kept above it.
-- `--reasons N` picks each missing role's N nearest reasons, and then adds the same performers' other
-  reasons. An added one never takes the place of one of the N. The count of those that aren't shown
-  comes before the "Ask" lines, and has commas if it's large, as in "1,200 reasons aren't shown."
+- With `--reasons N`, a performer's further reasons never take the place of one of the N nearest. A
+  large count has commas, as in "1,200 reasons aren't shown."
 - Performers and doors are always named in full on the chart, which widens to fit them.
 - A lane lists all of its roles in full, in order of first entrance, and grows taller to hold them.
   The problems under the chart are in the sheet's words. In both, the chart widens for a long word.

@@ -14,7 +14,7 @@ data Options {
   out: cli.File?,        // save to this file instead of printing
   sheet: Bool,           // write a cast sheet in plain text instead of the chart
   tightest: Size = 5,    // how many changes to call out
-  reasons: Size?,        // show just the N nearest misses under each uncast or cut role
+  reasons: Size?,        // show just a missing role's N nearest misses, and those people's others
 }
 
 Options is cli.Cli { play as "PLAY", out as "-o --out FILE" }
