@@ -1,5 +1,6 @@
 #!/usr/bin/env python3
 """Prints charts from Chromium, and checks that all that's on the screen is on the paper."""
+import random
 import re
 import zlib
 from bisect import bisect_left
@@ -8,7 +9,7 @@ from pathlib import Path
 
 from browser import Browser
 
-LETTER, A4 = (8.5, 11), (8.27, 11.69)
+LETTER, A4, A3 = (8.5, 11), (8.27, 11.69), (11.69, 16.54)
 OPERATOR = re.compile(r"((?:-?[\d.]+ )*)(?:<\w+> )?\b(q|Q|cm|re\nW\* n|re\nf|Tm|Td|Tj)(?=\s)")
 ON_SCREEN = """[
   document.documentElement.viewBox.baseVal.width,
@@ -86,6 +87,24 @@ def check(browser, play, paper):
     return len(pages)
 
 
+def drawn_play(rng):
+    """A chart widens with its play's length and names, and grows taller with its people and problems."""
+    seconds = 60 * rng.choice([2, 45, 300])
+    doors = [f"{'Far ' * rng.choice([0, 12])}d{door}" for door in range(2)]
+    roles = [f"r{role}{'o' * rng.choice([0] * 20 + [300])}" for role in range(rng.choice([1, 12, 40]))]
+    lines = [f"doors: {', '.join(doors)}", f"walk {', '.join(doors)}: 0:10", "costume Robe: on 0:05"]
+    lines += [f"performer p{performer}: any" for performer in range(rng.choice([1, 4, 60]))]
+    lines += [f"roles in Robe: {', '.join(roles)}", f"scene All: {seconds // 60}:00"]
+    for role in roles:
+        for verb, time in zip(("enter", "exit"), sorted(rng.sample(range(seconds + 1), 2))):
+            lines.append(f"{time // 60}:{time % 60:02} {verb} {rng.choice(doors)}: {role}")
+
+    return "\n".join(lines)
+
+
 with Browser() as browser:
     for paper in LETTER, A4:
         check(browser, (Path(__file__).parent.parent / "examples/nativity.txt").read_text(), paper)
+
+    lengths = [check(browser, drawn_play(random.Random(seed)), (LETTER, A4, A3)[seed % 3]) for seed in range(24)]
+    assert min(lengths) == 1 and max(lengths) >= 4, lengths
