@@ -29,6 +29,7 @@ A role *gives way* to one of higher rank, unless it's fixed to its performer.
 12. Anyone whom the director is told to ask can play that role with no other change to the casting.
 13. `--reasons` never changes who plays what, the lanes, standard error or the exit code.
 14. Every reason is either shown or counted.
+15. All that's on the chart on screen is on the paper when it's printed.
 
 ## Other rules
 - Fixing a role doesn't overrule a performer who didn't offer to play it. The assignment is reported

@@ -13,6 +13,10 @@ import ./wording
 const scenes_top = 92
 const lanes_top = 144
 
+// A browser cuts off whatever is wider than the paper, but carries height on to further pages.
+const print_style: Html =
+  "<style>@page \{ size: landscape } @media print \{ :root \{ width: 100%; height: auto } }</style>"
+
 pub fn draw(plan: Plan, tightest: Size, reason_limit: Size? = none) -> Text {
   play = plan.play
   role_lists = List.filled_by(play.performers.size, performer => role_list(plan, performer))
@@ -89,6 +93,7 @@ fn document(plan: Plan, width: Int, height: Int, parts: [Html]) -> Text {
   svg: Html = """
     <svg xmlns="http://www.w3.org/2000/svg" width="{width}" height="{height}" viewBox="0 0 {width} {height}" font-family="Helvetica, Arial, sans-serif">
     <title>{plan.play.title}</title>
+    {print_style}
     <rect width="{width}" height="{height}" fill="#fffdf8"/>
     {Style.title.draw(title, margin, 50)}{Style.body.draw(wording.summary(plan), margin, 72)}{parts}</svg>
 
