@@ -14,8 +14,13 @@ const scenes_top = 92
 const lanes_top = 144
 
 // A browser cuts off whatever is wider than the paper, but carries height on to further pages.
-const print_style: Html =
-  "<style>@page \{ size: landscape } @media print \{ :root \{ width: 100%; height: auto } }</style>"
+// Chromium's own margins aren't whole pixels, which loses a sliver between one page and the next.
+const print_style: Html = """
+  <style>
+  @page \{ size: landscape; margin: 38px }
+  @media print \{ :root \{ width: 100%; height: auto } }
+  </style>
+  """
 
 pub fn draw(plan: Plan, tightest: Size, reason_limit: Size? = none) -> Text {
   play = plan.play

@@ -71,8 +71,9 @@ def check(browser, play, paper):
     width, height, texts = browser.evaluate(ON_SCREEN)
     pages = list(read_pages(browser.print(paper), paper))
 
-    # Each page has the whole width, and goes on from where the last one stopped.
-    slack, reached = width / 1000, 0
+    # Each page has the whole width, and goes on from where the last one stopped. Chromium rounds a
+    # page up to whole pixels, so this allows half of one. A page is about 1,000 of them across.
+    slack, reached = width / 2000, 0
     for page in pages:
         assert abs(page.left) < slack > abs(page.right - width), f"{page.right:.0f} of {width} pixels across"
         assert page.top < reached + slack, f"nothing from {reached:.0f} to {page.top:.0f} pixels down"
@@ -80,9 +81,10 @@ def check(browser, play, paper):
 
     assert reached > height - slack, f"{reached:.0f} of {height} pixels down"
     for text, y, left, right in texts:
-        page = next(page for page in pages if y - 1 <= page.bottom)
-        row = page.letters[bisect_left(page.letters, (y - 1,)) : bisect_left(page.letters, (y + 1,))]
-        assert any(left - 2 <= x <= right for _, x in row), f"{text} isn't printed"
+        # Text that a page ends in the middle of has to be on the next page too.
+        for page in [page for page in pages if page.top < y and y - 5 < page.bottom] or pages:
+            row = page.letters[bisect_left(page.letters, (y - 1,)) : bisect_left(page.letters, (y + 1,))]
+            assert any(left - 2 <= x <= right for _, x in row), f"{text} isn't printed"
 
     return len(pages)
 
