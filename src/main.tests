@@ -90,6 +90,46 @@ test "a play that comes from standard input isn't saved over" with scenarios {
   })
 }
 
+const stable = """
+  doors: Left
+  costume Robe: on 0:30
+  roles in Robe: Mary
+  performer Ann: any
+  performer Bea: any
+  fix Mary: Bea
+  scene Stable: 2:00
+    0:00 enter Left: Mary
+    2:00 exit Left: Mary
+
+  """
+
+const would_overwrite = refused(2, "the output would overwrite the play")
+
+test "a play that's changed on its way through a pipe isn't saved over" with scenarios {
+  with_cast(pair, () => {
+    write_file("play.txt", stable)
+    expect run_command("- -o play.txt", input: stable.replace("fix Mary: Bea\n", ""))
+      == would_overwrite
+    expect read_file("play.txt") == stable
+  })
+}
+
+test "another play isn't saved over, even an unfinished one" with scenarios {
+  draft = """
+    # Next year's, not finished.
+    title: Epiphany
+      Doors: Left, Right
+    roles in Crown: Caspar
+
+    """
+  with_cast(pair, () => {
+    write_file("play.txt", stable)
+    write_file("draft.txt", draft)
+    expect run_command("play.txt --sheet -o draft.txt") == would_overwrite
+    expect read_file("draft.txt") == draft
+  })
+}
+
 test "an output in a folder that's shut isn't a mistake in the input" with scenarios {
   with_cast(pair, () => {
     write_file("shut/chart", "old")
