@@ -34,3 +34,15 @@ pub const crossing = """
   1:30 enter Right: Guard
   2:00 exit Right: Guard
   """
+
+// These are all that Unicode says must end a line.
+pub const line_breaks: List<Text> = [
+  "\n",
+  "\r\n",
+  "\r",
+  "\u{b}",
+  "\u{c}",
+  "\u{85}",
+  "\u{2028}",
+  "\u{2029}",
+]

@@ -1,6 +1,8 @@
 // These tests run the real main on a simulated machine.
-import server/scenarios { CommandResult, read_file, run_command, write_file }
-import ./fixtures { stage, trio }
+import file_details
+import random
+import server/scenarios { CommandResult, read_file, read_file_bytes, run_command, write_file }
+import ./fixtures { line_breaks, stage, trio }
 import ./model { Sketch }
 
 fn with_cast(performers: Str, scene: fn()) {
@@ -127,6 +129,94 @@ test "another play isn't saved over, even an unfinished one" with scenarios {
     write_file("draft.txt", draft)
     expect run_command("play.txt --sheet -o draft.txt") == would_overwrite
     expect read_file("draft.txt") == draft
+  })
+}
+
+const spaces: List<Text> = ["", "", " ", "   ", "\t", "\u{a0}", "\u{3000}"]
+
+// Writes a `doors:` line in any case and spacing that a play allows.
+fn doors_line(names: Str, edit rng: random.Rng) -> Text {
+  keyword = rng.choice(["doors", "Doors", "DOORS", "dOoRs"]) else "doors"
+  gaps = List.filled_by(3, _ => spaces[rng.below(spaces.size)])
+  "{gaps[0]}{keyword}{gaps[1]}:{gaps[2]}{names}"
+}
+
+// These only look like `doors:` lines.
+const look_alikes: List<Text> = [
+  "# doors: Left",
+  "title: doors: Left",
+  "indoors: Left",
+  "doorstep: Left",
+  "doors open: 7:00",
+  "do ors: Left",
+  "doors",
+  ": doors",
+]
+
+// Returns some of a play's lines, with any line breaks, and perhaps with what no play may have.
+fn draft_with(doors: Text?, edit rng: random.Rng) -> List<u8> {
+  others = Sketch.new(u32(rng.below(1000))).text().lines().map(line => copy line) + look_alikes
+  share = rng.choice([0.0, 0.3, 1.0]) else 1.0
+  var lines = List<List<u8>>()
+  for line in others {
+    if rng.chance(share) and not line.starts_with("doors:") { lines.push(copy line.bytes) }
+  }
+
+  if rng.chance(0.3) { lines.push(concat(["title: No", [0xeb], "l"])) }  // This is Latin-1.
+  if rng.chance(0.3) { lines.push(concat(["fix A: B: \u{1b}"])) }
+  if doors is some(line) { lines.insert(rng.below(lines.size + 1), copy line.bytes) }
+  var draft = concat([if rng.chance(0.3) { "\u{feff}" } else { "" }])
+  for at, line in lines {
+    draft.extend(line)
+    if at < lines.size - 1 or rng.chance(0.5) {
+      draft.extend(line_breaks[rng.below(line_breaks.size)])
+    }
+  }
+
+  draft
+}
+
+test "a file is replaced just if it has no doors line, whatever else is in it" (seed: u32)
+    with scenarios {
+  with_cast(pair, () => {
+    var rng = random.new(seed)
+    play = stable.replace("doors: Left", doors_line("Left", edit rng))
+    command = ["- -o out", "- --sheet -o out", "play -o out", "play --sheet -o out"][seed % 4]
+    unfinished = doors_line(rng.choice(["", "Left", "Left,", "A: B"]) else "", edit rng)
+    for kept in [copy play.bytes, draft_with(unfinished, edit rng)] {
+      write_file("out", kept)
+      expect run_command(command, input: stable) == would_overwrite
+      expect read_file_bytes("out") == kept
+    }
+
+    printed = run_command(command.trim_suffix(" -o out"), input: play).stdout
+    for replaced in [draft_with(none, edit rng), copy printed.bytes] {
+      write_file("out", replaced)
+      expect run_command(command, input: play) == CommandResult {}
+      expect read_file("out") == printed
+    }
+  })
+}
+
+test "a copy of what was read isn't saved over, even if it has no doors line" with scenarios {
+  with_cast(pair, () => {
+    draft = each("title: Epiphany\n", "scene Interval: 9:00\n", "")
+    write_file("draft", draft)
+    expect run_command("{each("draft", "-")} -o draft", input: draft) == would_overwrite
+    expect read_file("draft") == draft
+  })
+}
+
+test "a file that can't be read isn't saved over, since it may be a play" with scenarios {
+  with_cast(pair, () => {
+    write_file("locked", stable)
+    scenarios.main_host().edit_disk(disk => {
+      with Fs, Disk, FileInfo, FileControl = edit disk {
+        file_details.chmod("locked", 0o200) catch _ { panic("the file is ours") }
+      }
+    })
+
+    expect run_command("play -o locked") == refused(3, "locked: access is denied")
   })
 }
 

@@ -1,4 +1,5 @@
 import random
+import ./fixtures { line_breaks }
 import ./model { Sketch }
 
 const small = """
@@ -113,18 +114,6 @@ test "a generated play is read just as it was written" (seed: u32) {
   // A fixed assignment that's repeated counts where it's first listed.
   expect play.fixes.map(fix => (fix.role, fix.performer)) == Set.of(sketch.fixes).keys()
 }
-
-// These are all that Unicode says must end a line.
-const line_breaks: List<Text> = [
-  "\n",
-  "\r\n",
-  "\r",
-  "\u{b}",
-  "\u{c}",
-  "\u{85}",
-  "\u{2028}",
-  "\u{2029}",
-]
 
 test "comments and the kind of line break change nothing, and each line is counted" (seed: u32) {
   plain = "title: Noel\n{Sketch.new(seed).with_crossing().text()}"
