@@ -30,6 +30,7 @@ A role *gives way* to one of higher rank, unless it's fixed to its performer.
 13. `--reasons` never changes who plays what, the lanes, standard error or the exit code.
 14. Every reason is either shown or counted.
 15. All that's on the chart on screen is on the paper when it's printed.
+16. Saving never destroys a play.
 
 ## Other rules
 - Fixing a role doesn't overrule a performer who didn't offer to play it. The assignment is reported
@@ -90,5 +91,7 @@ A role *gives way* to one of higher rank, unless it's fixed to its performer.
   line declares it, a line that uses it gets the same message.
 - A role that never comes on stage, or never exits, is a mistake in the play.
 - Problems are also listed on standard error, unless the sheet is being printed. Cut roles aren't.
-- The output is never saved over a file that holds just what was read as the play, even if that
-  came from standard input. So an exact copy of the play is refused too.
+- The output's file is checked once, before the play is looked at for mistakes. If it can't be read,
+  it may be a play, so it's left alone and the exit code is 3.
+- A `doors:` line protects a file even if other lines aren't UTF-8, and even a sheet, whose title
+  may look like one. A file in UTF-16 isn't a play, and isn't protected.

@@ -6,6 +6,7 @@ import ./casting
 import ./chart
 import ./script
 import ./sheet
+import ./statements
 import ./wording
 
 // Shares a play's roles among a few performers, and draws their paths as an SVG chart.
@@ -41,8 +42,9 @@ fn read_play(options: Options) -> Text {
 
 // This goes by what's in the file, since a play that comes through a pipe has no name to compare.
 fn holds_play(path: Path, play: [u8]) -> Bool {
-  stat = io.stat(path) else return false
-  stat.kind is :file and stat.size == play.size and io.read(path) == play
+  if io.stat(path)?.kind != :file { return false }
+  contents = io.read(path)
+  contents == play or statements.has_doors_line(contents.utf8_lossy())
 }
 
 // Returns whether the casting has no problems, other than cut roles.

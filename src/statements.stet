@@ -41,6 +41,14 @@ pub fn read(text: Str) -> List<Line> {
   lines
 }
 
+// Says whether a text has a `doors:` line, whatever is wrong with that line or the others.
+pub fn has_doors_line(text: Str) -> Bool {
+  with_plain_breaks(text).lines().any(line => {
+    (head, body) = line.cut(':')
+    body is not none and unicode.trim(head).equals_no_case_ascii("doors")
+  })
+}
+
 // A kind of line only uses names that the kinds above it declare.
 type Naming = doors | costume | roles | performer | other
 
