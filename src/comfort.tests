@@ -12,6 +12,21 @@ test "a tight change is traded for an easy one" {
     == [0, 1, 1]
 }
 
+test "a hurried change of role is traded away, even if it has nothing to do" {
+  play = """
+    roles in Cloak: Ox, Ass, Lamb
+    performer Ann: Ox, Ass
+    performer Bob: Ass, Lamb
+    0:00 enter Left: Ox
+    1:00 exit Left: Ox
+    1:10 enter Left: Ass
+    2:00 exit Left: Ass
+    9:00 enter Left: Lamb
+    9:30 exit Left: Lamb
+    """
+  expect improved(play, [0, 0, 1]) == [0, 1, 1]
+}
+
 test "a fixed role stays put, however tight it is" {
   people = "performer Ann: Angel, Shepherd\nperformer Bob: Ox, Shepherd\nfix Shepherd: Ann"
   expect improved("{trio}\n{people}", [0, 1, 0]) == [0, 1, 0]

@@ -276,16 +276,17 @@ test "a lane lists all of its roles in full, clear of all else" (seed: u32) {
 test "a lane lists any number of roles" (count: u8) {
   // They come on in the opposite order to the one that they're listed in.
   stints = List.filled_by(count, role => {
-    Stint { role, on: 300 - role, off: 301 - role, in_door: 0, out_door: 0 }
+    Stint { role, on: 600 - 2 * role, off: 601 - 2 * role, in_door: 0, out_door: 1 }
   })
 
   sketch = Sketch {
     ..Sketch.new(0),
+    walks: [1, 1, 1],
     costume_of: List.filled(count, 0),
     willing: [List.filled(count, true), List.filled(count, false)],
     stints,
     fixes: [],
-    scene_ends: [400],
+    scene_ends: [800],
   }
 
   expect_lists(Picture.of(sketch, each(5, 99)), List.filled_by(count, role => "r{role}"))
@@ -436,12 +437,13 @@ test "the tightest changes are shaded and labeled where they happen" (seed: u32)
 test "a lane with more callouts than it has room for labels the tightest" {
   // One performer has 19 changes, each with a second more to spare than the last.
   stints = List.filled_by(20, role => {
-    on = 2 * role + role * (role - 1) / 2
-    Stint { role, on, off: on + 1, in_door: 0, out_door: 0 }
+    on = 3 * role + role * (role - 1) / 2
+    Stint { role, on, off: on + 1, in_door: 0, out_door: 1 }
   })
 
   sketch = Sketch {
     ..Sketch.new(0),
+    walks: [1, 1, 1],
     costume_of: List.filled(20, 0),
     willing: [List.filled(20, true)],
     stints,
@@ -458,14 +460,15 @@ test "a lane with more callouts than it has room for labels the tightest" {
     == List.filled_by(12, at => "#{at + 1} · {clock(at + 1)} spare")
 }
 
-// One performer plays them all, a second apart, from this time on.
+// One performer plays them all, from this time on, with a second's walk between them.
 fn walk_ons(count: Size, start: Size) -> Sketch {
   stints = List.filled_by(count, role => {
-    Stint { role, on: start + 2 * role, off: start + 2 * role + 1, in_door: 0, out_door: 0 }
+    Stint { role, on: start + 2 * role, off: start + 2 * role + 1, in_door: 0, out_door: 1 }
   })
 
   Sketch {
     ..Sketch.new(0),
+    walks: [1, 1, 1],
     costume_of: List.filled(count, 0),
     willing: [List.filled(count, true)],
     stints,
@@ -477,5 +480,6 @@ fn walk_ons(count: Size, start: Size) -> Sketch {
 test "a full row of badges doesn't cover the end of the list of roles" {
   lane = Picture.of(walk_ons(24, 0), 99).lanes[0]
   row = lane.shapes.first_where(shape => shape.text.ends_with("r22, r23")) else panic("it's listed")
-  expect lane.with_attribute("rx", "8").all(badge => badge.span().0 > row.right(:faint))
+  badges = lane.with_attribute("rx", "8")
+  expect badges.size >= 10 and badges.all(badge => badge.span().0 > row.right(:faint))
 }

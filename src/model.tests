@@ -288,7 +288,7 @@ pub fn Sketch.switches(self, casting: [Size?], performer: Size) -> List<Switch> 
 pub fn Sketch.tightest(self, casting: [Size?]) -> List<Switch> {
   var all = List<Switch>()
   for performer in 0..@willing.size { all.append(@switches(casting, performer)) }
-  all.retain(switch => switch.from.role != switch.to.role or switch.walk > 0)
+  all.retain(switch => switch.undress + switch.walk + switch.dress > 0)
   all.sorted_by(switch => (switch.spare, switch.from.off))
 }
 

@@ -68,9 +68,11 @@ pub spec fn are_changes_along(play: Play, changes: [Change], track: [Appearance]
     and every at, change in changes { is_change(play, change, track[at], track[at + 1]) }
 }
 
-// Everything counts but stepping out and back in as the same role, with nothing to do in between.
+// There's some undressing, walking or dressing to do.
 pub spec fn is_effort(play: Play, from: Appearance, to: Appearance) -> Bool {
-  not (from.role == to.role and time_needed(play, from, to) == 0)
+  undressing_time(play, from, to) > 0
+    or walking_time(play, from, to) > 0
+    or dressing_time(play, from, to) > 0
 }
 
 // The change is one of those that the track calls for.

@@ -5,7 +5,7 @@ part of plan
 pub fn Plan.tightest(self, count: Size) -> List<LaneChange> {
   claim result.size <= count
 
-  // Each is a change that its performer really makes.
+  // Each is a change that its performer really makes, and has something to do.
   claim every tight in result { @is_effort(tight) }
 
   // The tightest comes first, and none is called out twice.
