@@ -31,6 +31,7 @@ A role *gives way* to one of higher rank, unless it's fixed to its performer.
 14. Every reason is either shown or counted.
 15. All that's on the chart on screen is on the paper when it's printed.
 16. Saving never destroys a play.
+17. No change with something to do is left out of the callouts for one with nothing to do.
 
 ## Other rules
 - Fixing a role doesn't overrule a performer who didn't offer to play it. The assignment is reported
@@ -51,7 +52,7 @@ A role *gives way* to one of higher rank, unless it's fixed to its performer.
   makes it so.
 - Castings are compared by fixed assignments kept, then leads cast, then ordinary roles cast, then
   optional roles cast, then performers who have a part, then changes with under 3:00 to spare, and
-  then how evenly appearances are shared.
+  then how evenly appearances are shared. A change of role counts here even with nothing to do.
 - The report says that the search was cut short whenever a casting that's better by rank may have
   been missed. In a play with ranks, it doesn't say by how many roles. That notice doesn't change
   the exit code, and is listed on standard error even if only optional roles are missing.
@@ -78,8 +79,7 @@ A role *gives way* to one of higher rank, unless it's fixed to its performer.
   Labels on segments, scene headings, the title and the list of tightest changes may be shortened.
 - A lane's list marks a lead "(lead)" or "(lead, fixed)", and so does an uncast lead's own lane. A
   cut role's lane is headed "Cut", and neither it nor its entry below is red.
-- A callout is red with under 1:00 to spare. Stepping out and back in by the same door, as the same
-  role, is never called out.
+- A callout is red with under 1:00 to spare. If there are no callouts, their heading is left out.
 - If a lane has more callouts than room for their badges, the tightest get one. The rest are still
   shaded, and listed under the chart. A badge never covers the lane's list of roles.
 - Of two changes that are equally tight, the one that starts earlier is called out first.

@@ -38,8 +38,7 @@ pub proof fn negative_gap_is_overlap(play: Play, change: Change, track: [Appeara
   claim (change.gap() < 0) == rules.are_on_together(change.from, change.to)
 }
 
-// It's no effort to come back as the same role by the same door, however soon.
-pub fn Change.is_effort(self) -> Bool { @from.role != @to.role or @needed() > 0 }
+pub fn Change.is_effort(self) -> Bool { @needed() > 0 }
 
 pub fn Change.involves(self, role: RoleId) -> Bool { @from.role == role or @to.role == role }
 

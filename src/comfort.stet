@@ -26,9 +26,9 @@ fn score(draft: Draft) -> Score {
   var strain = 0
   for track in draft.tracks {
     for change in changes.along(draft.play, track) {
-      if change.is_effort() and change.spare() < relaxed {
-        strain += (relaxed - change.spare()).pow(2)
-      }
+      // It's a strain to become someone else in a hurry, even with nothing to do.
+      is_strain = change.is_effort() or change.from.role != change.to.role
+      if is_strain and change.spare() < relaxed { strain += (relaxed - change.spare()).pow(2) }
     }
   }
 

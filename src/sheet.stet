@@ -25,7 +25,7 @@ fn running_order(plan: Plan, performer: PerformerId) -> Text {
   first = track.first() else return text + "  no role\n"
   text.add(appearance_line(play, first))
   for change in plan.changes(performer) {
-    if change.needed() > 0 {
+    if change.is_effort() {
       text.add(
         "{" ".repeat(17)}({wording.steps(play, change)}; {clock(change.spare())} to spare)\n"
       )

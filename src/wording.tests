@@ -79,9 +79,6 @@ test "each change that's short of time is listed, performer by performer" {
     Bob
       0:00   7:00  Narrator in Prophecy, Left to Left
 
-    Tightest changes
-      3:49 to spare for Ann: Isaiah → Simeon in Temple
-
     Gabriel is uncast
       Ann: Isaiah → Gabriel in Annunciation needs 1:10 and has 0:40.
       Ann: Gabriel → Simeon in Temple needs 0:50 and has 0:49.
@@ -131,9 +128,6 @@ test "an uncast role's own return is listed too" {
       0:00   1:00  Crier in Decree, Left to Left
       6:00   8:00  Anna in Temple, Left to Left
 
-    Tightest changes
-      5:00 to spare for Dev: Crier → Anna in Temple
-
     Donkey is uncast
       Dev: Donkey's return in Inn needs 2:00 and has 1:00.
       Dev: Donkey → Anna in Temple needs 0:30 and has 0:00.
@@ -170,9 +164,6 @@ test "a conflict gives its overlap in place of an earlier shortfall" {
 
     Bob
       1:30   6:00  Shepherd in One, Left to Left
-
-    Tightest changes
-      4:00 to spare for Ann: Herod → Caspar in One
 
     Conflict: Ann can't be fixed as Shepherd
       Shepherd and Caspar are on stage together in One.
@@ -211,9 +202,6 @@ test "a conflict lists each change that's short of time" {
 
     Bob
       1:30   5:00  Shepherd in One, Left to Left
-
-    Tightest changes
-      4:00 to spare for Ann: Herod → Caspar in One
 
     Conflict: Ann can't be fixed as Shepherd
       Herod → Shepherd in One needs 1:00 and has 0:30.
@@ -451,11 +439,6 @@ test "a change between other roles is listed if its bridge would give way" {
       1:20   2:00  Crier in Road, Left to Right
       3:00   4:00  Joseph in Road, Right to Right
       5:30   7:00  Crier in Prophecy, Right to Right
-
-    Tightest changes
-      0:20 to spare for Tom: Joseph → Crier in Road
-      1:00 to spare for Tom: Crier → Joseph in Road
-      1:30 to spare for Tom: Joseph → Crier in Prophecy
 
     Isaiah (lead) is uncast
       Tom: Joseph's return in Road needs 3:00 and has 2:00.
