@@ -1,6 +1,7 @@
 #!/usr/bin/env python3
 """Checks that a play of up to 100 roles takes a few seconds at most."""
 import os
+import random
 import re
 import resource
 import subprocess
@@ -14,9 +15,9 @@ def cast(play):
     return run.stdout, resource.getrusage(resource.RUSAGE_CHILDREN).ru_utime - before
 
 
-def cast_in_time(play):
+def cast_in_time(play, searches=10):
     sheet, seconds = cast(play)
-    assert seconds < LIMIT, f"{seconds:.1f} s is over {LIMIT:.1f} s: {sheet.splitlines()[1]}"
+    assert seconds < searches * SEARCH, f"{seconds:.1f} s is over {searches * SEARCH:.1f} s: {sheet.splitlines()[1]}"
     return sheet
 
 
@@ -59,14 +60,49 @@ TOM = """
     """
 
 
+def crowded(rng):
+    """Half of the roles are on stage at once with too few children, and the rest are hard to share."""
+    host, parts = numbered("Angel", 50), numbered("Part", 50)
+    lines = ["doors: A, B, C", "walk A, B: 1:40", "walk A, C: 1:40", "walk B, C: 1:40", "costume Robe: on 0:30"]
+    lines += [f"roles in Robe: {host}, {parts}", "scene Fields: 2:00", f"0:00 enter A: {host}", f"1:00 exit A: {host}"]
+    for name, count, roles, offers in ("Child", 25, host, 45), ("Adult", 8, parts, 35):
+        lines += [f"performer {name} {at}: {', '.join(rng.sample(roles.split(', '), offers))}" for at in range(count)]
+
+    lines.append("scene Town: 50:00")
+    for part in parts.split(", "):
+        for slot in rng.sample(range(0, 3000, 300), rng.randint(1, 3)):
+            start = slot + rng.randint(0, 100)
+            for verb, time in ("enter", start), ("exit", start + rng.randint(20, 180)):
+                lines.append(f"{time // 60}:{time % 60:02} {verb} {rng.choice('ABC')}: {part}")
+
+    return "\n".join(lines)
+
+
 def dropped(sheet):
     return re.findall(r"Conflict: (.*) can't be fixed as (.*)", sheet)
 
 
 # Machines differ, so time is counted in searches that use up their steps, as this one does. It
 # takes about 0.7 s.
-LIMIT = 10 * cast(choir(30, 10, 30, fixes=[]))[1]
+SEARCH = cast(choir(30, 10, 30, fixes=[]))[1]
 
 sheet = cast_in_time(choir(30, 10, 30, fixes=[(number, number) for number in range(1, 31)]) + TOM)
 assert "22 of 42 roles cast" in sheet
 assert dropped(sheet) == [(f"Child {number}", f"Angel {number}") for number in range(11, 31)]
+
+# Whatever the choir's size, and even if every angel is fixed to every child, the first to be listed
+# get the ways across the stage, and Tom keeps his part.
+rng = random.Random(1)
+for roles, is_fixed_to_all in (26, False), (100, False), (100, False), (60, True), (100, True):
+    villagers = rng.randint(10, roles // 2 - 3)
+    angels = roles - 2 - villagers
+    children = rng.randint(angels, 99)
+    pairs = [(angel, child) for angel in range(1, angels + 1) for child in range(1, children + 1)]
+    fixes = [(angel, child) for angel, child in pairs if is_fixed_to_all or angel == child]
+    assert dropped(cast_in_time(choir(angels, villagers, children, fixes) + TOM)) == [
+        (f"Child {child}", f"Angel {angel}") for angel, child in fixes if not angel == child <= villagers
+    ]
+
+# With no fixed assignments, there's just the one search.
+for seed in range(3):
+    cast_in_time(crowded(random.Random(seed)), searches=5)
