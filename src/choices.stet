@@ -51,8 +51,10 @@ pub fn Choices.most_at_once(self, roles: [RoleId]) -> Size {
   var held: List<RoleId?> = List.filled(performers, none), asked = List.filled(performers, false)
   var matched: Size = 0
   for role in roles {
+    // Until someone is moved, those who couldn't make room for one role can't for the next.
+    if not @make_room(role, edit held, edit asked) { continue }
+    matched += 1
     for edit was_asked in asked { was_asked = false }
-    if @make_room(role, edit held, edit asked) { matched += 1 }
   }
 
   matched
