@@ -59,6 +59,9 @@ A role *gives way* to one of higher rank, unless it's fixed to its performer.
 - The search counts steps, so a play always gets the same chart. If it runs out of them while looking
   for a way across the stage for a fixed role, that assignment is reported as conflicting, and the
   report says that the search was cut short.
+- All the fixed assignments share one allowance for that, and the first to be listed have first call
+  on it. Once it's spent, a later one is still kept if a brief search can fit it in around the ways
+  across the stage that have been found.
 - If there are leads, the summary says how many are cast. After the conflicts, the report gives the
   uncast leads, the uncast ordinary roles and the cut optional ones, each in the play's order. The
   chart's lanes for them are in the same order.

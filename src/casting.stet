@@ -10,6 +10,10 @@ import ./search { Search }
 const search_effort = 800_000_000
 const trade_effort = 100_000_000
 
+// Finding bridges makes some steps far slower than others, so it has a limit of its own. This is
+// about two seconds, in appearances that are looked at.
+const bridge_effort = 720_000_000
+
 pub fn cast(play: Play) -> Plan {
   // The rules are checked against the play as it was given.
   claim identical(result.play, play)
@@ -28,18 +32,25 @@ fn trade_limit(play: Play) -> Size {
   min(200 * play.roles.size * play.performers.size, trade_effort / size)
 }
 
-fn cast_within(play: Play, steps_per_fix: Size, steps: Size) -> Plan {
+fn cast_within(play: Play, steps_per_fix: Size, steps: Size, effort: Size = bridge_effort) -> Plan {
   claim identical(result.play, play)
 
   var search = Search.new(play)
-  for fix in play.fixes { search.pin(fix, steps_per_fix) }
+  search.pin_fixes(steps_per_fix, effort)
 
   // An assignment that the search gave up on may still be kept by luck, which ranks mustn't spoil.
   if search.has_undecided() and play.has_ranks() {
-    search.adopt(cast_within(play.without_ranks(), steps_per_fix, steps).casting)
+    plain = play.without_ranks()
+    search.adopt(finish(plain, search.reranked(plain), steps, effort).casting)
   }
 
-  outcome = search.finish(steps)
+  finish(play, search, steps, effort)
+}
+
+fn finish(play: Play, take search: Search, steps: Size, effort: Size) -> Plan {
+  claim identical(result.play, play)
+
+  outcome = search.finish(steps, effort)
   var draft = Draft.of(play, outcome.casting)
   draft.fill()
   comfort.improve(edit draft, trade_limit(play))

@@ -38,8 +38,8 @@ test "whenever a casting that's better by rank was missed, the report says so" {
     best = castings.map(casting => sketch.gaps_by_rank(casting)).min()
     for steps in [0, 3, 6, 12] {
       var search = Search.new(play)
-      for fix in play.fixes { search.pin(fix, step_limit(play)) }
-      outcome = search.finish(steps)
+      search.pin_fixes(step_limit(play), bridge_effort)
+      outcome = search.finish(steps, bridge_effort)
       expect castings.all(casting => play.missing(casting) >= outcome.least_missing)
 
       // With no trading, the casting is often short of the best.
@@ -188,15 +188,16 @@ test "an assignment that the search gave up on isn't blamed on a clash" {
 test "unless the search was cut short, no casting could settle a conflict" {
   set_time_limit(120s)
   var reasons = List<Reason>()
-  for seed in 0..1000 {
+  for seed in 0..2000 {
     sketch = Sketch.new(u32(seed)).with_crossing()
     play = script.read(sketch.text())
     steps = if seed % 3 == 0 { 0 } else { step_limit(play) }
-    plan = cast_within(play, steps, steps)
+    effort = if seed % 3 == 1 and seed > 1000 { 0 } else { bridge_effort }
+    plan = cast_within(play, steps, steps, effort)
     for Conflict { fix, reason } in plan.conflicts {
       reasons.push(reason)
       if reason is :cut_short {
-        expect steps == 0
+        expect steps == 0 or effort == 0
         continue
       }
 
@@ -228,6 +229,61 @@ test "ranks never cost a fixed assignment, even one that the search gave up on" 
   }
 }
 
+// Each child is fixed to an angel, who has to cross the stage as a villager. The last two to be
+// fixed offer just the villagers that the others try first. Then comes Tom, whose way is free.
+fn choir(angels: Size, villagers: Size) -> Text {
+  names = List.filled_by(angels, at => "Angel {at}").join(", ")
+  crowd = List.filled_by(villagers, at => "Villager {at}").join(", ")
+  children = List.filled_by(angels, at => {
+    offer = if at < 2 { "Angel {at}, Villager 0, Villager 1" } else { "any except Guard, Page" }
+    "performer Child {at}: {offer}"
+  })
+
+  fixes = List.filled_by(angels, at => "fix Angel {at}: Child {at}").reversed()
+  """
+    roles in Cloak: {names}, {crowd}
+    5:00 enter Left: {names}
+    6:00 exit Left: {names}
+    6:05 enter Left: {crowd}
+    6:20 exit Right: {crowd}
+    6:30 enter Right: {names}
+    7:00 exit Right: {names}
+    {(children + fixes).join("\n")}
+    {crossing}
+    performer Una: Guard, Page
+    performer Tom: Guard, Page
+    fix Guard: Tom
+    """
+}
+
+test "however much effort earlier assignments use up, a later one that's easy is kept" {
+  play = staged(choir(each(6, 9), 6))
+  for effort in 20_000..200_000 by 9000 {
+    expect kept_fixes(cast_within(play, step_limit(play), 0, effort))
+      .has(play.fixes.last() else panic("Tom is fixed"))
+  }
+}
+
+test "an assignment may use nearly all of the effort, however many are listed below it" {
+  lambs = List.filled_by(50, at => {
+    "roles in Cloak: Lamb {at}\n9:00 enter Left: Lamb {at}\n9:30 exit Left: Lamb {at}\nfix Lamb {at}: Una"
+  })
+
+  play = staged("{choir(6, 6)}\n{lambs.join("\n")}")
+  undecided = [100_000, 0].map(effort => cast_within(play, step_limit(play), 0, effort).undecided)
+  expect undecided[0].is_empty() and not undecided[1].is_empty()
+}
+
+test "ranks never cost a fixed assignment, wherever the effort runs out" {
+  set_time_limit(120s)
+  plain = staged(choir(7, 5))
+  ranked = staged("{choir(7, 5)}\n{each("leads: Angel 6", "optional: Guard, Villager 0")}")
+  for effort in 0..30_000 by 1000 {
+    expect kept_fixes(cast_within(ranked, step_limit(plain), 99, effort))
+      .has_all(kept_fixes(cast_within(plain, step_limit(plain), 99, effort)))
+  }
+}
+
 // Few small plays make the search take back a choice, so this goes through many.
 test "the search itself finds the best casting, with no help from trading" {
   set_time_limit(120s)
@@ -237,7 +293,7 @@ test "the search itself finds the best casting, with no help from trading" {
     for sketch in [plain, plain.ranked()] {
       play = script.read(sketch.text())
       var search = Search.new(play)
-      outcome = search.finish(step_limit(play))
+      outcome = search.finish(step_limit(play), bridge_effort)
       expect castings.has(outcome.casting)
       expect castings.map(casting => sketch.gaps_by_rank(casting)).min()
         == sketch.gaps_by_rank(outcome.casting)

@@ -8,10 +8,10 @@ import ./play { Appearance, Play, RoleId, Seconds }
 // Returns the rivals of each role. A role that nobody could play is its own rival.
 pub fn of_each_role(play: Play) -> List<Set<RoleId>> {
   worst_case = longest_change(play)
-  var rivals = List.filled(play.roles.size, Set<RoleId>())
+  var rivals = List.filled(play.roles.size, Set<RoleId>()), uncounted = 0
   for at, from in play.appearances {
     safe_after = from.exit.time + worst_case
-    routes = routes_from(play, from, safe_after, _ => true)
+    routes = routes_from(play, from, safe_after, edit uncounted, _ => true)
     for to in play.appearances[at + 1..] {
       if to.entrance.time >= safe_after { break }
       if routes.has(to) { continue }
@@ -57,38 +57,54 @@ fn crowd_around(seed: RoleId, rivals: [Set<RoleId>], placed: Set<RoleId>) -> Lis
 }
 
 // Returns the first of a chain of usable roles that would mend a clash, or none if there's none.
-pub fn bridge(play: Play, clash: Change, is_usable: fn(RoleId) -> Bool) -> RoleId? {
-  first_role_toward(
-    play,
-    routes_from(play, clash.from, clash.to.entrance.time, is_usable),
-    clash.to,
-  )
+// The effort goes up by one for each appearance that's looked at.
+pub fn bridge(
+  play: Play,
+  clash: Change,
+  edit effort: Int,
+  is_usable: fn(RoleId) -> Bool,
+) -> RoleId? {
+  routes = routes_from(play, clash.from, clash.to.entrance.time, edit effort, is_usable)
+  first_role_toward(play, routes, clash.to, edit effort)
 }
+
+// Making the map of routes, and storing each, take about as long as looking at this many.
+const map_effort = 10
+const route_effort = 4
 
 // Maps each appearance that someone could get to after `from` to the first role on the way there.
 fn routes_from(
   play: Play,
   from: Appearance,
   until: Int,
+  edit effort: Int,
   is_usable: fn(RoleId) -> Bool,
 ) -> Map<Appearance, RoleId> {
   var routes = Map<Appearance, RoleId>()
   start = play.appearances.partition_point(next => next.entrance.time < from.exit.time)
   for next in play.appearances[start..] {
     if next.entrance.time >= until { break }
+    effort += 1
     if not is_usable(next.role) { continue }
     if not Change.between(play, from, next).is_clash() {
       routes[next] = next.role
-    } else if first_role_toward(play, routes, next) is some(first) {
+    } else if first_role_toward(play, routes, next, edit effort) is some(first) {
       routes[next] = first
     }
   }
 
+  effort += map_effort + route_effort * routes.size
   routes
 }
 
-fn first_role_toward(play: Play, routes: Map<Appearance, RoleId>, next: Appearance) -> RoleId? {
+fn first_role_toward(
+  play: Play,
+  routes: Map<Appearance, RoleId>,
+  next: Appearance,
+  edit effort: Int,
+) -> RoleId? {
   for end, first in routes {
+    effort += 1
     if not Change.between(play, end, next).is_clash() { return first }
   }
 

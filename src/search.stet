@@ -12,7 +12,7 @@ pub data Outcome {
   casting: List<PerformerId?>,
   // No casting is better than this by rank. The one above is worse only if the steps ran out.
   least_missing: Missing,
-  undecided: List<Fix>,  // The steps ran out before these could be pinned or ruled out.
+  undecided: List<Fix>,  // The search gave up before these could be pinned or ruled out.
 }
 
 pub type Search {
@@ -24,6 +24,7 @@ pub type Search {
   best_missing: Missing,
   good_enough: Missing = [],  // Nothing better is looked for. It has just the levels in this run.
   steps_left: Size = 0,
+  effort_left: Int = 0,  // For finding bridges. The last step may overdraw it.
   gave_up: Bool = false,
   undecided: List<Fix> = [],
 }
@@ -52,10 +53,19 @@ pub fn Search.new(play: Play) -> Search {
   }
 }
 
+// Pins the play's fixed assignments in order. They share the effort, so that no number of hopeless
+// ones can take long. Each also has a little in reserve, in case those above it use it all up.
+// Ranks make no difference to what's pinned.
+pub fn Search.pin_fixes(edit self, steps_each: Size, effort: Size) {
+  fixes = copy @draft.play.fixes
+  @effort_left = effort
+  for fix in fixes { @pin(fix, steps_each, reserve: effort / 8 / fixes.size) }
+}
+
 // Makes an assignment part of every later casting, if there's a valid casting that has both it and
-// those pinned before it. Otherwise, or if the steps run out first, the castings are left as they
+// those pinned before it. Otherwise, or if the search gives up first, the castings are left as they
 // were.
-pub fn Search.pin(edit self, fix: Fix, steps: Size) {
+fn Search.pin(edit self, fix: Fix, steps: Size, reserve: Size) {
   if not @is_open(fix.role) or not @choices.allows(fix.role, fix.performer) { return }
   mark = @choices.mark()
   missing_before = copy @best_missing
@@ -66,15 +76,36 @@ pub fn Search.pin(edit self, fix: Fix, steps: Size) {
   roles = @rivals.size
   @best_missing = [roles + 1]
   @run(steps, good_enough: [roles])
+  is_undecided = @gave_up and @best_missing[0] > roles
+  if is_undecided and @effort_left < 0 {
+    @effort_left = reserve
+    @run_with_known_bridges(steps, good_enough: [roles])
+  }
+
   if @best_missing[0] <= roles { return }
 
-  if @gave_up { @undecided.push(fix) }
+  if is_undecided { @undecided.push(fix) }
   @draft.release(fix.role)
   @choices.undo(mark)
   @best_missing = missing_before
 }
 
 pub fn Search.has_undecided(self) -> Bool { not @undecided.is_empty() }
+
+// Returns the search with all that's pinned so far, for the same play with other ranks.
+pub fn Search.reranked(self, play: Play) -> Search {
+  from play
+
+  var search = Search.new(play)
+  for fix in play.fixes {
+    if @draft.casting[fix.role] == fix.performer { search.assign(fix.role, fix.performer) }
+  }
+
+  search.best = @best
+  search.best_missing = play.missing(@best)
+  search.undecided = @undecided
+  search
+}
 
 // Pins each undecided assignment that this casting keeps. It has to be valid, and to keep all that
 // are pinned already.
@@ -87,7 +118,8 @@ pub fn Search.adopt(edit self, casting: [PerformerId?]) {
   @best_missing = @draft.play.missing(casting)
 }
 
-pub fn Search.finish(edit self, steps: Size) -> Outcome {
+pub fn Search.finish(edit self, steps: Size, effort: Size) -> Outcome {
+  @effort_left = effort
   levels = @draft.ranks.size
   var floor: Missing = [], unspent = steps
   for level in 0..levels {
@@ -108,6 +140,22 @@ fn Search.run(edit self, steps: Size, good_enough: [Size]) {
   @explore()
 }
 
+// Leaves the best casting's bridges where they are, to save the effort of finding them again.
+fn Search.run_with_known_bridges(edit self, steps: Size, good_enough: [Size]) {
+  mark = @choices.mark()
+  var bridges = List<RoleId>()
+  for role, chosen in copy @best {
+    if chosen is some(performer) and @is_open(role) and @choices.allows(role, performer) {
+      @assign(role, performer)
+      bridges.push(role)
+    }
+  }
+
+  @run(steps, good_enough)
+  for role in bridges { @draft.release(role) }
+  @choices.undo(mark)
+}
+
 fn Search.explore(edit self) {
   mark = @choices.mark()
   while @next_pair() is some((role, performer)) and @spend_step() {
@@ -124,7 +172,7 @@ fn Search.explore(edit self) {
 }
 
 fn Search.spend_step(edit self) -> Bool {
-  if @steps_left == 0 { @gave_up = true } else { @steps_left -= 1 }
+  if @steps_left == 0 or @effort_left < 0 { @gave_up = true } else { @steps_left -= 1 }
   not @gave_up
 }
 
@@ -139,13 +187,17 @@ fn Search.next_pair(edit self) -> (RoleId, PerformerId)? {
   if @gave_up or not @could_improve() { return none }
   var repair: (RoleId, PerformerId)? = none
   for performer in 0..@draft.tracks.size {
+    @effort_left -= 1 + @draft.tracks[performer].size
     clash = @draft.first_clash(performer) else continue
-    role = try rivals.bridge(
+    var effort = 0
+    bridge = rivals.bridge(
       @draft.play,
       clash,
+      edit effort,
       role => @is_open(role) and @choices.allows(role, performer),
     )
-    repair = (role, performer)
+    @effort_left -= effort
+    repair = (try bridge, performer)
   }
 
   if repair is not none { return repair }
@@ -165,6 +217,8 @@ fn Search.is_open(self, role: RoleId) -> Bool {
 fn Search.could_improve(self) -> Bool {
   if @best_missing[..@good_enough.size] <= @good_enough { return false }
   for level, floor in @good_enough {
+    // This is so whenever a fixed assignment is being pinned, and saves working out the bound.
+    if max(floor, @draft.missing[level]) < @best_missing[level] { return true }
     least = max(floor, @least_uncast(level))
     if least != @best_missing[level] { return least < @best_missing[level] }
   }
