@@ -1,6 +1,9 @@
 #!/usr/bin/env python3
 """Checks in Chromium that each arrow on the chart points from the earlier role to the later."""
+import random
 import re
+import sys
+import unicodedata
 
 from browser import Browser
 
@@ -64,9 +67,33 @@ def purim(first="מרדכי", second="המן", third="אסתר", performer="Dan"
         """
 
 
+def right_to_left_scripts():
+    """Returns the letters of each, by Unicode's own tables."""
+    scripts = {}
+    for letter in map(chr, range(sys.maxunicode + 1)):
+        if unicodedata.bidirectional(letter) in ("R", "AL") and unicodedata.category(letter) == "Lo":
+            scripts.setdefault((unicodedata.name(letter).split()[0], ord(letter) >> 12), []).append(letter)
+
+    return list(scripts.values())
+
+
+def drawn_name(letters, rng):
+    """A name may begin or end with what has no direction of its own, and be long enough to wrap."""
+    words = ["".join(rng.choices(letters, k=4)) for _ in range(rng.choice([1, 1, 2, 9, 14]))]
+    return rng.choice(["{}", "{}", "{} 2", "3 {}", "{} ٢", "{} (A)", "({})", "A {}", "{}!"]).format(" ".join(words))
+
+
 with Browser() as browser:
     assert check(browser, purim()) == [
         "Dan: מרדכי → המן in Palace",
         "Dan: המן → אסתר in Palace needs 1:30 and has 1:00.",
         *["מרדכי → המן: dress 0:30; 0:30 to spare"] * 2,
     ]
+
+    # Each script gets a play to itself, and then they're mixed. Fixing the roles makes a conflict.
+    rng, scripts = random.Random(1), right_to_left_scripts()
+    mixed = [*scripts[:2], "abcdefg", "абвгдеж", "一二三四五"]
+    for choices in [[script] for script in scripts] + [mixed] * 40:
+        _, second, third, performer, _ = names = [drawn_name(rng.choice(choices), rng) for _ in range(5)]
+        fixes = f"fix {second}: {performer}\nfix {third}: {performer}"
+        assert len(check(browser, purim(*names) + fixes)) == 5
