@@ -80,6 +80,8 @@ A role *gives way* to one of higher rank, unless it's fixed to its performer.
 - A lane lists all of its roles in full, in order of first entrance, and grows taller to hold them.
   The problems under the chart are in the sheet's words. In both, the chart widens for a long word.
   Labels on segments, scene headings, the title and the list of tightest changes may be shortened.
+- On the chart and in its tooltips, a change reads from left to right in any script: the performer,
+  the earlier role, the arrow and the later role. The sheet is plain text, with no marks for that.
 - A lane's list marks a lead "(lead)" or "(lead, fixed)", and so does an uncast lead's own lane. A
   cut role's lane is headed "Cut", and neither it nor its entry below is red.
 - A callout is red with under 1:00 to spare. If there are no callouts, their heading is left out.

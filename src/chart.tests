@@ -2,6 +2,7 @@ import ./casting
 import ./fixtures { stage, staged, trio }
 import ./model { Sketch }
 import ./script
+import ./sheet
 
 const pair = "{trio}\nperformer Ann: Angel, Shepherd\nperformer Bob: Ox"
 
@@ -82,6 +83,14 @@ test "a name that's one long word is printed in full, in its lane and in the rea
   words = printed(chart_of("{trio}\nperformer Ann: any\nfix Angel: Ann".replace("Ox", ox)))
   expect words.contains(" Uncast {ox} Left ")
   expect words.contains(" {ox} is uncast Ann: Angel and {ox} are on stage together in Night. ")
+}
+
+test "only the chart marks which way an arrow runs, and only beside right-to-left names" {
+  mark = "\u{200e}"
+  hebrew = casting.cast(staged(pair.replace("Angel", "מרדכי").replace("Shepherd", "המן")))
+  expect draw(hebrew, 5).contains("מרדכי {mark}→{mark} המן")
+  expect sheet.write(hebrew, 5).contains(" for Ann: מרדכי → המן in Night\n")
+  expect not chart_of(pair.replace("Angel", "Ангел")).contains(mark)
 }
 
 test "names are escaped" {

@@ -4,6 +4,7 @@ import colors { Color }
 import markup
 import ./changes { Change }
 import ./lanes { Lane }
+import ./lettering
 import ./palette
 import ./play { Play, clock }
 import ./wording
@@ -37,7 +38,7 @@ pub fn draw(play: Play, lane: Lane, change: Change) -> Html {
   ]
   tip =
     "{wording.route(play, change)}: {wording.steps(play, change)}; {clock(change.spare())} to spare"
-  "<g class='change'><title>{tip}</title>{legs}</g>\n"
+  "<g class='change'><title>{lettering.with_arrow_forward(tip)}</title>{legs}</g>\n"
 }
 
 pub fn hop(from: Point, to: Point, color: Color) -> Html {

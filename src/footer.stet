@@ -26,7 +26,7 @@ fn Column.heading(edit self, text: Str) {
 }
 
 fn Column.row(edit self, style: Style, text: Str, indent: Int) {
-  @parts.push(style.draw(text, @left + indent, @bottom + 12))
+  @parts.push(style.draw(lettering.with_arrow_forward(text), @left + indent, @bottom + 12))
   @bottom += row_height
 }
 

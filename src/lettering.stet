@@ -23,6 +23,21 @@ pub fn Style.draw(self, text: Str, x: Int, y: Int, anchor: Anchor = :start) -> H
     """
 }
 
+// A browser sets neighboring right-to-left names as one run, and so turns a change such as
+// "Dan: A → B" around. Invisible marks keep the performer, the roles and the arrow in that order.
+pub fn with_arrow_forward(text: Str) -> Text {
+  (before, some(after)) = text.cut_text("→") else return text
+  if not text.chars.any(is_right_to_left) { return text }
+  mark = "\u{200e}"
+  mark + before.replace(":", "{mark}:") + "→{after}".replace("→", "{mark}→{mark}")
+}
+
+// These are the blocks that Unicode sets aside for such scripts.
+fn is_right_to_left(c: Char) -> Bool {
+  c is '\u{590}'..='\u{8ff}' | '\u{fb1d}'..='\u{fdff}' | '\u{fe70}'..='\u{feff}'
+    | '\u{10800}'..='\u{10fff}' | '\u{1e800}'..='\u{1efff}'
+}
+
 pub fn Style.width(self, text: Str) -> Int {
   var hundredths = 0
   for c in text.chars { hundredths += char_width(c) }
