@@ -1,11 +1,7 @@
 # Notes
 
 ## Open questions about the spec
-- Should `--reasons N` ever show only some of a performer's short changes? The ticket asks for just N
-  reasons, but that can break rule 8. If Ann is 0:30 short before a role and 0:01 short after it,
-  `--reasons 1` would list only the 0:01, and finding that second wouldn't get the role cast. Rule 8
-  is kept: a performer who has one of the N nearest reasons has all of theirs shown, so there may be
-  more than N. If exactly N matters more, rule 8 has to allow for reasons that aren't shown.
+None.
 
 ## Rules that must always hold
 A role *gives way* to one of higher rank, unless it's fixed to its performer.
@@ -74,8 +70,8 @@ A role *gives way* to one of higher rank, unless it's fixed to its performer.
   stands alone, so one person may be named for two roles that clash.
 - A conflict that's blamed on a clash follows the same two rules, and lists only clashes that involve
   its role. Like any conflict, it's judged against just the fixed assignments that are kept above it.
-- With `--reasons N`, a performer's further reasons never take the place of one of the N nearest. A
-  large count has commas, as in "1,200 reasons aren't shown."
+- With `--reasons N`, a performer's reasons are shown all or none, and their further ones never take
+  the place of one of the N nearest. A large count has commas, as in "1,200 reasons aren't shown."
 - Performers and doors are always named in full on the chart, which widens to fit them.
 - A lane lists all of its roles in full, in order of first entrance, and grows taller to hold them.
   The problems under the chart are in the sheet's words. In both, the chart widens for a long word.

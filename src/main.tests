@@ -498,6 +498,51 @@ test "with no reasons, conflicts and the other lines are still shown in full" wi
   expect_limited_sheet(play, 0, 1, sheet)
 }
 
+test "a performer's reasons are shown all or none, even if that makes too many" with scenarios {
+  play = """
+    doors: Left
+    costume Robe: on 0:20
+    costume Cloak: on 0:30
+    costume Armor: on 1:00, off 0:30
+    roles in Robe: Isaiah, Herod
+    roles in Cloak: Simeon
+    roles in Armor: Guard
+    leads: Isaiah, Simeon, Herod
+    performer Ann: Isaiah, Simeon, Guard
+    performer Bob: Herod, Guard
+    scene Court: 6:00
+      0:00 enter Left: Isaiah
+      1:00 exit Left: Isaiah
+      1:30 enter Left: Guard
+      2:00 enter Left: Herod
+      3:00 exit Left: Guard, Herod
+      3:59 enter Left: Simeon
+      5:00 exit Left: Simeon
+    """
+  sheet = """
+    Doubling chart
+    3 of 4 roles cast among 2 performers, including 3 of 3 leads
+
+    Ann
+      0:00   1:00  Isaiah in Court, Left to Left
+                     (dress 0:30; 2:29 to spare)
+      3:59   5:00  Simeon in Court, Left to Left
+
+    Bob
+      2:00   3:00  Herod in Court, Left to Left
+
+    Tightest changes
+      2:29 to spare for Ann: Isaiah → Simeon in Court
+
+    Guard is uncast
+      Ann: Isaiah → Guard in Court needs 1:00 and has 0:30.
+      Ann: Guard → Simeon in Court needs 1:00 and has 0:59.
+      1 reason isn't shown.
+
+    """
+  expect_limited_sheet(play, 1, 1, sheet)
+}
+
 test "the chart lists just the nearest reasons too" with scenarios {
   with_cast(pair, () => {
     write_file("play", court)
