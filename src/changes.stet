@@ -38,7 +38,7 @@ pub proof fn negative_gap_is_overlap(play: Play, change: Change, track: [Appeara
   claim (change.gap() < 0) == rules.are_on_together(change.from, change.to)
 }
 
-pub fn Change.is_effort(self) -> Bool { @needed() > 0 }
+pub fn Change.has_something_to_do(self) -> Bool { @needed() > 0 }
 
 pub fn Change.involves(self, role: RoleId) -> Bool { @from.role == role or @to.role == role }
 

@@ -27,7 +27,7 @@ fn score(draft: Draft) -> Score {
   for track in draft.tracks {
     for change in changes.along(draft.play, track) {
       // It's a strain to become someone else in a hurry, even with nothing to do.
-      is_strain = change.is_effort() or change.from.role != change.to.role
+      is_strain = change.has_something_to_do() or change.from.role != change.to.role
       if is_strain and change.spare() < relaxed { strain += (relaxed - change.spare()).pow(2) }
     }
   }

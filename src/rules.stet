@@ -69,7 +69,7 @@ pub spec fn are_changes_along(play: Play, changes: [Change], track: [Appearance]
 }
 
 // There's some undressing, walking or dressing to do.
-pub spec fn is_effort(play: Play, from: Appearance, to: Appearance) -> Bool {
+pub spec fn has_something_to_do(play: Play, from: Appearance, to: Appearance) -> Bool {
   undressing_time(play, from, to) > 0
     or walking_time(play, from, to) > 0
     or dressing_time(play, from, to) > 0

@@ -25,7 +25,7 @@ fn running_order(plan: Plan, performer: PerformerId) -> Text {
   first = track.first() else return text + "  no role\n"
   text.add(appearance_line(play, first))
   for change in plan.changes(performer) {
-    if change.is_effort() {
+    if change.has_something_to_do() {
       text.add(
         "{" ".repeat(17)}({wording.steps(play, change)}; {clock(change.spare())} to spare)\n"
       )

@@ -6,7 +6,7 @@ pub fn Plan.tightest(self, count: Size) -> List<LaneChange> {
   claim result.size <= count
 
   // Each is a change that its performer really makes, and has something to do.
-  claim every tight in result { @is_effort(tight) }
+  claim every tight in result { @could_call_out(tight) }
 
   // The tightest comes first, and none is called out twice.
   claim every later in 0..result.size {
@@ -17,25 +17,25 @@ pub fn Plan.tightest(self, count: Size) -> List<LaneChange> {
 
   // A change is left out only if the list is full of ones that are at least as tight.
   claim every other: LaneChange {
-    if @is_effort(other) and not result.has(other) {
+    if @could_call_out(other) and not result.has(other) {
       result.size == count and every tight in result { @spare(tight) <= @spare(other) }
     }
   }
 
-  var all = @efforts()
+  var all = @callout_candidates()
   all.sort_by(each => (each.change.spare(), each.change.from.exit.time))
   all.truncate(count)
   all
 }
 
-spec fn Plan.is_effort(self, candidate: LaneChange) -> Bool {
+spec fn Plan.could_call_out(self, candidate: LaneChange) -> Bool {
   candidate.performer < @play.performers.size
     and rules.is_change_in(
       @play,
       candidate.change,
       rules.track(@play, @casting, candidate.performer),
     )
-    and rules.is_effort(@play, candidate.change.from, candidate.change.to)
+    and rules.has_something_to_do(@play, candidate.change.from, candidate.change.to)
 }
 
 spec fn Plan.spare(self, tight: LaneChange) -> Int {
@@ -48,27 +48,27 @@ spec fn has_no_repeats(changes: [LaneChange]) -> Bool {
   }
 }
 
-fn Plan.efforts(self) -> List<LaneChange> {
-  claim every other: LaneChange { result.has(other) == @is_effort(other) }
+fn Plan.callout_candidates(self) -> List<LaneChange> {
+  claim every other: LaneChange { result.has(other) == @could_call_out(other) }
   claim has_no_repeats(result)
 
   var all = List<LaneChange>()
   for performer in 0..@play.performers.size {
     invariant every other: LaneChange {
-      all.has(other) == (other.performer < performer and @is_effort(other))
+      all.has(other) == (other.performer < performer and @could_call_out(other))
     }
 
-    all.append(@efforts_of(performer))
+    all.append(@callout_candidates_of(performer))
   }
 
   all
 }
 
-fn Plan.efforts_of(self, performer: PerformerId) -> List<LaneChange> {
+fn Plan.callout_candidates_of(self, performer: PerformerId) -> List<LaneChange> {
   require performer < @play.performers.size
 
   claim every other: LaneChange {
-    result.has(other) == (other.performer == performer and @is_effort(other))
+    result.has(other) == (other.performer == performer and @could_call_out(other))
   }
 
   claim has_no_repeats(result)
@@ -81,11 +81,11 @@ fn Plan.efforts_of(self, performer: PerformerId) -> List<LaneChange> {
   }
 
   prove every change: Change { all.has(change) == rules.is_change_in(@play, change, track) }
-  efforts = all.filter(change => change.is_effort())
+  candidates = all.filter(change => change.has_something_to_do())
 
   prove every other: LaneChange {
-    if other.performer == performer and @is_effort(other) { efforts.has(other.change) }
+    if other.performer == performer and @could_call_out(other) { candidates.has(other.change) }
   }
 
-  efforts.map(change => LaneChange { performer, change })
+  candidates.map(change => LaneChange { performer, change })
 }
