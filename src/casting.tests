@@ -22,7 +22,7 @@ test "the casting is one of the best that the model finds" (seed: u32) {
 test "a search that's cut short is still valid, and claims no more than is true" (seed: u32) {
   sketch = Sketch.new(seed)
   play = script.read(sketch.text())
-  plan = cast_within(play, step_limit(play), each(0, 2))
+  plan = cast_within(play, Limits { ..Limits.of(play), steps: each(0, 2) })
   castings = sketch.castings()
   expect castings.has(plan.casting)
   expect castings.all(casting => gaps(casting) >= plan.least_missing[0])
@@ -37,9 +37,10 @@ test "whenever a casting that's better by rank was missed, the report says so" {
     castings = sketch.castings()
     best = castings.map(casting => sketch.gaps_by_rank(casting)).min()
     for steps in [0, 3, 6, 12] {
+      limits = Limits { ..Limits.of(play), steps }
       var search = Search.new(play)
-      search.pin_fixes(step_limit(play), bridge_effort)
-      outcome = search.finish(steps, bridge_effort)
+      search.pin_fixes(limits)
+      outcome = search.find_best(limits)
       expect castings.all(casting => play.missing(casting) >= outcome.least_missing)
 
       // With no trading, the casting is often short of the best.
@@ -67,7 +68,8 @@ test "however early the search stops, no role is left out that lesser ones could
     castings = sketch.castings()
     var draft = Draft.of(play, castings[seed % castings.size])
     draft.fill()
-    for casting in [draft.casting, cast_within(play, step_limit(play), seed % 7).casting] {
+    limits = Limits { ..Limits.of(play), steps: seed % 7 }
+    for casting in [draft.casting, cast_within(play, limits).casting] {
       expect castings.has(casting)
       for role, chosen in casting {
         if chosen is not none { continue }
@@ -181,9 +183,12 @@ test "a conflict has the same reason whatever is fixed below it" (seed: u32) {
 
 test "an assignment that the search gave up on isn't blamed on a clash" {
   play = staged("{crossing}\nperformer Ann: any\nperformer Bob: any\nfix Guard: Bob")
-  expect wording.problems(cast_within(play, 0, 9))[0].reasons
+  limits = Limits { ..Limits.of(play), steps_per_fix: 0, steps: 9 }
+  expect wording.problems(cast_within(play, limits))[0].reasons
     == ["The search was cut short before it found a way to keep it.", "Ann plays it instead."]
 }
+
+fn Limits.with_no_steps(self) -> Limits { Limits { ..self, steps_per_fix: 0, steps: 0 } }
 
 test "unless the search was cut short, no casting could settle a conflict" {
   set_time_limit(120s)
@@ -191,13 +196,14 @@ test "unless the search was cut short, no casting could settle a conflict" {
   for seed in 0..2000 {
     sketch = Sketch.new(u32(seed)).with_crossing()
     play = script.read(sketch.text())
-    steps = if seed % 3 == 0 { 0 } else { step_limit(play) }
-    effort = if seed % 3 == 1 and seed > 1000 { 0 } else { bridge_effort }
-    plan = cast_within(play, steps, steps, effort)
+    var limits = Limits.of(play)
+    if seed % 3 == 0 { limits = limits.with_no_steps() }
+    if seed % 3 == 1 and seed > 1000 { limits.looks = 0 }
+    plan = cast_within(play, limits)
     for Conflict { fix, reason } in plan.conflicts {
       reasons.push(reason)
       if reason is :cut_short {
-        expect steps == 0 or effort == 0
+        expect limits.steps == 0 or limits.looks == 0
         continue
       }
 
@@ -222,9 +228,8 @@ test "ranks never cost a fixed assignment, even one that the search gave up on" 
     sketch = Sketch.new(u32(seed)).with_crossing()
     plain = script.read(sketch.text())
     ranked = script.read(sketch.ranked().text())
-    for steps in [0, step_limit(plain)] {
-      expect kept_fixes(cast_within(ranked, steps, steps))
-        .has_all(kept_fixes(cast_within(plain, steps, steps)))
+    for limits in [Limits.of(plain).with_no_steps(), Limits.of(plain)] {
+      expect kept_fixes(cast_within(ranked, limits)).has_all(kept_fixes(cast_within(plain, limits)))
     }
   }
 }
@@ -256,31 +261,34 @@ fn choir(angels: Size, villagers: Size) -> Text {
     """
 }
 
-test "however much effort earlier assignments use up, a later one that's easy is kept" {
+test "however many looks earlier assignments use up, a later one that's easy is kept" {
   play = staged(choir(each(6, 9), 6))
-  for effort in 20_000..200_000 by 9000 {
-    expect kept_fixes(cast_within(play, step_limit(play), 0, effort))
+  for looks in 20_000..200_000 by 9000 {
+    expect kept_fixes(cast_within(play, Limits { ..Limits.of(play), steps: 0, looks }))
       .has(play.fixes.last() else panic("Tom is fixed"))
   }
 }
 
-test "an assignment may use nearly all of the effort, however many are listed below it" {
+test "an assignment may use nearly all of the looks, however many are listed below it" {
   lambs = List.filled_by(50, at => {
     "roles in Cloak: Lamb {at}\n9:00 enter Left: Lamb {at}\n9:30 exit Left: Lamb {at}\nfix Lamb {at}: Una"
   })
 
   play = staged("{choir(6, 6)}\n{lambs.join("\n")}")
-  undecided = [100_000, 0].map(effort => cast_within(play, step_limit(play), 0, effort).undecided)
+  undecided = [100_000, 0].map(looks => {
+    cast_within(play, Limits { ..Limits.of(play), steps: 0, looks }).undecided
+  })
+
   expect undecided[0].is_empty() and not undecided[1].is_empty()
 }
 
-test "ranks never cost a fixed assignment, wherever the effort runs out" {
+test "ranks never cost a fixed assignment, wherever the looks run out" {
   set_time_limit(120s)
   plain = staged(choir(7, 5))
   ranked = staged("{choir(7, 5)}\n{each("leads: Angel 6", "optional: Guard, Villager 0")}")
-  for effort in 0..30_000 by 1000 {
-    expect kept_fixes(cast_within(ranked, step_limit(plain), 99, effort))
-      .has_all(kept_fixes(cast_within(plain, step_limit(plain), 99, effort)))
+  for looks in 0..30_000 by 1000 {
+    limits = Limits { ..Limits.of(plain), steps: 99, looks }
+    expect kept_fixes(cast_within(ranked, limits)).has_all(kept_fixes(cast_within(plain, limits)))
   }
 }
 
@@ -293,7 +301,7 @@ test "the search itself finds the best casting, with no help from trading" {
     for sketch in [plain, plain.ranked()] {
       play = script.read(sketch.text())
       var search = Search.new(play)
-      outcome = search.finish(step_limit(play), bridge_effort)
+      outcome = search.find_best(Limits.of(play))
       expect castings.has(outcome.casting)
       expect castings.map(casting => sketch.gaps_by_rank(casting)).min()
         == sketch.gaps_by_rank(outcome.casting)

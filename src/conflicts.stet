@@ -9,7 +9,7 @@ pub type Reason =
   | fixed_to(PerformerId)
   | clashes(List<Change>)  // With itself, or with other roles fixed to the same performer.
   | no_bridge  // It works by itself, but not with the bridges that other fixed roles need.
-  | cut_short  // There might be a way to keep it, but the search ran out of steps.
+  | cut_short  // There might be a way to keep it, but the search ran out of steps or looks.
 
 pub data Conflict { fix: Fix, reason: Reason }
 

@@ -20,7 +20,7 @@ pub type Plan {
   pub readonly uncast: List<Uncast>,
   pub readonly conflicts: List<Conflict>,
   pub readonly least_missing: Missing,  // As far as the search could tell, this might be possible.
-  pub readonly undecided: List<Fix>,    // The search ran out of steps while it tried to keep these.
+  pub readonly undecided: List<Fix>,    // The search ran out of steps or looks while pinning these.
 }
   // Every change allows its dressing and walking time, and everyone is willing.
   claim rules.is_valid(@play, @casting)

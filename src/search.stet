@@ -5,12 +5,13 @@
 // one run shows to be the best for its level lets the next cut off far more.
 import ./choices { Choices }
 import ./draft { Draft }
+import ./limits { Limits }
 import ./play { Fix, Missing, PerformerId, Play, RoleId }
 import ./rivals
 
 pub data Outcome {
   casting: List<PerformerId?>,
-  // No casting is better than this by rank. The one above is worse only if the steps ran out.
+  // No casting is better than this by rank. The one above is worse only if the search gave up.
   least_missing: Missing,
   undecided: List<Fix>,  // The search gave up before these could be pinned or ruled out.
 }
@@ -24,7 +25,7 @@ pub type Search {
   best_missing: Missing,
   good_enough: Missing = [],  // Nothing better is looked for. It has just the levels in this run.
   steps_left: Size = 0,
-  effort_left: Int = 0,  // For finding bridges. The last step may overdraw it.
+  looks_left: Int = 0,  // The last step may overdraw it.
   gave_up: Bool = false,
   undecided: List<Fix> = [],
 }
@@ -53,19 +54,18 @@ pub fn Search.new(play: Play) -> Search {
   }
 }
 
-// Pins the play's fixed assignments in order. They share the effort, so that no number of hopeless
-// ones can take long. Each also has a little in reserve, in case those above it use it all up.
+// Pins the play's fixed assignments in order. They share the looks, so that no number of hopeless
+// ones can take long. Each also has a few in reserve, in case those above it use them all up.
 // Ranks make no difference to what's pinned.
-pub fn Search.pin_fixes(edit self, steps_each: Size, effort: Size) {
-  fixes = copy @draft.play.fixes
-  @effort_left = effort
-  for fix in fixes { @pin(fix, steps_each, reserve: effort / 8 / fixes.size) }
+pub fn Search.pin_fixes(edit self, limits: Limits) {
+  @looks_left = limits.looks
+  for fix in copy @draft.play.fixes { @pin(fix, limits) }
 }
 
 // Makes an assignment part of every later casting, if there's a valid casting that has both it and
 // those pinned before it. Otherwise, or if the search gives up first, the castings are left as they
 // were.
-fn Search.pin(edit self, fix: Fix, steps: Size, reserve: Size) {
+fn Search.pin(edit self, fix: Fix, limits: Limits) {
   if not @is_open(fix.role) or not @choices.allows(fix.role, fix.performer) { return }
   mark = @choices.mark()
   missing_before = copy @best_missing
@@ -75,11 +75,11 @@ fn Search.pin(edit self, fix: Fix, steps: Size, reserve: Size) {
   // that's valid will do, so ranks play no part.
   roles = @rivals.size
   @best_missing = [roles + 1]
-  @run(steps, good_enough: [roles])
+  @run(limits.steps_per_fix, good_enough: [roles])
   is_undecided = @gave_up and @best_missing[0] > roles
-  if is_undecided and @effort_left < 0 {
-    @effort_left = reserve
-    @run_with_known_bridges(steps, good_enough: [roles])
+  if is_undecided and @looks_left < 0 {
+    @looks_left = limits.reserve_per_fix(@draft.play.fixes.size)
+    @run_with_known_bridges(limits.steps_per_fix, good_enough: [roles])
   }
 
   if @best_missing[0] <= roles { return }
@@ -118,10 +118,10 @@ pub fn Search.adopt(edit self, casting: [PerformerId?]) {
   @best_missing = @draft.play.missing(casting)
 }
 
-pub fn Search.finish(edit self, steps: Size, effort: Size) -> Outcome {
-  @effort_left = effort
+pub fn Search.find_best(edit self, limits: Limits) -> Outcome {
+  @looks_left = limits.looks
   levels = @draft.ranks.size
-  var floor: Missing = [], unspent = steps
+  var floor: Missing = [], unspent = limits.steps
   for level in 0..levels {
     floor.push(@least_uncast(level))
     share = unspent / (levels - level)
@@ -140,7 +140,7 @@ fn Search.run(edit self, steps: Size, good_enough: [Size]) {
   @explore()
 }
 
-// Leaves the best casting's bridges where they are, to save the effort of finding them again.
+// Leaves the best casting's bridges where they are, to save finding them again.
 fn Search.run_with_known_bridges(edit self, steps: Size, good_enough: [Size]) {
   mark = @choices.mark()
   var bridges = List<RoleId>()
@@ -172,7 +172,7 @@ fn Search.explore(edit self) {
 }
 
 fn Search.spend_step(edit self) -> Bool {
-  if @steps_left == 0 or @effort_left < 0 { @gave_up = true } else { @steps_left -= 1 }
+  if @steps_left == 0 or @looks_left < 0 { @gave_up = true } else { @steps_left -= 1 }
   not @gave_up
 }
 
@@ -187,7 +187,7 @@ fn Search.next_pair(edit self) -> (RoleId, PerformerId)? {
   if @gave_up or not @could_improve() { return none }
   var repair: (RoleId, PerformerId)? = none
   for performer in 0..@draft.tracks.size {
-    @effort_left -= 1 + @draft.tracks[performer].size
+    @looks_left -= 1 + @draft.tracks[performer].size
     clash = @draft.first_clash(performer) else continue
     var effort = 0
     bridge = rivals.bridge(
@@ -196,7 +196,7 @@ fn Search.next_pair(edit self) -> (RoleId, PerformerId)? {
       edit effort,
       role => @is_open(role) and @choices.allows(role, performer),
     )
-    @effort_left -= effort
+    @looks_left -= effort
     repair = (try bridge, performer)
   }
 
