@@ -8,13 +8,13 @@ import ./play { Appearance, Play, RoleId, Seconds }
 // Returns the rivals of each role. A role that nobody could play is its own rival.
 pub fn of_each_role(play: Play) -> List<Set<RoleId>> {
   worst_case = longest_change(play)
-  var rivals = List.filled(play.roles.size, Set<RoleId>()), uncounted = 0
+  var rivals = List.filled(play.roles.size, Set<RoleId>())
   for at, from in play.appearances {
     safe_after = from.exit.time + worst_case
-    routes = routes_from(play, from, safe_after, edit uncounted, _ => true)
+    routes = Routes.after(play, from, safe_after, _ => true)
     for to in play.appearances[at + 1..] {
       if to.entrance.time >= safe_after { break }
-      if routes.has(to) { continue }
+      if routes.first_roles.has(to) { continue }
       rivals[from.role].add(to.role)
       rivals[to.role].add(from.role)
     }
@@ -56,55 +56,45 @@ fn crowd_around(seed: RoleId, rivals: [Set<RoleId>], placed: Set<RoleId>) -> Lis
   crowd
 }
 
-// Returns the first of a chain of usable roles that would mend a clash, or none if there's none.
-// The effort goes up by one for each appearance that's looked at.
-pub fn bridge(
-  play: Play,
-  clash: Change,
-  edit effort: Int,
-  is_usable: fn(RoleId) -> Bool,
-) -> RoleId? {
-  routes = routes_from(play, clash.from, clash.to.entrance.time, edit effort, is_usable)
-  first_role_toward(play, routes, clash.to, edit effort)
+// Returns the first of a chain of usable roles that would mend a clash, if there is one, and how
+// many looks it took to find out.
+pub fn bridge(play: Play, clash: Change, is_usable: fn(RoleId) -> Bool) -> (RoleId?, Int) {
+  var routes = Routes.after(play, clash.from, clash.to.entrance.time, is_usable)
+  role = routes.first_role_toward(play, clash.to)
+  (role, routes.looks)
 }
 
-// Making the map of routes, and storing each, take about as long as looking at this many.
-const map_effort = 10
-const route_effort = 4
+// Where someone could get to after an appearance.
+type Routes {
+  first_roles: Map<Appearance, RoleId> = Map(),  // The first role on the way to each appearance.
+  looks: Int,                                    // What these have cost so far.
+}
 
-// Maps each appearance that someone could get to after `from` to the first role on the way there.
-fn routes_from(
-  play: Play,
-  from: Appearance,
-  until: Int,
-  edit effort: Int,
-  is_usable: fn(RoleId) -> Bool,
-) -> Map<Appearance, RoleId> {
-  var routes = Map<Appearance, RoleId>()
+// Making the map of routes, and storing each, take about as long as this many looks.
+const looks_per_map = 10
+const looks_per_route = 4
+
+fn Routes.after(play: Play, from: Appearance, until: Int, is_usable: fn(RoleId) -> Bool) -> Routes {
   start = play.appearances.partition_point(next => next.entrance.time < from.exit.time)
-  for next in play.appearances[start..] {
-    if next.entrance.time >= until { break }
-    effort += 1
+  later = play.appearances[start..]
+  in_reach = later[..later.partition_point(next => next.entrance.time < until)]
+  var routes = Routes { looks: looks_per_map + in_reach.size }
+  for next in in_reach {
     if not is_usable(next.role) { continue }
     if not Change.between(play, from, next).is_clash() {
-      routes[next] = next.role
-    } else if first_role_toward(play, routes, next, edit effort) is some(first) {
-      routes[next] = first
+      routes.first_roles[next] = next.role
+    } else if routes.first_role_toward(play, next) is some(first) {
+      routes.first_roles[next] = first
     }
   }
 
-  effort += map_effort + route_effort * routes.size
+  routes.looks += looks_per_route * routes.first_roles.size
   routes
 }
 
-fn first_role_toward(
-  play: Play,
-  routes: Map<Appearance, RoleId>,
-  next: Appearance,
-  edit effort: Int,
-) -> RoleId? {
-  for end, first in routes {
-    effort += 1
+fn Routes.first_role_toward(edit self, play: Play, next: Appearance) -> RoleId? {
+  for end, first in @first_roles {
+    @looks += 1
     if not Change.between(play, end, next).is_clash() { return first }
   }
 

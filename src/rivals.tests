@@ -17,9 +17,8 @@ test "a role is its own rival if no bridge gets it to its next entrance" {
 test "a bridge has to be usable" {
   play = staged(crossing)
   clash = Change.between(play, play.appearances[0], play.appearances[2])
-  var effort = 0
-  expect bridge(play, clash, edit effort, _ => true) == 1
-  expect bridge(play, clash, edit effort, role => role != 1) is none
+  expect bridge(play, clash, _ => true).0 == 1
+  expect bridge(play, clash, role => role != 1).0 is none
 }
 
 expect crowds(of_each_role(staged(trio)), Set()) == [[0, 1], [2]]

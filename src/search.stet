@@ -189,14 +189,9 @@ fn Search.next_pair(edit self) -> (RoleId, PerformerId)? {
   for performer in 0..@draft.tracks.size {
     @looks_left -= 1 + @draft.tracks[performer].size
     clash = @draft.first_clash(performer) else continue
-    var effort = 0
-    bridge = rivals.bridge(
-      @draft.play,
-      clash,
-      edit effort,
-      role => @is_open(role) and @choices.allows(role, performer),
-    )
-    @looks_left -= effort
+    (bridge, looks) =
+      rivals.bridge(@draft.play, clash, role => @is_open(role) and @choices.allows(role, performer))
+    @looks_left -= looks
     repair = (try bridge, performer)
   }
 
