@@ -3,6 +3,7 @@
 //
 // It runs once for each *level*, which is one of the play's ranks along with those above it. What
 // one run shows to be the best for its level lets the next cut off far more.
+import hint
 import ./choices { Choices }
 import ./draft { Draft }
 import ./limits { Limits }
@@ -23,12 +24,20 @@ pub type Search {
   crowds: List<List<List<RoleId>>>,  // For each level.
   best: List<PerformerId?>,          // This is always valid, and keeps every pinned assignment.
   best_missing: Missing,
-  good_enough: Missing = [],  // Nothing better is looked for. It has just the levels in this run.
-  steps_left: Size = 0,
-  looks_left: Int = 0,  // The last step may overdraw it.
-  gave_up: Bool = false,
   undecided: List<Fix> = [],
+  steps_left: Size = 0,
+  looks_left: Int = 0,     // The last step may overdraw it.
+  ending: Ending? = none,  // This is set to stop a run early.
 }
+
+// What one run is looking for. Nothing better than a floor is looked for, and it has just the
+// levels that are in the run.
+type Goal = any_valid | best_by_rank(floor: Missing)
+
+// `found_one` only ends a run for any valid casting.
+type Ending = tried_all | found_one | gave_up
+
+type Pair = (RoleId, PerformerId)
 
 pub fn Search.new(play: Play) -> Search {
   all_rivals = rivals.of_each_role(play)
@@ -68,26 +77,39 @@ pub fn Search.pin_fixes(edit self, limits: Limits) {
 fn Search.pin(edit self, fix: Fix, limits: Limits) {
   if not @is_open(fix.role) or not @choices.allows(fix.role, fix.performer) { return }
   mark = @choices.mark()
-  missing_before = copy @best_missing
   @assign(fix.role, fix.performer)
-
-  // The best so far may lack the assignment, so any casting at all has to beat it. The first
-  // that's valid will do, so ranks play no part.
-  roles = @rivals.size
-  @best_missing = [roles + 1]
-  @run(limits.steps_per_fix, good_enough: [roles])
-  is_undecided = @gave_up and @best_missing[0] > roles
-  if is_undecided and @looks_left < 0 {
-    @looks_left = limits.reserve_per_fix(@draft.play.fixes.size)
-    @run_with_known_bridges(limits.steps_per_fix, good_enough: [roles])
-  }
-
-  if @best_missing[0] <= roles { return }
-
-  if is_undecided { @undecided.push(fix) }
+  ending = @find_any_valid(limits)
+  if ending is :found_one { return }
+  if ending is :gave_up { @undecided.push(fix) }
   @draft.release(fix.role)
   @choices.undo(mark)
-  @best_missing = missing_before
+}
+
+// Looks for bridges that make the draft valid, and makes the first such casting the best so far.
+fn Search.find_any_valid(edit self, limits: Limits) -> Ending {
+  ending = @run(:any_valid, limits.steps_per_fix)
+  if ending is not :gave_up or @looks_left >= 0 { return ending }
+  @looks_left = limits.reserve_per_fix(@draft.play.fixes.size)
+
+  // A failure here rules nothing out, since moving one of those bridges might have worked.
+  if @run_with_known_bridges(limits.steps_per_fix) is :found_one { :found_one } else { :gave_up }
+}
+
+// Leaves the best casting's bridges where they are, to save finding them again.
+fn Search.run_with_known_bridges(edit self, steps: Size) -> Ending {
+  mark = @choices.mark()
+  var bridges = List<RoleId>()
+  for role, chosen in copy @best {
+    if chosen is some(performer) and @is_open(role) and @choices.allows(role, performer) {
+      @assign(role, performer)
+      bridges.push(role)
+    }
+  }
+
+  ending = @run(:any_valid, steps)
+  for role in bridges { @draft.release(role) }
+  @choices.undo(mark)
+  ending
 }
 
 pub fn Search.has_undecided(self) -> Bool { not @undecided.is_empty() }
@@ -125,44 +147,28 @@ pub fn Search.find_best(edit self, limits: Limits) -> Outcome {
   for level in 0..levels {
     floor.push(@least_uncast(level))
     share = unspent / (levels - level)
-    @run(share, good_enough: floor)
+    ending = @run(:best_by_rank(copy floor), share)
     unspent -= share - @steps_left
-    if not @gave_up { floor = @best_missing[..=level] }
+    if ending is :tried_all { floor = @best_missing[..=level] }
   }
 
   Outcome { casting: @best, least_missing: floor, undecided: @undecided }
 }
 
-fn Search.run(edit self, steps: Size, good_enough: [Size]) {
+// Leaves the draft and the choices as they were. What it finds is kept as the best so far.
+fn Search.run(edit self, goal: Goal, steps: Size) -> Ending {
   @steps_left = steps
-  @good_enough = good_enough
-  @gave_up = false
-  @explore()
+  @explore(goal)
+  @ending.take() else :tried_all
 }
 
-// Leaves the best casting's bridges where they are, to save finding them again.
-fn Search.run_with_known_bridges(edit self, steps: Size, good_enough: [Size]) {
+fn Search.explore(edit self, goal: Goal) {
   mark = @choices.mark()
-  var bridges = List<RoleId>()
-  for role, chosen in copy @best {
-    if chosen is some(performer) and @is_open(role) and @choices.allows(role, performer) {
-      @assign(role, performer)
-      bridges.push(role)
-    }
-  }
-
-  @run(steps, good_enough)
-  for role in bridges { @draft.release(role) }
-  @choices.undo(mark)
-}
-
-fn Search.explore(edit self) {
-  mark = @choices.mark()
-  while @next_pair() is some((role, performer)) and @spend_step() {
+  while @next_pair(goal) is some((role, performer)) and @spend_step() {
     stand_ins = @stand_ins(performer)
     before = @choices.mark()
     @assign(role, performer)
-    @explore()
+    @explore(goal)
     @draft.release(role)
     @choices.undo(before)
     for other in stand_ins { @choices.rule_out(role, other) }
@@ -172,8 +178,8 @@ fn Search.explore(edit self) {
 }
 
 fn Search.spend_step(edit self) -> Bool {
-  if @steps_left == 0 or @looks_left < 0 { @gave_up = true } else { @steps_left -= 1 }
-  not @gave_up
+  if @steps_left == 0 or @looks_left < 0 { @ending = :gave_up } else { @steps_left -= 1 }
+  @ending is none
 }
 
 fn Search.assign(edit self, role: RoleId, performer: PerformerId) {
@@ -181,38 +187,61 @@ fn Search.assign(edit self, role: RoleId, performer: PerformerId) {
   for rival in @rivals[role] { @choices.rule_out(rival, performer) }
 }
 
-// Keeps the draft if it's the best so far, and returns the pair to decide on next. Returns none if
-// nothing better can come of this draft.
-fn Search.next_pair(edit self) -> (RoleId, PerformerId)? {
-  if @gave_up or not @could_improve() { return none }
-  var repair: (RoleId, PerformerId)? = none
+// Keeps the draft if it's what the goal wants, and returns the pair to decide on next. Returns none
+// if nothing more can come of this draft.
+fn Search.next_pair(edit self, goal: Goal) -> Pair? {
+  if @ending is not none { return none }
+  if goal is :best_by_rank(floor) and not @could_improve(floor) { return none }
+  match @check_draft() {
+    :hopeless => return none
+    :needs_bridge(pair) => return pair
+    :valid => {}
+  }
+
+  match goal {
+    :any_valid => {
+      @keep_draft()
+      @ending = :found_one
+      none
+    }
+    :best_by_rank(floor) => {
+      if @draft.missing < @best_missing { @keep_draft() }
+      role = try @hardest_role(level: floor.size - 1)
+      (role, @least_missed(role))
+    }
+  }
+}
+
+type Validity = valid | needs_bridge(Pair) | hopeless
+
+// Goes on past a clash that can be bridged, since another performer may have one that can't.
+fn Search.check_draft(edit self) -> Validity {
+  var validity = Validity.valid
   for performer in 0..@draft.tracks.size {
     @looks_left -= 1 + @draft.tracks[performer].size
     clash = @draft.first_clash(performer) else continue
     (bridge, looks) =
       rivals.bridge(@draft.play, clash, role => @is_open(role) and @choices.allows(role, performer))
     @looks_left -= looks
-    repair = (try bridge, performer)
+    validity = :needs_bridge((bridge else return :hopeless, performer))
   }
 
-  if repair is not none { return repair }
-  if @draft.missing < @best_missing {
-    @best = @draft.casting
-    @best_missing = @draft.missing
-  }
+  validity
+}
 
-  role = try @hardest_role()
-  (role, @least_missed(role))
+fn Search.keep_draft(edit self) {
+  @best = @draft.casting
+  @best_missing = @draft.missing
 }
 
 fn Search.is_open(self, role: RoleId) -> Bool {
   @draft.casting[role] is none and @choices.count(role) > 0
 }
 
-fn Search.could_improve(self) -> Bool {
-  if @best_missing[..@good_enough.size] <= @good_enough { return false }
-  for level, floor in @good_enough {
-    // This is so whenever a fixed assignment is being pinned, and saves working out the bound.
+fn Search.could_improve(self, floors: [Size]) -> Bool {
+  if @best_missing[..floors.size] <= floors { return false }
+  for level, floor in floors {
+    // If the draft is already better, this saves working out the bound.
     if max(floor, @draft.missing[level]) < @best_missing[level] { return true }
     least = max(floor, @least_uncast(level))
     if least != @best_missing[level] { return least < @best_missing[level] }
@@ -226,8 +255,8 @@ fn Search.least_uncast(self, level: Size) -> Size {
     - @crowds[level].sum(crowd => @choices.most_at_once(crowd.filter(role => @is_open(role))))
 }
 
-fn Search.hardest_role(self) -> RoleId? {
-  lowest = @draft.ranks[@good_enough.size - 1]
+fn Search.hardest_role(self, level: Size) -> RoleId? {
+  lowest = @draft.ranks[level]
   open = List
     .filled_by(@rivals.size, role => RoleId(role))
     .filter(role => @is_open(role) and not @draft.play.roles[role].rank.is_below(lowest))
@@ -245,6 +274,8 @@ fn Search.least_missed(self, role: RoleId) -> PerformerId {
 // Returns this performer and those who could swap places with them, whom there's no point in
 // trying.
 fn Search.stand_ins(self, performer: PerformerId) -> List<PerformerId> {
+  hint.no_inline()  // Inside `explore`, this loop is short of registers and a little slower.
+
   if not @draft.tracks[performer].is_empty() { return [performer] }
   var found = List<PerformerId>()
   for other, track in @draft.tracks {
