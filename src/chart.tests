@@ -2,6 +2,7 @@ import ./casting
 import ./fixtures { stage, staged, trio }
 import ./model { Sketch }
 import ./script
+import ./shapes { printed }
 import ./sheet
 
 const pair = "{trio}\nperformer Ann: Angel, Shepherd\nperformer Bob: Ox"
@@ -43,12 +44,6 @@ test "doors and performers whose names begin alike can be told apart" {
   svg = draw(casting.cast(script.read(text)), 5)
   expect svg.count(">Downstage Left</text>") == 2 and svg.count(">Downstage Right</text>") == 2
   expect svg.contains(">Sunday school child 1<") and svg.contains(">Sunday school child 2<")
-}
-
-// Returns what's printed, without the tooltips, with a space between one row and the next.
-fn printed(svg: Str) -> Text {
-  rows = svg.split_text("</text>").map(piece => copy piece.cut_last('>').1 else "")
-  " {rows.join(" ")} ".replace("&#39;", "'")
 }
 
 test "a run of walk-ons is listed in full under its performer's name" {

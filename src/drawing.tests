@@ -6,64 +6,8 @@ import ./chart
 import ./lettering { Style }
 import ./model { Sketch, Stint, Switch, clock }
 import ./script
+import ./shapes { Shape, problem_rows, problems_start, shapes_in }
 import ./wording
-
-// `group` and `outline` are the class and the color of the <g> that a shape is in.
-data Shape { tag: Text, attributes: Map<Text, Text>, text: Text, group: Text, outline: Text }
-
-fn Shape.get(self, name: Str) -> Text { @attributes.get(name) else "" }
-
-fn Shape.int(self, name: Str) -> Int { @get(name).to_int() else panic("it's a number") }
-
-fn Shape.span(self) -> (Int, Int) { (@int("x"), @int("x") + @int("width")) }
-
-// Returns where a path starts and ends.
-fn Shape.ends(self) -> ((Int, Int), (Int, Int)) {
-  path = @get("d")
-  numbers = path.split_in(separators).filter_map(part => part.to_int())
-  last = numbers.last_items(2)
-  ((numbers[0], numbers[1]), if path.has('H') { (last[1], numbers[1]) } else { (last[0], last[1]) })
-}
-
-const separators = ascii_set("MCHL ")
-
-fn Shape.y(self) -> Int {
-  match @tag[..] {
-    "path" => @ends().0.1
-    "circle" => @int("cy")
-    else => @get("y").to_int() else 0
-  }
-}
-
-fn shapes_in(svg: Str) -> List<Shape> {
-  var shapes = List<Shape>(), group = "", outline = ""
-  for piece in svg.split('<') {
-    (inside, some(text)) = piece.cut('>') else continue
-    (tag, rest) = inside.cut(' ')
-    quoted = (rest else "").replace("'", "\"")
-    parts = quoted.split('"').list()
-    var attributes = Map<Text, Text>()
-    for at in 1..parts.size by 2 { attributes[parts[at - 1].trim_chars(padding)] = parts[at] }
-    match tag {
-      "g" | "/g" => {
-        group = attributes.get("class") else ""
-        outline = attributes.get("stroke") else ""
-      }
-      "title" => if group.is_empty() { shapes[shapes.size - 1].text = text }
-      else => shapes.push(Shape {
-        tag,
-        attributes,
-        text: text.trim().replace("&#39;", "'"),
-        group,
-        outline,
-      })
-    }
-  }
-
-  shapes
-}
-
-const padding = ascii_set(" =")
 
 data Lane { top: Int, bottom: Int, shapes: List<Shape> }
 
@@ -273,22 +217,27 @@ test "a lane lists all of its roles in full, clear of all else" (seed: u32) {
   expect_lists(Picture.of(sketch, 99, roles + each(others, [])), roles.map(role => role.1))
 }
 
-test "a lane lists any number of roles" (count: u8) {
-  // They come on in the opposite order to the one that they're listed in.
-  stints = List.filled_by(count, role => {
-    Stint { role, on: 600 - 2 * role, off: 601 - 2 * role, in_door: 0, out_door: 1 }
-  })
-
-  sketch = Sketch {
+// One performer plays a role for a second at each of these times, and has a second's walk after it.
+fn walk_ons(entrances: [Size], end: Size) -> Sketch {
+  count = entrances.size
+  Sketch {
     ..Sketch.new(0),
     walks: [1, 1, 1],
     costume_of: List.filled(count, 0),
-    willing: [List.filled(count, true), List.filled(count, false)],
-    stints,
+    willing: [List.filled(count, true)],
+    stints: List.filled_by(count, role => {
+      Stint { role, on: entrances[role], off: entrances[role] + 1, in_door: 0, out_door: 1 }
+    }),
     fixes: [],
-    scene_ends: [800],
+    scene_ends: [end],
   }
+}
 
+test "a lane lists any number of roles" (count: u8) {
+  // They come on in the opposite order to the one that they're listed in. A second performer has
+  // none.
+  var sketch = walk_ons(List.filled_by(count, role => Size(600 - 2 * role)), end: 800)
+  sketch.willing.push(List.filled(count, false))
   expect_lists(Picture.of(sketch, each(5, 99)), List.filled_by(count, role => "r{role}"))
 }
 
@@ -304,8 +253,7 @@ test "the problems are printed on the page in the sheet's words, however long th
   plan = casting.cast(script.read(text))
   reason_limit: Size? = each(none, 1)
   shapes = shapes_in(chart.draw(plan, each(0, 5), reason_limit))
-  start = shapes.find_where(shape => shape.text == "To sort out") else panic("there's a heading")
-  rows = shapes[start + 1..].filter(shape => shape.tag == "text")
+  rows = problem_rows(shapes)
   if not plan.is_complete() {
     problems = wording.problems(plan, reason_limit)
       .map(problem => "{problem.headline} {problem.reasons.join(" ")}")
@@ -323,11 +271,10 @@ test "a limit on reasons changes nothing that's drawn before the problems" (seed
   limits: List<Size?> = [none, 0, 1]
   drawings = limits.map(limit => {
     shapes = shapes_in(chart.draw(plan, 5, limit))
-    end = shapes.find_where(shape => shape.text == "To sort out") else panic("there's a heading")
 
     // The page itself may be smaller.
     page = shapes.find_where(shape => shape.tag == "rect") else panic("there's a background")
-    copy shapes[page + 1..end]
+    copy shapes[page + 1..problems_start(shapes)]
   })
 
   expect drawings.all(drawing => drawing == drawings[0])
@@ -436,22 +383,8 @@ test "the tightest changes are shaded and labeled where they happen" (seed: u32)
 
 test "a lane with more callouts than it has room for labels the tightest" {
   // One performer has 19 changes, each with a second more to spare than the last.
-  stints = List.filled_by(20, role => {
-    on = 3 * role + role * (role - 1) / 2
-    Stint { role, on, off: on + 1, in_door: 0, out_door: 1 }
-  })
-
-  sketch = Sketch {
-    ..Sketch.new(0),
-    walks: [1, 1, 1],
-    costume_of: List.filled(20, 0),
-    willing: [List.filled(20, true)],
-    stints,
-    fixes: [],
-    scene_ends: [240],
-  }
-
-  picture = Picture.of(sketch, 19)
+  entrances = List.filled_by(20, role => Size(3 * role + role * (role - 1) / 2))
+  picture = Picture.of(walk_ons(entrances, end: 240), 19)
   lane = picture.lanes[0]
   expect lane.with_attribute("rx", "7").size == 19
   expect lane.with_attribute("rx", "8")
@@ -460,25 +393,8 @@ test "a lane with more callouts than it has room for labels the tightest" {
     == List.filled_by(12, at => "#{at + 1} · {clock(at + 1)} spare")
 }
 
-// One performer plays them all, from this time on, with a second's walk between them.
-fn walk_ons(count: Size, start: Size) -> Sketch {
-  stints = List.filled_by(count, role => {
-    Stint { role, on: start + 2 * role, off: start + 2 * role + 1, in_door: 0, out_door: 1 }
-  })
-
-  Sketch {
-    ..Sketch.new(0),
-    walks: [1, 1, 1],
-    costume_of: List.filled(count, 0),
-    willing: [List.filled(count, true)],
-    stints,
-    fixes: [],
-    scene_ends: [start + 2 * count],
-  }
-}
-
 test "a full row of badges doesn't cover the end of the list of roles" {
-  lane = Picture.of(walk_ons(24, 0), 99).lanes[0]
+  lane = Picture.of(walk_ons(List.filled_by(24, role => Size(2 * role)), end: 48), 99).lanes[0]
   row = lane.shapes.first_where(shape => shape.text.ends_with("r22, r23")) else panic("it's listed")
   badges = lane.with_attribute("rx", "8")
   expect badges.size >= 10 and badges.all(badge => badge.span().0 > row.right(:faint))

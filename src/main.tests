@@ -4,6 +4,7 @@ import random
 import server/scenarios { CommandResult, read_file, read_file_bytes, run_command, write_file }
 import ./fixtures { line_breaks, stage, trio }
 import ./model { Sketch }
+import ./shapes { problem_rows, shapes_in }
 
 fn with_cast(performers: Str, scene: fn()) {
   scenarios.run(main, autostart: false, () => {
@@ -548,10 +549,7 @@ test "the chart lists just the nearest reasons too" with scenarios {
     write_file("play", court)
     expect run_command("play -o chart.svg --reasons 2") == refused(1, "Guard is uncast")
     svg = read_file("chart.svg") else panic("it was saved")
-    (_, some(problems)) = svg.cut_text("To sort out") else panic("there's a heading")
-    rows =
-      problems.split('<').filter_map(piece => piece.cut('>').1).filter(row => not row.is_blank())
-    expect rows.map(row => row.replace("&#39;", "'")) == [
+    expect problem_rows(shapes_in(svg)).map(row => row.text) == [
       "Guard is uncast",
       "Sam: Isaiah → Guard in Court needs 0:40 and has 0:35.",
       "Dev: Guard → Simeon in Temple needs 1:10 and has 0:50.",
