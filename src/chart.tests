@@ -1,5 +1,5 @@
 import ./casting
-import ./fixtures { stage, staged, trio }
+import ./fixtures { ox_and_lamb, stage, staged, trio }
 import ./model { Sketch }
 import ./script
 import ./shapes { printed }
@@ -131,26 +131,7 @@ test "a damaged play is refused or drawn, and never crashes" (position: u16, new
 }
 
 test "cut roles have their own lanes, and the chart doesn't say that every role is cast" {
-  play = """
-    optional: Lamb
-    doors: Left
-    costume Fur: on 0:45, off 0:15
-    costume Apron: on 0:20, off 0:10
-    roles in Fur: Ox, Lamb
-    roles in Apron: Innkeeper
-    performer Dev: any
-    performer Eve: Innkeeper
-    optional: Ox, Lamb
-    roles in Apron: Maid
-    scene Stable: 7:00
-      0:00 enter Left: Ox
-      1:00 exit Left: Ox
-      1:30 enter Left: Innkeeper, Maid
-      5:00 exit Left: Innkeeper, Maid
-      5:30 enter Left: Lamb
-      7:00 exit Left: Lamb
-    """
-  words = printed(draw(casting.cast(script.read(play)), 5))
+  words = printed(draw(casting.cast(script.read(ox_and_lamb)), 5))
   expect words.contains(" 2 of 4 roles cast among 2 performers ")
   expect words.contains(" Cut Ox Left ") and words.contains(" Cut Lamb Left ")
   expect words.contains(

@@ -1,6 +1,8 @@
 // Small plays for the other tests.
+import ./casting
 import ./play { Play }
 import ./script
+import ./sheet
 
 // A building with two doors and two costumes, to which a test adds people and cues.
 pub const stage = """
@@ -12,6 +14,10 @@ pub const stage = """
   """
 
 pub fn staged(lines: Str) -> Play { script.read("{stage}\n{lines}") }
+
+pub fn sheet_of(play: Str, tightest: Size = 5, reason_limit: Size? = none) -> Text {
+  sheet.write(casting.cast(script.read(play)), tightest, reason_limit)
+}
 
 // The Ox is on with the Angel, who has 0:10 to spare for becoming the Shepherd.
 pub const trio = """
@@ -33,6 +39,27 @@ pub const crossing = """
   1:20 exit Right: Page
   1:30 enter Right: Guard
   2:00 exit Right: Guard
+  """
+
+// A whole play, in which Dev is too busy as the Maid for the optional Ox and Lamb.
+pub const ox_and_lamb = """
+  optional: Lamb
+  doors: Left
+  costume Fur: on 0:45, off 0:15
+  costume Apron: on 0:20, off 0:10
+  roles in Fur: Ox, Lamb
+  roles in Apron: Innkeeper
+  performer Dev: any
+  performer Eve: Innkeeper
+  optional: Ox, Lamb
+  roles in Apron: Maid
+  scene Stable: 7:00
+    0:00 enter Left: Ox
+    1:00 exit Left: Ox
+    1:30 enter Left: Innkeeper, Maid
+    5:00 exit Left: Innkeeper, Maid
+    5:30 enter Left: Lamb
+    7:00 exit Left: Lamb
   """
 
 // These are all that Unicode says must end a line.
