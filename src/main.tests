@@ -1,19 +1,8 @@
-// These tests run the real main on a simulated machine.
-import file_details
-import random
-import server/scenarios { CommandResult, read_file, read_file_bytes, run_command, write_file }
-import ./fixtures { line_breaks, stage, trio }
+// What the command prints, where it prints it, and what it exits with.
+import server/scenarios { CommandResult, read_file, run_command, write_file }
+import ./command { on_empty_machine, pair, refused, trio_play, with_play }
 import ./model { Sketch }
 import ./shapes { problem_rows, shapes_in }
-
-fn with_cast(performers: Str, scene: fn()) {
-  scenarios.run(main, autostart: false, () => {
-    write_file("play", "{stage}\n{trio}\n{performers}")
-    scene()
-  })
-}
-
-const pair = "performer Ann: Angel, Shepherd\nperformer Bob: Ox"
 
 const pair_sheet = """
   Doubling chart
@@ -33,16 +22,16 @@ const pair_sheet = """
   """
 
 test "the sheet is printed or saved" with scenarios {
-  with_cast(pair, () => {
+  with_play(trio_play(pair), () => {
     expect run_command("play --sheet") == CommandResult { stdout: pair_sheet }
-    expect run_command("- --sheet", input: "{stage}\n{trio}\n{pair}").stdout == pair_sheet
+    expect run_command("- --sheet", input: trio_play(pair)).stdout == pair_sheet
     expect run_command("play --sheet -o sheet") == CommandResult {}
     expect read_file("sheet") == pair_sheet
   })
 }
 
 test "the chart is printed or saved" with scenarios {
-  with_cast(pair, () => {
+  with_play(trio_play(pair), () => {
     printed = run_command("play").stdout
     expect printed.starts_with("<svg ") and printed.ends_with("</svg>\n")
     expect run_command("play -o chart.svg") == CommandResult {}
@@ -53,7 +42,7 @@ test "the chart is printed or saved" with scenarios {
 }
 
 test "an uncast role is explained, and the exit code is 1" with scenarios {
-  with_cast("performer Ann: Angel, Ox", () => {
+  with_play(trio_play("performer Ann: Angel, Ox"), () => {
     result = run_command("play --sheet")
     expect result.exit_code == 1
     expect result.stdout.contains(
@@ -64,184 +53,19 @@ test "an uncast role is explained, and the exit code is 1" with scenarios {
 }
 
 test "a conflict is also reported on standard error" with scenarios {
-  with_cast("{pair}\nfix Ox: Ann", () => {
+  with_play(trio_play("{pair}\nfix Ox: Ann"), () => {
     expect run_command("play -o chart.svg") == refused(1, "Conflict: Ann can't be fixed as Ox")
   })
 }
 
-fn refused(exit_code: u8, message: Str) -> CommandResult {
-  CommandResult { exit_code, stderr: "doubling: {message}\n" }
-}
-
 test "bad input exits with 2, and output that can't be saved with 3" with scenarios {
-  with_cast(pair, () => {
+  with_play(trio_play(pair), () => {
     write_file("binary", [0xff])
     expect run_command("gone") == refused(2, "gone: no such file or folder")
     expect run_command("binary") == refused(2, "binary isn't UTF-8 text")
     expect run_command("-", input: "\nperformer Ann: Ox") == refused(2, "-:2: no role is called Ox")
     expect run_command("play -o ./play") == refused(2, "the output would overwrite the play")
     expect run_command("play -o gone/sheet") == refused(3, "gone/sheet: no such file or folder")
-  })
-}
-
-test "a play that comes from standard input isn't saved over" with scenarios {
-  with_cast(pair, () => {
-    play = "{stage}\n{trio}\n{pair}"
-    expect run_command("- -o play", input: play)
-      == refused(2, "the output would overwrite the play")
-    expect read_file("play") == play
-  })
-}
-
-const stable = """
-  doors: Left
-  costume Robe: on 0:30
-  roles in Robe: Mary
-  performer Ann: any
-  performer Bea: any
-  fix Mary: Bea
-  scene Stable: 2:00
-    0:00 enter Left: Mary
-    2:00 exit Left: Mary
-
-  """
-
-const would_overwrite = refused(2, "the output would overwrite the play")
-
-test "a play that's changed on its way through a pipe isn't saved over" with scenarios {
-  with_cast(pair, () => {
-    write_file("play.txt", stable)
-    expect run_command("- -o play.txt", input: stable.replace("fix Mary: Bea\n", ""))
-      == would_overwrite
-    expect read_file("play.txt") == stable
-  })
-}
-
-test "another play isn't saved over, even an unfinished one" with scenarios {
-  draft = """
-    # Next year's, not finished.
-    title: Epiphany
-      Doors: Left, Right
-    roles in Crown: Caspar
-
-    """
-  with_cast(pair, () => {
-    write_file("play.txt", stable)
-    write_file("draft.txt", draft)
-    expect run_command("play.txt --sheet -o draft.txt") == would_overwrite
-    expect read_file("draft.txt") == draft
-  })
-}
-
-const spaces: List<Text> = ["", "", " ", "   ", "\t", "\u{a0}", "\u{3000}"]
-
-// Writes a `doors:` line in any case and spacing that a play allows.
-fn doors_line(names: Str, edit rng: random.Rng) -> Text {
-  keyword = rng.choice(["doors", "Doors", "DOORS", "dOoRs"]) else "doors"
-  gaps = List.filled_by(3, _ => spaces[rng.below(spaces.size)])
-  "{gaps[0]}{keyword}{gaps[1]}:{gaps[2]}{names}"
-}
-
-// These only look like `doors:` lines.
-const look_alikes: List<Text> = [
-  "# doors: Left",
-  "title: doors: Left",
-  "indoors: Left",
-  "doorstep: Left",
-  "doors open: 7:00",
-  "do ors: Left",
-  "doors",
-  ": doors",
-]
-
-// Returns some of a play's lines, with any line breaks, and perhaps with what no play may have.
-fn draft_with(doors: Text?, edit rng: random.Rng) -> List<u8> {
-  others = Sketch.new(u32(rng.below(1000))).text().lines().map(line => copy line) + look_alikes
-  share = rng.choice([0.0, 0.3, 1.0]) else 1.0
-  var lines = List<List<u8>>()
-  for line in others {
-    if rng.chance(share) and not line.starts_with("doors:") { lines.push(copy line.bytes) }
-  }
-
-  if rng.chance(0.3) { lines.push(concat(["title: No", [0xeb], "l"])) }  // This is Latin-1.
-  if rng.chance(0.3) { lines.push(concat(["fix A: B: \u{1b}"])) }
-  if doors is some(line) { lines.insert(rng.below(lines.size + 1), copy line.bytes) }
-  var draft = concat([if rng.chance(0.3) { "\u{feff}" } else { "" }])
-  for at, line in lines {
-    draft.extend(line)
-    if at < lines.size - 1 or rng.chance(0.5) {
-      draft.extend(line_breaks[rng.below(line_breaks.size)])
-    }
-  }
-
-  draft
-}
-
-test "a file is replaced just if it has no doors line, whatever else is in it" (seed: u32)
-    with scenarios {
-  with_cast(pair, () => {
-    var rng = random.new(seed)
-    play = stable.replace("doors: Left", doors_line("Left", edit rng))
-    command = ["- -o out", "- --sheet -o out", "play -o out", "play --sheet -o out"][seed % 4]
-    unfinished = doors_line(rng.choice(["", "Left", "Left,", "A: B"]) else "", edit rng)
-    for kept in [copy play.bytes, draft_with(unfinished, edit rng)] {
-      write_file("out", kept)
-      expect run_command(command, input: stable) == would_overwrite
-      expect read_file_bytes("out") == kept
-    }
-
-    printed = run_command(command.trim_suffix(" -o out"), input: play).stdout
-    for replaced in [draft_with(none, edit rng), copy printed.bytes] {
-      write_file("out", replaced)
-      expect run_command(command, input: play) == CommandResult {}
-      expect read_file("out") == printed
-    }
-  })
-}
-
-test "a copy of what was read isn't saved over, even if it has no doors line" with scenarios {
-  with_cast(pair, () => {
-    draft = each("title: Epiphany\n", "scene Interval: 9:00\n", "")
-    write_file("draft", draft)
-    expect run_command("{each("draft", "-")} -o draft", input: draft) == would_overwrite
-    expect read_file("draft") == draft
-  })
-}
-
-test "a file that can't be read isn't saved over, since it may be a play" with scenarios {
-  with_cast(pair, () => {
-    write_file("locked", stable)
-    scenarios.main_host().edit_disk(disk => {
-      with Fs, Disk, FileInfo, FileControl = edit disk {
-        file_details.chmod("locked", 0o200) catch _ { panic("the file is ours") }
-      }
-    })
-
-    expect run_command("play -o locked") == refused(3, "locked: access is denied")
-  })
-}
-
-test "an output in a folder that's shut isn't a mistake in the input" with scenarios {
-  with_cast(pair, () => {
-    write_file("shut/chart", "old")
-    scenarios.main_host().edit_disk(disk => { disk.denied = ["shut", "shut/chart"] })
-    expect run_command("play -o shut/chart") == refused(3, "shut/chart: access is denied")
-  })
-}
-
-test "whatever keeps the output from being saved, the exit code is 3" with scenarios {
-  with_cast(pair, () => {
-    write_file("folder/chart", "old")
-    write_file("shut", "old")
-    scenarios.main_host().edit_disk(disk => {
-      disk.denied = ["shut"]
-      disk.free_bytes = 0
-    })
-
-    out = each("gone/chart", "play/chart", "folder", "shut", "no-room", "long".repeat(99))
-    result = run_command("{each("play", "-")} -o {out}", input: "{stage}\n{trio}\n{pair}")
-    expect result.exit_code == 3
-    expect result.stderr.starts_with("doubling: {out}: ")
   })
 }
 
@@ -265,7 +89,7 @@ test "a colon in a name is refused at the line that declares it" with scenarios 
       1:00 exit Left: Angel: Gabriel
     """
   message = "the name of a door, costume, role or performer can't have a colon"
-  with_cast(pair, () => {
+  on_empty_machine(() => {
     expect run_command("- --sheet", input: performer) == refused(2, "-:4: {message}")
     expect run_command("- --sheet", input: role) == refused(2, "-:3: {message}")
   })
@@ -283,14 +107,14 @@ test "a role that's both a lead and optional is refused" with scenarios {
       0:00 enter Left: Mary, Lamb
       1:00 exit Left: Mary, Lamb
     """
-  with_cast(pair, () => {
+  on_empty_machine(() => {
     expect run_command("- --sheet", input: play)
       == refused(2, "-:5: Mary can't be both a lead and optional")
   })
 }
 
 test "a cut role isn't listed on standard error, and the exit code is 0" with scenarios {
-  with_cast("performer Ann: any\noptional: Ox", () => {
+  with_play(trio_play("performer Ann: any\noptional: Ox"), () => {
     expect run_command("play --sheet -o sheet") == CommandResult {}
     expect (read_file("sheet") else "").contains("\nOx is cut\n")
     expect run_command("play -o chart.svg") == CommandResult {}
@@ -303,7 +127,7 @@ test "beside a cut role, an uncast one or a conflict still exits with 1" with sc
     ("", "Shepherd is uncast"),
     ("optional: Shepherd\nfix Shepherd: Ann", "Conflict: Ann can't be fixed as Shepherd"),
   )
-  with_cast("performer Ann: Angel, Ox\noptional: Ox\n{lines}", () => {
+  with_play(trio_play("performer Ann: Angel, Ox\noptional: Ox\n{lines}"), () => {
     expect run_command("play -o chart.svg") == refused(1, problem)
   })
 }
@@ -358,8 +182,7 @@ const court_running_orders = """
   """
 
 fn expect_limited_sheet(play: Str, limit: Size, exit_code: u8, sheet: Str) {
-  with_cast(pair, () => {
-    write_file("play", play)
+  with_play(play, () => {
     expect run_command("play --sheet --reasons {limit}")
       == CommandResult { exit_code, stdout: sheet }
   })
@@ -545,8 +368,7 @@ test "a performer's reasons are shown all or none, even if that makes too many" 
 }
 
 test "the chart lists just the nearest reasons too" with scenarios {
-  with_cast(pair, () => {
-    write_file("play", court)
+  with_play(court, () => {
     expect run_command("play -o chart.svg --reasons 2") == refused(1, "Guard is uncast")
     svg = read_file("chart.svg") else panic("it was saved")
     expect problem_rows(shapes_in(svg)).map(row => row.text) == [
@@ -560,8 +382,7 @@ test "the chart lists just the nearest reasons too" with scenarios {
 }
 
 test "the number of reasons has to be a whole number, as for the tightest changes" with scenarios {
-  with_cast(pair, () => {
-    write_file("play", court)
+  with_play(court, () => {
     value = each("few", "-1", "1.5", "99999999999999999999", "")
     result = run_command("play --sheet --reasons {value}")
     message = run_command("play --sheet --tightest {value}").stderr.replace("tightest", "reasons")
@@ -571,13 +392,12 @@ test "the number of reasons has to be a whole number, as for the tightest change
 }
 
 test "the help mentions --reasons" with scenarios {
-  with_cast(pair, () => { expect run_command("--help").stdout.contains("--reasons N") })
+  on_empty_machine(() => { expect run_command("--help").stdout.contains("--reasons N") })
 }
 
 test "--reasons changes neither the casting, standard error nor the exit code" (seed: u32)
     with scenarios {
-  with_cast(pair, () => {
-    write_file("play", Sketch.new(seed).with_crossing().ranked().text())
+  with_play(Sketch.new(seed).with_crossing().ranked().text(), () => {
     option = "--reasons {seed % 3}"
     expect run_command("play -o chart.svg {option}") == run_command("play -o chart.svg")
     expect without_reasons(run_command("play --sheet {option}"))
