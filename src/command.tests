@@ -1,5 +1,5 @@
 // Runs the real main on a simulated machine, for the other tests.
-import server/scenarios { CommandResult, write_file }
+import server/scenarios { CommandResult, run_command, write_file }
 import ./fixtures { stage, trio }
 import ./main
 
@@ -10,6 +10,12 @@ pub fn with_play(play: Str, scene: fn()) {
   on_empty_machine(() => {
     write_file("play", play)
     scene()
+  })
+}
+
+pub fn expect_printed(play: Str, options: Str, exit_code: u8, stdout: Str) {
+  with_play(play, () => {
+    expect run_command("play {options}") == CommandResult { exit_code, stdout }
   })
 }
 

@@ -62,6 +62,28 @@ pub const ox_and_lamb = """
     7:00 exit Left: Lamb
   """
 
+// A whole play, with every kind of line.
+pub const short_nativity = """
+  title: A Very Short Nativity
+  doors: Left, Right
+  walk Left, Right: 2:00
+  costume Wings: on 1:00, off 0:30
+  costume Cloak: on 0:20
+  roles in Wings: Gabriel
+  roles in Cloak: Mary, Shepherd
+  leads: Mary
+  optional: Shepherd
+  performer Ann: Mary, Gabriel
+  performer Bob: any except Mary
+  fix Mary: Ann
+  scene Annunciation: 3:00
+    0:00 enter Left: Mary, Gabriel
+    1:00 exit Left: Gabriel
+  scene The Stable: 4:00
+    1:00 enter Right: Shepherd
+    4:00 exit Right: Mary, Shepherd
+  """
+
 // These are all that Unicode says must end a line.
 pub const line_breaks: List<Text> = [
   "\n",

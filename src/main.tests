@@ -1,6 +1,7 @@
 // What the command prints, where it prints it, and what it exits with.
 import server/scenarios { CommandResult, read_file, run_command, write_file }
-import ./command { on_empty_machine, pair, refused, trio_play, with_play }
+import ./command { expect_printed, on_empty_machine, pair, refused, trio_play, with_play }
+import ./fixtures { short_nativity }
 
 const pair_sheet = """
   Doubling chart
@@ -26,6 +27,63 @@ test "the sheet is printed or saved" with scenarios {
     expect run_command("play --sheet -o sheet") == CommandResult {}
     expect read_file("sheet") == pair_sheet
   })
+}
+
+test "a play with every kind of line is cast, and the callouts can be left out" with scenarios {
+  sheet = """
+    A Very Short Nativity
+    3 of 3 roles cast among 2 performers, including 1 of 1 lead
+
+    Ann
+      0:00   7:00  Mary in Annunciation, Left to Right
+
+    Bob
+      0:00   1:00  Gabriel in Annunciation, Left to Left
+                     (undress 0:30, walk Left to Right 2:00, dress 0:20; 0:10 to spare)
+      4:00   7:00  Shepherd in The Stable, Right to Right
+
+    """
+  on_empty_machine(() => {
+    expect run_command("- --sheet --tightest 0", input: short_nativity)
+      == CommandResult { stdout: sheet }
+  })
+}
+
+test "a play is taken as it's stated, in any case and with any order of cues" with scenarios {
+  play = """
+    # The way round by the organ is quicker, but the stated walk counts.
+    doors: Vestry, Porch, Organ
+    walk Porch, Vestry: 3:00
+    walk Vestry, Organ: 0:30
+    walk Organ, Porch: 0:30
+    costume Wings: on 1:00, off 0:30
+    costume Cloak: on 0:30
+    roles in Wings: Gabriel
+    roles in cloak: Shepherd
+    performer Ann: any
+    scene Dream: 2:00
+      0:00 enter Vestry: Gabriel
+    scene Dawn: 1:00
+      0:30 exit vestry: GABRIEL
+    scene Interval: 3:00
+    scene Fields: 2:00
+      2:00 exit Organ: Shepherd
+      0:30 enter Porch: shepherd
+    """
+  sheet = """
+    Doubling chart
+    2 of 2 roles cast among 1 performer
+
+    Ann
+      0:00   2:30  Gabriel in Dream, Vestry to Vestry
+                     (undress 0:30, walk Vestry to Porch 3:00, dress 0:30; 0:00 to spare)
+      6:30   8:00  Shepherd in Fields, Porch to Organ
+
+    Tightest changes
+      0:00 to spare for Ann: Gabriel → Shepherd in Fields
+
+    """
+  expect_printed(play.replace("\n", "\r\n"), "--sheet", 0, sheet)
 }
 
 test "the chart is printed or saved" with scenarios {
@@ -67,6 +125,8 @@ test "bad input exits with 2, and output that can't be saved with 3" with scenar
   })
 }
 
+const colon_message = "the name of a door, costume, role or performer can't have a colon"
+
 test "a colon in a name is refused at the line that declares it" with scenarios {
   performer = """
     doors: Left
@@ -86,11 +146,38 @@ test "a colon in a name is refused at the line that declares it" with scenarios 
       0:00 enter Left: Angel: Gabriel
       1:00 exit Left: Angel: Gabriel
     """
-  message = "the name of a door, costume, role or performer can't have a colon"
   on_empty_machine(() => {
-    expect run_command("- --sheet", input: performer) == refused(2, "-:4: {message}")
-    expect run_command("- --sheet", input: role) == refused(2, "-:3: {message}")
+    expect run_command("- --sheet", input: performer) == refused(2, "-:4: {colon_message}")
+    expect run_command("- --sheet", input: role) == refused(2, "-:3: {colon_message}")
   })
+}
+
+test "a colon in a name is blamed on its declaration, even if a use comes first" with scenarios {
+  play = """
+    doors: Left
+    roles in Act 1: Cloak: Mary
+    performer Ann: any
+    costume Act 1: Cloak: on 0:30
+    scene Act 1: Dawn: 2:00
+      0:00 enter Left: Mary
+      2:00 exit Left: Mary
+    """
+  with_play(play, () => {
+    expect run_command("play --sheet") == refused(2, "play:4: {colon_message}")
+  })
+}
+
+test "a walk that's missing is named" with scenarios {
+  with_play(
+    short_nativity.replace(
+      "doors: Left, Right",
+      "doors: Left, Right, Porch\nwalk Porch, Left: 1:00",
+    ),
+    () => {
+      message = "the time between two doors is missing: add `walk Right, Porch: 1:00`"
+      expect run_command("play --sheet") == refused(2, "play:2: {message}")
+    },
+  )
 }
 
 test "a role that's both a lead and optional is refused" with scenarios {

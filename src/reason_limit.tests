@@ -1,6 +1,6 @@
 // The --reasons option, through the real main. nearest.tests tries the choice of reasons alone.
 import server/scenarios { CommandResult, read_file, run_command }
-import ./command { on_empty_machine, refused, with_play }
+import ./command { expect_printed, on_empty_machine, refused, with_play }
 import ./model { Sketch }
 import ./shapes { problem_rows, shapes_in }
 
@@ -53,13 +53,6 @@ const court_running_orders = """
 
   """
 
-fn expect_limited_sheet(play: Str, limit: Size, exit_code: u8, sheet: Str) {
-  with_play(play, () => {
-    expect run_command("play --sheet --reasons {limit}")
-      == CommandResult { exit_code, stdout: sheet }
-  })
-}
-
 test "the nearest reasons are kept in their order, and the rest are counted" with scenarios {
   problem = """
     Guard is uncast
@@ -69,7 +62,7 @@ test "the nearest reasons are kept in their order, and the rest are counted" wit
       Ask Grace, who hasn't offered but could fit it in.
 
     """
-  expect_limited_sheet(court, 2, 1, court_running_orders + problem)
+  expect_printed(court, "--sheet --reasons 2", 1, court_running_orders + problem)
 }
 
 test "an overlap is the first reason to be left out" with scenarios {
@@ -82,7 +75,7 @@ test "an overlap is the first reason to be left out" with scenarios {
       Ask Grace, who hasn't offered but could fit it in.
 
     """
-  expect_limited_sheet(court, 3, 1, court_running_orders + problem)
+  expect_printed(court, "--sheet --reasons 3", 1, court_running_orders + problem)
 }
 
 test "nothing is counted if every reason is shown" with scenarios {
@@ -95,7 +88,7 @@ test "nothing is counted if every reason is shown" with scenarios {
       Ask Grace, who hasn't offered but could fit it in.
 
     """
-  expect_limited_sheet(court, 4, 1, court_running_orders + problem)
+  expect_printed(court, "--sheet --reasons 4", 1, court_running_orders + problem)
 }
 
 test "of two reasons that are as near, each cut role keeps the first" with scenarios {
@@ -142,7 +135,7 @@ test "of two reasons that are as near, each cut role keeps the first" with scena
       2 reasons aren't shown.
 
     """
-  expect_limited_sheet(play, 1, 0, sheet)
+  expect_printed(play, "--sheet --reasons 1", 0, sheet)
 }
 
 test "with no reasons, conflicts and the other lines are still shown in full" with scenarios {
@@ -191,7 +184,7 @@ test "with no reasons, conflicts and the other lines are still shown in full" wi
       Ask Dev, who hasn't offered but could fit it in.
 
     """
-  expect_limited_sheet(play, 0, 1, sheet)
+  expect_printed(play, "--sheet --reasons 0", 1, sheet)
 }
 
 test "a performer's reasons are shown all or none, even if that makes too many" with scenarios {
@@ -236,7 +229,7 @@ test "a performer's reasons are shown all or none, even if that makes too many" 
       1 reason isn't shown.
 
     """
-  expect_limited_sheet(play, 1, 1, sheet)
+  expect_printed(play, "--sheet --reasons 1", 1, sheet)
 }
 
 test "the chart lists just the nearest reasons too" with scenarios {

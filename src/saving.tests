@@ -3,7 +3,7 @@ import file_details
 import random
 import server/scenarios { CommandResult, read_file, read_file_bytes, run_command, write_file }
 import ./command { on_empty_machine, pair, refused, trio_play, with_play }
-import ./fixtures { line_breaks }
+import ./fixtures { line_breaks, sheet_of, short_nativity }
 import ./model { Sketch }
 
 const would_overwrite = refused(2, "the output would overwrite the play")
@@ -120,6 +120,14 @@ test "a file is replaced just if it has no doors line, whatever else is in it" (
   })
 }
 
+test "notes that only mention doors are replaced" with scenarios {
+  with_play(short_nativity, () => {
+    write_file("notes.txt", "# doors: Left\ndoors open: 7:00\nindoors: if it rains\n")
+    expect run_command("play --sheet -o notes.txt") == CommandResult {}
+    expect read_file("notes.txt") == sheet_of(short_nativity)
+  })
+}
+
 test "a copy of what was read isn't saved over, even if it has no doors line" with scenarios {
   on_empty_machine(() => {
     draft = each("title: Epiphany\n", "scene Interval: 9:00\n", "")
@@ -147,6 +155,13 @@ test "an output in a folder that's shut isn't a mistake in the input" with scena
     write_file("shut/chart", "old")
     scenarios.main_host().edit_disk(disk => { disk.denied = ["shut", "shut/chart"] })
     expect run_command("play -o shut/chart") == refused(3, "shut/chart: access is denied")
+  })
+}
+
+test "an output in a folder that's missing is named" with scenarios {
+  with_play(short_nativity, () => {
+    expect run_command("play -o gone/chart.svg")
+      == refused(3, "gone/chart.svg: no such file or folder")
   })
 }
 

@@ -1,4 +1,6 @@
 // Whole sheets that show which changes are called out.
+import server/scenarios
+import ./command { expect_printed }
 import ./fixtures { sheet_of }
 
 test "changes with nothing to do don't hide the real quick change" {
@@ -93,4 +95,42 @@ test "a walk alone is called out, but costumes that take no time aren't" {
       0:40 to spare for Bob: Guard's return in Market
 
     """
+}
+
+test "of two changes that are as tight, the one that starts earlier is called out" with scenarios {
+  play = """
+    doors: Left
+    costume Fur: on 0:45, off 0:15
+    costume Crown: on 1:00
+    roles in Fur: Ox, Lamb
+    roles in Crown: Caspar, Herod
+    performer Ann: Ox, Caspar
+    performer Bob: Lamb, Herod
+    scene Stable: 6:00
+      0:00 enter Left: Ox, Lamb
+      1:00 exit Left: Lamb
+      2:00 exit Left: Ox
+      2:45 enter Left: Herod
+      3:45 enter Left: Caspar
+      6:00 exit Left: Herod, Caspar
+    """
+  sheet = """
+    Doubling chart
+    4 of 4 roles cast among 2 performers
+
+    Ann
+      0:00   2:00  Ox in Stable, Left to Left
+                     (undress 0:15, dress 1:00; 0:30 to spare)
+      3:45   6:00  Caspar in Stable, Left to Left
+
+    Bob
+      0:00   1:00  Lamb in Stable, Left to Left
+                     (undress 0:15, dress 1:00; 0:30 to spare)
+      2:45   6:00  Herod in Stable, Left to Left
+
+    Tightest changes
+      0:30 to spare for Bob: Lamb → Herod in Stable
+
+    """
+  expect_printed(play, "--sheet --tightest 1", 0, sheet)
 }

@@ -1,4 +1,6 @@
 // Whole sheets that say what keeps a performer from a role, and whom to ask.
+import server/scenarios
+import ./command { expect_printed }
 import ./fixtures { sheet_of }
 
 test "an overlap is given in place of an earlier shortfall" {
@@ -205,6 +207,49 @@ test "a conflict lists each change that's short of time" {
       Bob plays it instead.
 
     """
+}
+
+test "a conflict may be over a bridge, or over a role that's fixed twice" with scenarios {
+  play = """
+    doors: Left, Right
+    walk Left, Right: 2:00
+    costume Cloak: on 0:20
+    roles in Cloak: Guard, Page
+    performer Ann: any
+    performer Bob: any
+    fix Guard: Ann
+    fix Page: Bob
+    fix Guard: Bob
+    scene Gate: 3:00
+      0:00 enter Left: Guard
+      1:00 exit Left: Guard
+      1:05 enter Left: Page
+      1:20 exit Right: Page
+      1:30 enter Right: Guard
+      3:00 exit Right: Guard
+    """
+  sheet = """
+    Doubling chart
+    2 of 2 roles cast among 2 performers
+
+    Ann
+      0:00   1:00  Guard in Gate, Left to Left
+      1:05   1:20  Page in Gate, Left to Right
+      1:30   3:00  Guard in Gate, Right to Right
+
+    Bob
+      no role
+
+    Conflict: Bob can't be fixed as Page
+      No way was found to keep it and get other fixed roles across the stage in time.
+      Ann plays it instead.
+
+    Conflict: Bob can't be fixed as Guard
+      It's also fixed to Ann.
+      Ann plays it instead.
+
+    """
+  expect_printed(play, "--sheet", 1, sheet)
 }
 
 test "someone who has just enough time is asked, unless they refused the role" {
