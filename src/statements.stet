@@ -1,5 +1,6 @@
 // Splits a play's file into statements. What the names in them refer to is left to script.stet.
 import unicode
+import ./forms { Kind, Parts }
 import ./play { Rank, Seconds }
 import ./rules
 
@@ -44,43 +45,22 @@ pub fn read(text: Str) -> List<Line> {
 // Says whether a text has a `doors:` line, whatever is wrong with that line or the others.
 pub fn has_doors_line(text: Str) -> Bool {
   with_plain_breaks(text).lines().any(line => {
-    (head, body) = line.cut(':')
-    body is not none and unicode.trim(head).equals_no_case_ascii("doors")
+    parts = Parts.of(line)
+    parts.kind == :doors and parts.subject.is_empty() and parts.body is not none
   })
 }
 
-// A kind of line only uses names that the kinds above it declare.
-type Naming = doors | costume | roles | performer | other
-
-// A colon in a name makes every line that has the name split in the wrong place. This blames the
-// line that declares it, even if one that uses it comes first.
+// This blames the line that declares the name, even if one that uses it comes first.
 fn refuse_colons(lines: [(Size, Text)]) {
-  found = lines.filter_map(((number, line)) => colon_in_name(line).map(kind => (Int(kind), number)))
+  found = lines.filter_map(((number, line)) => {
+    parts = Parts.of(line)
+    if parts.has_colon_in_name() { (try parts.kind?.blame_order, number) } else { none }
+  })
+
   (_, line) = found.min() else return
   fail Mistake {
     line,
     message: "the name of a door, costume, role or performer can't have a colon",
-  }
-}
-
-// Returns the kind of line, if it has a colon that isn't part of its form or of a time.
-fn colon_in_name(line: Str) -> Naming? {
-  if line.count(":") > 1 {
-    head = line.cut(':').0.trim().lower_ascii()
-    if head == "doors" { return :doors }
-    if head == "leads" or head == "optional" { return :other }
-  }
-
-  (first_word, some(rest)) = line.cut(' ') else return none
-  body = try rest.cut(':').1
-  match first_word.lower_ascii()[..] {
-    "costume" if body.contains(": on ") or body.contains(":on ") => :costume
-    "roles" if body.has(':') => :roles
-    "performer" if body.has(':') => :performer
-    "walk" if body.cut_last(' ').0.ends_with(":") => :other
-    "fix" if body.has(':') => :other
-    _ if line[0].is_digit() and (rest.cut(' ').1 else "").count(":") > 1 => :other
-    else => none
   }
 }
 
@@ -96,56 +76,51 @@ fn with_plain_breaks(text: Str) -> Text {
 
 type Malformed { message: Text }
 
-fn expected(form: Str) -> Malformed { Malformed { message: "expected a line like `{form}`" } }
+fn expected(kind: Kind) -> Malformed {
+  Malformed { message: "expected a line like `{kind.example}`" }
+}
+
+fn unknown(keyword: Str) -> Malformed {
+  keywords = forms.named_kinds.map(kind => kind.name).join(", ")
+  Malformed { message: "no line begins with \"{keyword}\"; use {keywords} or a time" }
+}
 
 fn read_statement(line: Str) -> Statement {
   if line.chars.any(c => c.is_unsafe_to_print()) {
     fail Malformed { message: "the line has a control character" }
   }
 
-  if line[0].is_digit() { return read_cue(line) }
-  (head, after_colon) = line.cut(':')
-  (keyword, after_keyword) = head.trim().cut(' ')
-  subject = after_keyword else ""
-  body = (after_colon else "").trim()
-  match keyword.lower_ascii()[..] {
-    "title" if subject.is_empty() and not body.is_empty() => :title(body)
-    "title" => fail expected("title: The Nativity")
-    "doors" if subject.is_empty() => :doors(names(body) else fail expected("doors: Left, Right"))
-    "doors" => fail expected("doors: Left, Right")
-    "walk" => {
-      some([from, to]) = names(subject) else fail expected("walk Left, Right: 2:30")
+  parts = Parts.of(line)
+  kind = parts.kind else fail unknown(parts.keyword)
+  subject = parts.subject
+  body = (parts.body else "").trim()
+  if not kind.has_subject and not subject.is_empty() { fail expected(kind) }
+  match kind {
+    :title => if body.is_empty() { fail expected(kind) } else { :title(body) }
+    :doors => :doors(names(body) else fail expected(kind))
+    :walk => {
+      some([from, to]) = names(subject) else fail expected(kind)
       :walk(from, to, read_time(body))
     }
-    "costume" => read_costume(subject, body)
-    "roles" => {
-      (some(costume), some(roles)) = (subject.strip_prefix("in "), names(body))
-        else fail expected("roles in Cloak: Old Shepherd, Young Shepherd")
-
-      :roles(costume, roles)
+    :costume => read_costume(subject, body)
+    :roles => {
+      costume = subject.strip_prefix("in ") else fail expected(kind)
+      :roles(costume, names(body) else fail expected(kind))
     }
-    "leads" if subject.is_empty() and names(body) is some(roles) => :ranked(:lead, roles)
-    "leads" => fail expected("leads: Mary, Joseph")
-    "optional" if subject.is_empty() and names(body) is some(roles) => :ranked(:optional, roles)
-    "optional" => fail expected("optional: Ox, Lamb")
-    "performer" => {
-      (some([name]), some(offer)) =
-        (names(subject), read_offer(body)) else fail expected("performer Ann: Mary, Gabriel")
-
-      :performer(name, offer)
+    :leads => :ranked(:lead, names(body) else fail expected(kind))
+    :optional => :ranked(:optional, names(body) else fail expected(kind))
+    :performer => {
+      some([name]) = names(subject) else fail expected(kind)
+      :performer(name, read_offer(body) else fail expected(kind))
     }
-    "fix" => {
-      (some([role]), some([performer])) =
-        (names(subject), names(body)) else fail expected("fix Mary: Ann")
+    :fix => {
+      (some([role]), some([performer])) = (names(subject), names(body)) else fail expected(kind)
       :fix(role, performer)
     }
-    "scene" => read_scene(line[keyword.size..])
-    else => fail Malformed { message: "no line begins with \"{keyword}\"; {line_kinds}" }
+    :scene => read_scene(parts.rest)
+    :cue => read_cue(parts)
   }
 }
-
-const line_kinds =
-  "use title, doors, walk, costume, roles, leads, optional, performer, fix, scene or a time"
 
 // Returns the names in a list that's separated by commas, or none if one is blank.
 fn names(list: Str) -> List<Text>? {
@@ -173,7 +148,7 @@ fn read_time(text: Str) -> Seconds {
 fn too_long(time: Str) -> Malformed { Malformed { message: "{time} is too long a time" } }
 
 fn read_costume(subject: Str, body: Str) -> Statement {
-  malformed = expected("costume Cloak: on 1:00, off 0:30")
+  malformed = expected(:costume)
   (some([name]), some(times)) = (names(subject), names(body)) else fail malformed
   on = times[0].strip_prefix("on ") else fail malformed
   if times.size == 1 { return :costume(name, read_time(on), 0) }
@@ -195,14 +170,11 @@ fn read_scene(rest: Str) -> Statement {
     return :scene(name.trim(), read_time(time))
   }
 
-  fail expected("scene The Stable: 4:00")
+  fail expected(:scene)
 }
 
-fn read_cue(line: Str) -> Statement {
-  malformed = expected("0:30 enter Left: Mary, Joseph")
-  (time, some(rest)) = line.cut(' ') else fail malformed
-  (head, some(body)) = rest.cut(':') else fail malformed
-  (verb, some(door)) = head.trim().cut(' ') else fail malformed
-  direction = Direction.from_name(verb.lower_ascii()) else fail malformed
-  :cue(read_time(time), direction, door, names(body) else fail malformed)
+fn read_cue(parts: Parts) -> Statement {
+  ((verb, some(door)), some(body)) = (parts.subject.cut(' '), parts.body) else fail expected(:cue)
+  direction = Direction.from_name(verb.lower_ascii()) else fail expected(:cue)
+  :cue(read_time(parts.keyword), direction, door, names(body) else fail expected(:cue))
 }

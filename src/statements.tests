@@ -74,6 +74,10 @@ test "a time is minutes and two digits of seconds" {
 }
 
 expect complaint("walk A, B: 999999999999999999:00") == "999999999999999999:00 is too long a time"
+
+expect complaint("Wat now: 1:00")
+  == `no line begins with "Wat"; use title, doors, walk, costume, roles, leads, optional, performer, fix, scene or a time`
+
 expect complaint("title: \u{1b}[2J") == "the line has a control character"
 
 test "a time reads back as it's printed" (time: Seconds) { expect read_time(clock(time)) == time }
