@@ -4,6 +4,7 @@ import io
 import system
 import ./casting
 import ./chart
+import ./play { Play }
 import ./script
 import ./sheet
 import ./statements
@@ -22,39 +23,37 @@ Options is cli.Cli { play as "PLAY", out as "-o --out FILE" }
 
 type Failure = bad_input(Text) | write_failed(Text)
 
-fn read_play(options: Options) -> Text {
-  bytes = io.reader_or_stdin(options.play.path()).read_all() catch e {
-    fail Failure.bad_input("{e.unquoted()}")
+fn read_input(file: cli.FileOrDash) -> List<u8> {
+  io.reader_or_stdin(file.path()).read_all() catch e { fail Failure.bad_input("{e.unquoted()}") }
+}
+
+fn parse_play(file: cli.FileOrDash, input: [u8]) -> Play {
+  text = input.utf8() else fail Failure.bad_input("{file.text()} isn't UTF-8 text")
+  script.read(text) catch e {
+    fail Failure.bad_input("{file.text()}:{e.line}: {e.message}")
   }
+}
 
-  if options.out is some(out) {
-    would_overwrite = holds_play(out.path(), bytes) catch e {
-      fail Failure.write_failed("{e.unquoted()}")
-    }
-
-    if would_overwrite {
-      fail Failure.bad_input("the output would overwrite the play")
-    }
+// A file that can't be read may be a play, so that's a failure too.
+fn refuse_to_overwrite_play(out: Path, input: [u8]) {
+  is_play = holds_play(out, input) catch e { fail Failure.write_failed("{e.unquoted()}") }
+  if is_play {
+    fail Failure.bad_input("the output would overwrite the play")
   }
-
-  bytes.into_text() else fail Failure.bad_input("{options.play.text()} isn't UTF-8 text")
 }
 
 // This goes by what's in the file, since a play that comes through a pipe has no name to compare.
-fn holds_play(path: Path, play: [u8]) -> Bool {
+fn holds_play(path: Path, input: [u8]) -> Bool {
   if io.stat(path)?.kind != :file { return false }
   contents = io.read(path)
-  contents == play or statements.has_doors_line(contents.utf8_lossy())
+  contents == input or statements.has_doors_line(contents.utf8_lossy())
 }
 
 // Returns whether the casting has no problems, other than cut roles.
 fn run(options: Options) -> Bool {
-  text = read_play(options)
-  play = script.read(text) catch e {
-    fail Failure.bad_input("{options.play.text()}:{e.line}: {e.message}")
-  }
-
-  plan = casting.cast(play)
+  input = read_input(options.play)
+  if options.out is some(out) { refuse_to_overwrite_play(out.path(), input) }
+  plan = casting.cast(parse_play(options.play, input))
   output = if options.sheet {
     sheet.write(plan, options.tightest, options.reasons)
   } else {
