@@ -8,7 +8,7 @@ import ./play { clock }
 // A change with fewer seconds than this to spare is shown in red.
 const alarming = 60
 
-pub data Callout { rank: Size, tight: LaneChange }
+pub data Callout { number: Size, tight: LaneChange }
 
 fn Callout.color(self) -> Literal {
   if @tight.change.spare() < alarming { "#c62f25" } else { "#9a6a08" }
@@ -22,7 +22,7 @@ pub fn Callout.highlight(self, lane: Lane) -> Html {
   "<rect x='{left}' y='{lane.segment_top() - 5}' width='{width}' height='{height}' rx='7' fill='{@color()}' opacity='0.16'/>\n"
 }
 
-fn Callout.text(self) -> Text { "#{@rank} · {clock(@tight.change.spare())} spare" }
+fn Callout.text(self) -> Text { "#{@number} · {clock(@tight.change.spare())} spare" }
 
 pub fn Callout.width(self) -> Int { Style.badge.width(@text()) + 14 }
 

@@ -112,20 +112,20 @@ pub fn first_clash(play: Play, track: [Appearance]) -> Change? {
 
 // Returns what keeps one person from playing the track. No amount of time mends an overlap, so if
 // it has one, this is just the first. Otherwise it's each change that there isn't time for.
-pub fn all_in_the_way(play: Play, track: [Appearance]) -> List<Change> {
+pub fn reasons_for_missing_role(play: Play, track: [Appearance]) -> List<Change> {
   proved require rules.is_in_order(track)
 
-  claim rules.are_all_reasons(play, result, track)
+  claim rules.are_reasons_for_missing_role(play, result, track)
   claim result.is_empty() == rules.is_playable(play, track)
 
   first_overlap_or_all(along(play, track).filter(change => change.is_clash()))
 }
 
-// Like `all_in_the_way`, but without the changes between other roles.
-pub fn in_the_way(play: Play, track: [Appearance], role: RoleId) -> List<Change> {
+// Like `reasons_for_missing_role`, but without the changes between other roles.
+pub fn reasons_for_conflict(play: Play, track: [Appearance], role: RoleId) -> List<Change> {
   proved require rules.is_in_order(track), rules.others_are_apart(track, role)
 
-  claim rules.are_reasons(play, result, track, role)
+  claim rules.are_reasons_for_conflict(play, result, track, role)
   claim (result.size > 0) == rules.clashes(play, track, role)
 
   first_overlap_or_all(

@@ -27,7 +27,7 @@ pub fn draw(plan: Plan, tightest: Size, reason_limit: Size? = none) -> Text {
   role_lists = List.filled_by(play.performers.size, performer => role_list(plan, performer))
   grid = Grid.new(play, role_lists + plan.uncast.map(uncast => marked_name(plan, uncast.role)))
   var called_out = List<Callout>()
-  for at, tight in plan.tightest(tightest) { called_out.push(Callout { rank: at + 1, tight }) }
+  for at, tight in plan.tightest(tightest) { called_out.push(Callout { number: at + 1, tight }) }
 
   var parts = List<Html>(), top = lanes_top
   for performer, roles in role_lists {

@@ -44,7 +44,7 @@ pub spec fn is_true(
     :unwilling => not rules.has_offered(play, fix.performer, fix.role)
     :fixed_to(other) => other != fix.performer and rules.plays(fixed, other, fix.role)
     :clashes(listed) => listed.size > 0
-      and rules.are_reasons(
+      and rules.are_reasons_for_conflict(
         play,
         listed,
         rules.track_with(play, fixed, fix.performer, fix.role),
@@ -135,7 +135,7 @@ fn reason_for(play: Play, fixed: [PerformerId?], undecided: [Fix], fix: Fix) -> 
   if fixed[fix.role] is some(other) { return :fixed_to(other) }
   if undecided.has(fix) { return :cut_short }
   track = changes.track_with(play, fixed, fix.performer, fix.role)
-  clashes = changes.in_the_way(play, track, fix.role)
+  clashes = changes.reasons_for_conflict(play, track, fix.role)
   if not clashes.is_empty() { return :clashes(clashes) }
   var tried = copy fixed
   tried[fix.role] = fix.performer

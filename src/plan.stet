@@ -114,7 +114,7 @@ spec fn explains(play: Play, casting: [PerformerId?], role: RoleId, obstacles: [
       track = rules.track_making_way(play, casting, obstacle.performer, role)
       rules.has_offered(play, obstacle.performer, role)
         and obstacle.clashes.size > 0
-        and rules.are_all_reasons(play, obstacle.clashes, track)
+        and rules.are_reasons_for_missing_role(play, obstacle.clashes, track)
     }
 }
 
@@ -186,7 +186,7 @@ fn obstacles(play: Play, fixes: Set<Fix>, casting: [PerformerId?], role: RoleId)
   for performer in 0..play.performers.size {
     if not play.is_willing(performer, role) { continue }
     track = changes.track_making_way(play, fixes, casting, performer, role)
-    clashes = changes.all_in_the_way(play, track)
+    clashes = changes.reasons_for_missing_role(play, track)
     if clashes.is_empty() {
       panic("a role was left uncast although someone could make way for it")
     }

@@ -150,7 +150,11 @@ pub spec fn has_time_or_is_listed(
 
 // What the director is told of a track with a missing role in it: the overlap that begins first, or
 // if there's none, every change that's short of time, once each and in order.
-pub spec fn are_all_reasons(play: Play, listed: [Change], track: [Appearance]) -> Bool {
+pub spec fn are_reasons_for_missing_role(
+  play: Play,
+  listed: [Change],
+  track: [Appearance],
+) -> Bool {
   (every change in listed { is_clash_in(play, change, track) })
     and if has_overlap(track) {
       listed.size == 1 and is_first_overlap(listed[0], track)
@@ -166,7 +170,12 @@ pub spec fn are_all_reasons(play: Play, listed: [Change], track: [Appearance]) -
 
 // What the director is told of a conflict's role: the overlap that begins first, or if there's
 // none, every change to or from the role that's short of time, once each and in order.
-pub spec fn are_reasons(play: Play, listed: [Change], track: [Appearance], role: RoleId) -> Bool {
+pub spec fn are_reasons_for_conflict(
+  play: Play,
+  listed: [Change],
+  track: [Appearance],
+  role: RoleId,
+) -> Bool {
   (every change in listed {
     is_clash_in(play, change, track) and (change.from.role == role or change.to.role == role)
   })
