@@ -5,7 +5,7 @@ import unicode
 import ./play {
   Appearance, Costume, Cue, Door, Fix, Performer, Play, Rank, Role, RoleId, Scene, Seconds, clock,
 }
-import ./reading
+import ./reading_rules
 import ./rules
 import ./statements { Direction, Line, Mistake }
 
@@ -18,22 +18,22 @@ fn build(lines: [Line]) -> Play {
     costumes = result.costumes.map(costume => costume.name)
     roles = result.roles.map(role => role.name)
     performers = result.performers.map(performer => performer.name)
-    reading.are_distinct(doors)
-      and reading.are_distinct(costumes)
-      and reading.are_distinct(roles)
-      and reading.are_distinct(performers)
-      and reading.has_walks(lines, result.doors)
-      and reading.has_costumes(lines, result.costumes)
-      and reading.has_roles(lines, costumes, result.roles)
-      and reading.has_offers(lines, roles, result.performers)
-      and reading.has_fixes(lines, roles, performers, result.fixes)
+    reading_rules.are_distinct(doors)
+      and reading_rules.are_distinct(costumes)
+      and reading_rules.are_distinct(roles)
+      and reading_rules.are_distinct(performers)
+      and reading_rules.has_walks(lines, result.doors)
+      and reading_rules.has_costumes(lines, result.costumes)
+      and reading_rules.has_roles(lines, costumes, result.roles)
+      and reading_rules.has_offers(lines, roles, result.performers)
+      and reading_rules.has_fixes(lines, roles, performers, result.fixes)
   }
 
-  claim if succeeds { reading.has_ranks(lines, result.roles) }
-  claim if succeeds { reading.are_scenes(lines, result.scenes) }
-  claim if succeeds { reading.adds_no_cue(lines, result) }
-  claim if succeeds { reading.misses_no_cue(lines, result) }
-  claim if succeeds { reading.are_paired(result.appearances) }
+  claim if succeeds { reading_rules.has_ranks(lines, result.roles) }
+  claim if succeeds { reading_rules.are_scenes(lines, result.scenes) }
+  claim if succeeds { reading_rules.adds_no_cue(lines, result) }
+  claim if succeeds { reading_rules.misses_no_cue(lines, result) }
+  claim if succeeds { reading_rules.are_paired(result.appearances) }
 
   var names = Names {}
   doors = read_doors(lines, edit names)
@@ -65,7 +65,7 @@ type Register { kind: Text, ids: Map<Text, Size> = Map(), definitions: List<Defi
   claim every id, definition in @definitions { @ids.get(unicode.name_key(definition.name)) == id }
 
 spec fn Register.names(self) -> [Text] {
-  claim reading.are_distinct(result)
+  claim reading_rules.are_distinct(result)
 
   @definitions.map(definition => definition.name)
 }
@@ -90,7 +90,7 @@ fn Register.define(edit self, name: Str, line: Size) {
 
 fn Register.find(self, name: Str, line: Size) -> Size {
   claim if succeeds {
-    result < @definitions.size and reading.same_name(@definitions[result].name, name)
+    result < @definitions.size and reading_rules.same_name(@definitions[result].name, name)
   }
 
   @ids.get(unicode.name_key(name))
@@ -113,7 +113,7 @@ fn read_title(lines: [Line]) -> Text {
 
 fn read_doors(lines: [Line], edit names: Names) -> List<Door> {
   claim if succeeds { result.map(door => door.name) == names.doors.names() }
-  claim if succeeds { reading.has_walks(lines, result) }
+  claim if succeeds { reading_rules.has_walks(lines, result) }
 
   for line in lines {
     :doors(listed) = line.statement else continue
@@ -182,7 +182,7 @@ fn read_costumes(lines: [Line], edit names: Names) -> List<Costume> {
     result.map(costume => costume.name) == names.costumes.names()
   }
 
-  claim if succeeds { reading.has_costumes(lines, result) }
+  claim if succeeds { reading_rules.has_costumes(lines, result) }
 
   var costumes = List<Costume>()
   for line in lines {
@@ -198,8 +198,11 @@ fn read_roles(lines: [Line], edit names: Names) -> List<Role> {
   require names.roles.definitions.is_empty()
 
   claim if succeeds { result.map(role => role.name) == names.roles.names() }
-  claim if succeeds { reading.has_roles(lines, names.costumes.names(), result) }
-  claim if succeeds { reading.has_ranks(lines, result) }
+  claim if succeeds {
+    reading_rules.has_roles(lines, names.costumes.names(), result)
+  }
+
+  claim if succeeds { reading_rules.has_ranks(lines, result) }
 
   var roles = List<Role>()
   for line in lines {
@@ -254,7 +257,7 @@ fn read_performers(lines: [Line], edit names: Names) -> List<Performer> {
     result.map(performer => performer.name) == names.performers.names()
   }
 
-  claim if succeeds { reading.has_offers(lines, names.roles.names(), result) }
+  claim if succeeds { reading_rules.has_offers(lines, names.roles.names(), result) }
 
   var performers = List<Performer>()
   for Line { number, statement } in lines {
@@ -278,7 +281,7 @@ fn read_performers(lines: [Line], edit names: Names) -> List<Performer> {
 fn Register.find_all(self, listed: [Text], line: Size) -> Set<Size> {
   claim if succeeds {
     every id, defined in @names() {
-      result.has(id) == any name in listed { reading.same_name(defined, name) }
+      result.has(id) == any name in listed { reading_rules.same_name(defined, name) }
     }
   }
 
@@ -289,7 +292,7 @@ fn Register.find_all(self, listed: [Text], line: Size) -> Set<Size> {
 
 fn read_fixes(lines: [Line], names: Names) -> List<Fix> {
   claim if succeeds {
-    reading.has_fixes(lines, names.roles.names(), names.performers.names(), result)
+    reading_rules.has_fixes(lines, names.roles.names(), names.performers.names(), result)
   }
 
   var fixes = List<Fix>()
@@ -308,7 +311,7 @@ fn read_fixes(lines: [Line], names: Names) -> List<Fix> {
 data Movement { line: Size, role: RoleId, direction: Direction, cue: Cue }
 
 fn read_scenes(lines: [Line], names: Names) -> (List<Scene>, List<Movement>) {
-  claim if succeeds { reading.are_scenes(lines, result.0) }
+  claim if succeeds { reading_rules.are_scenes(lines, result.0) }
   claim if succeeds {
     every movement in result.1 { is_stated(lines, names, movement) }
   }
@@ -319,9 +322,9 @@ fn read_scenes(lines: [Line], names: Names) -> (List<Scene>, List<Movement>) {
 
   var scenes = List<Scene>(), movements = List<Movement>()
   for at, Line { number, statement } in lines {
-    invariant reading.are_scenes(lines[..at], scenes)
-    invariant (scenes.last()?.end else 0) == reading.running_time(lines[..at])
-    invariant (scenes.last()?.start else 0) == reading.scene_start(lines[..at])
+    invariant reading_rules.are_scenes(lines[..at], scenes)
+    invariant (scenes.last()?.end else 0) == reading_rules.running_time(lines[..at])
+    invariant (scenes.last()?.start else 0) == reading_rules.scene_start(lines[..at])
     invariant every movement in movements { is_stated(lines, names, movement) }
     invariant every above in 0..at { has_cues_of(lines, above, names, movements) }
 
@@ -358,7 +361,10 @@ fn pair_up(movements: [Movement], roles: Register) -> List<Appearance> {
     every earlier in 0..later { movements[earlier].cue.time <= movements[later].cue.time }
   }
 
-  claim if succeeds { rules.is_in_order(result) and reading.are_paired(result) }
+  claim if succeeds {
+    rules.is_in_order(result) and reading_rules.are_paired(result)
+  }
+
   claim if succeeds {
     every appearance in result { is_made_of(appearance, movements) }
   }
@@ -384,7 +390,7 @@ fn pair_up(movements: [Movement], roles: Register) -> List<Appearance> {
       every next in movements[at..] { over.exit.time <= next.cue.time }
     }
 
-    invariant reading.are_paired(appearances)
+    invariant reading_rules.are_paired(appearances)
     invariant every appearance in appearances { is_made_of(appearance, movements) }
     invariant every done in movements[..at] {
       on_stage.get(done.role) == done or is_used(done, appearances)

@@ -1,11 +1,12 @@
-// Terms for the steps between the statements and the Play. reading.stet says what they add up to.
+// Terms for the steps between the statements and the Play. reading_rules.stet says what they add up
+// to.
 part of script
 
 spec fn is_stated(lines: [Line], names: Names, movement: Movement) -> Bool {
   movement.role < names.roles.definitions.size
     and movement.cue.door < names.doors.definitions.size
     and any at in 0..lines.size {
-      reading.states_cue(
+      reading_rules.states_cue(
         lines,
         at,
         names.roles.definitions[movement.role].name,
@@ -17,7 +18,7 @@ spec fn is_stated(lines: [Line], names: Names, movement: Movement) -> Bool {
 }
 
 spec fn Register.is_called(self, id: Size, name: Str) -> Bool {
-  id < @definitions.size and reading.same_name(@definitions[id].name, name)
+  id < @definitions.size and reading_rules.same_name(@definitions[id].name, name)
 }
 
 // Each role that the line names has its movement.
@@ -29,7 +30,7 @@ spec fn has_cues_of(lines: [Line], at: Size, names: Names, movements: [Movement]
       any movement in movements {
         names.roles.is_called(movement.role, name)
           and movement.direction == direction
-          and movement.cue.time == reading.scene_start(lines[..at]) + time
+          and movement.cue.time == reading_rules.scene_start(lines[..at]) + time
           and names.doors.is_called(movement.cue.door, door)
       }
     }
@@ -41,7 +42,7 @@ spec fn has_cues_of(lines: [Line], at: Size, names: Names, movements: [Movement]
 spec fn is_end_of(appearance: Appearance, direction: Direction, movement: Movement) -> Bool {
   movement.role == appearance.role
     and movement.direction == direction
-    and movement.cue == reading.cue_of(appearance, direction)
+    and movement.cue == reading_rules.cue_of(appearance, direction)
 }
 
 spec fn is_made_of(appearance: Appearance, movements: [Movement]) -> Bool {
@@ -57,7 +58,8 @@ spec fn has_walk(line: Line, doors: Register, walks: Map<(Size, Size), Seconds>)
   if line.statement is :walk(first, second, time) {
     every from, start in doors.definitions {
       every to, end in doors.definitions {
-        if reading.same_name(start.name, first) and reading.same_name(end.name, second) {
+        if reading_rules.same_name(start.name, first)
+            and reading_rules.same_name(end.name, second) {
           from != to and walks.get((from, to)) == time and walks.get((to, from)) == time
         }
       }
@@ -72,6 +74,7 @@ spec fn are_walks_from(from: Size, times: [Seconds], walks: Map<(Size, Size), Se
 }
 
 spec fn are_ranks(lines: [Line], roles: Register, ranks: [Rank]) -> Bool {
-  ranks.size == roles.definitions.size
-    and every id, rank in ranks { reading.is_rank_of(lines, roles.definitions[id].name, rank) }
+  ranks.size == roles.definitions.size and every id, rank in ranks {
+    reading_rules.is_rank_of(lines, roles.definitions[id].name, rank)
+  }
 }

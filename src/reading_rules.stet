@@ -1,4 +1,5 @@
-// What a play's statements mean, as terms for claims. They share no code with script.stet.
+// The rules for reading a play: what its statements mean, as terms for claims. They share no code
+// with script.stet.
 import unicode
 import ./play { Appearance, Costume, Cue, Door, Fix, Performer, Play, Rank, Role, Scene }
 import ./rules
