@@ -13,8 +13,8 @@ test "the casting is one of the best that the model finds" (seed: u32) {
   expect castings.has(plan.casting)
   expect castings.map(casting => sketch.gaps_by_rank(casting)).min()
     == sketch.gaps_by_rank(plan.casting)
-  expect gaps(plan.casting) == plan.uncast.size
-  expect plan.least_missing == plan.play.missing(plan.casting)
+  expect gaps(plan.casting) == plan.missing_roles.size
+  expect plan.least_missing == plan.play.missing_counts(plan.casting)
   expect Set.of(plan.conflicts.map(conflict => (conflict.fix.role, conflict.fix.performer)))
     == Set.of(sketch.fixes.filter(((role, performer)) => plan.casting[role] != performer))
 }
@@ -41,7 +41,7 @@ test "whenever a casting that's better by rank was missed, the report says so" {
       var search = Search.new(play)
       search.pin_fixes(limits)
       outcome = search.find_best(limits)
-      expect castings.all(casting => play.missing(casting) >= outcome.least_missing)
+      expect castings.all(casting => play.missing_counts(casting) >= outcome.least_missing)
 
       // With no trading, the casting is often short of the best.
       var draft = Draft.of(play, outcome.casting)
@@ -121,7 +121,7 @@ test "a role that needs a bridge goes to someone who will play that too" {
   expect cast(play).casting == [2, 2]
 }
 
-test "a play may have no performers" { expect cast(staged(crossing)).uncast.size == 2 }
+test "a play may have no performers" { expect cast(staged(crossing)).missing_roles.size == 2 }
 
 test "a fixed assignment is kept even if it costs roles" {
   expect cast(staged("{one_long_or_two_short}\nfix Narrator: Ann")).casting == [0, none, none]

@@ -25,7 +25,8 @@ const print_style: Html = """
 pub fn draw(plan: Plan, tightest: Size, reason_limit: Size? = none) -> Text {
   play = plan.play
   role_lists = List.filled_by(play.performers.size, performer => role_list(plan, performer))
-  grid = Grid.new(play, role_lists + plan.uncast.map(uncast => marked_name(plan, uncast.role)))
+  grid =
+    Grid.new(play, role_lists + plan.missing_roles.map(missing => marked_name(plan, missing.role)))
   var called_out = List<Callout>()
   for at, tight in plan.tightest(tightest) { called_out.push(Callout { number: at + 1, tight }) }
 
@@ -36,9 +37,9 @@ pub fn draw(plan: Plan, tightest: Size, reason_limit: Size? = none) -> Text {
     top += lane.height()
   }
 
-  for uncast in plan.uncast {
-    lane = Lane.new(grid, top, marked_name(plan, uncast.role))
-    parts.append(uncast_lane(play, lane, uncast.role))
+  for missing in plan.missing_roles {
+    lane = Lane.new(grid, top, marked_name(plan, missing.role))
+    parts.append(missing_lane(play, lane, missing.role))
     top += lane.height()
   }
 
@@ -75,7 +76,7 @@ fn performer_lane(
     + callouts.badges(lane, theirs)
 }
 
-fn uncast_lane(play: Play, lane: Lane, role: RoleId) -> List<Html> {
+fn missing_lane(play: Play, lane: Lane, role: RoleId) -> List<Html> {
   width = lane.grid.width() - 2 * margin + 10
   height = lane.height()
   color = palette.missing(play, role)

@@ -3,7 +3,7 @@ import random
 import ./changes
 import ./conflicts
 import ./draft { Draft }
-import ./play { Missing, PerformerId, RoleId }
+import ./play { MissingCounts, PerformerId, RoleId }
 
 // A change with this many seconds to spare is no strain at all.
 const relaxed = 180
@@ -14,7 +14,7 @@ const memory = 100
 
 // Lower is better, and each field only matters when those above it are equal.
 data Score {
-  missing: Missing,
+  missing_counts: MissingCounts,
   idle: Size,   // Performers who have no role.
   strain: Int,  // Squared, so that one frantic change is worse than two brisk ones.
   unevenness: Int,
@@ -33,7 +33,7 @@ fn score(draft: Draft) -> Score {
   }
 
   Score {
-    missing: draft.missing,
+    missing_counts: draft.missing_counts,
     idle: draft.tracks.count(track => track.is_empty()),
     strain,
     unevenness: draft.tracks.sum(track => track.size * track.size),

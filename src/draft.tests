@@ -8,14 +8,14 @@ test "a performer's track follows what's assigned and released" {
   expect draft.tracks[0].map(appearance => appearance.role) == [1, 2]
   expect not draft.fits(0, 0)
   draft.release(1)
-  expect draft.fits(0, 0) and draft.missing == [2]
+  expect draft.fits(0, 0) and draft.missing_counts == [2]
 }
 
 test "filling comes back for a role that another has put within reach" {
   play = staged("{crossing}\nperformer Ann: any")
   var draft = Draft.new(play)
   draft.fill()
-  expect draft.missing == [0]
+  expect draft.missing_counts == [0]
 }
 
 test "filling puts a lead in place of lesser roles, and casts those again where they fit" {

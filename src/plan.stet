@@ -4,23 +4,25 @@ part tightest
 
 import ./changes { Change }
 import ./conflicts { Conflict }
-import ./play { Appearance, Fix, Missing, PerformerId, Play, RoleId }
+import ./play { Appearance, Fix, MissingCounts, PerformerId, Play, RoleId }
 import ./rules
 
 // Why a willing performer can't take a role, even by giving up those that would give way.
 pub data Obstacle { performer: PerformerId, clashes: List<Change> }
 
-pub data Uncast { role: RoleId, obstacles: List<Obstacle>, to_ask: List<PerformerId> }
+// A role that nobody plays. The director is told that it's cut if it's optional, or else uncast.
+pub data MissingRole { role: RoleId, obstacles: List<Obstacle>, to_ask: List<PerformerId> }
 
 pub data LaneChange { performer: PerformerId, change: Change }
 
 pub type Plan {
   pub readonly play: Play,
   pub readonly casting: List<PerformerId?>,  // Who plays each role.
-  pub readonly uncast: List<Uncast>,
+  pub readonly missing_roles: List<MissingRole>,
   pub readonly conflicts: List<Conflict>,
-  pub readonly least_missing: Missing,  // As far as the search could tell, this might be possible.
-  pub readonly undecided: List<Fix>,    // The search ran out of steps or looks while pinning these.
+  // As far as the search could tell, this might be possible.
+  pub readonly least_missing: MissingCounts,
+  pub readonly undecided: List<Fix>,  // The search ran out of steps or looks while pinning these.
 }
   // Every change allows its dressing and walking time, and everyone is willing.
   claim rules.is_valid(@play, @casting)
@@ -38,41 +40,48 @@ pub type Plan {
 
   // Each role is cast or called out.
   claim every role in 0..@casting.size {
-    (@casting[role] is none) == any uncast in @uncast { uncast.role == role }
+    (@casting[role] is none) == any missing in @missing_roles { missing.role == role }
   }
 
-  claim @uncast.size == @casting.count(chosen => chosen is none)
-  claim every uncast in @uncast { uncast.role < @casting.size }
+  claim @missing_roles.size == @casting.count(chosen => chosen is none)
+  claim every missing in @missing_roles { missing.role < @casting.size }
 
   // Leads are called out first, and optional roles last.
-  claim every at in 1..@uncast.size {
-    rules.importance(@play, @uncast[at - 1].role) >= rules.importance(@play, @uncast[at].role)
+  claim every at in 1..@missing_roles.size {
+    rules.importance(@play, @missing_roles[at - 1].role)
+      >= rules.importance(@play, @missing_roles[at].role)
   }
 
-  // No willing performer could fit in an uncast role.
-  claim every uncast in @uncast {
+  // No willing performer could fit in a missing role.
+  claim every missing in @missing_roles {
     every performer in 0..@play.performers.size {
-      not rules.could_add(@play, @casting, performer, uncast.role)
+      not rules.could_add(@play, @casting, performer, missing.role)
     }
   }
 
   // Nor could they by giving up all their unfixed roles of lower rank.
-  claim every uncast in @uncast {
+  claim every missing in @missing_roles {
     every performer in 0..@play.performers.size {
-      not rules.could_make_way(@play, @casting, performer, uncast.role)
+      not rules.could_make_way(@play, @casting, performer, missing.role)
     }
   }
 
-  // The reasons that are given for an uncast role are true.
-  claim every uncast in @uncast { explains(@play, @casting, uncast.role, uncast.obstacles) }
+  // The reasons that are given for a missing role are true.
+  claim every missing in @missing_roles {
+    explains(@play, @casting, missing.role, missing.obstacles)
+  }
 
   // The director is never sent after time that won't get a role cast.
-  claim every uncast in @uncast {
-    every obstacle in uncast.obstacles { is_worth_finding(@play, @casting, uncast.role, obstacle) }
+  claim every missing in @missing_roles {
+    every obstacle in missing.obstacles {
+      is_worth_finding(@play, @casting, missing.role, obstacle)
+    }
   }
 
   // The people to ask are just those who could fit the role in, and neither offered nor refused it.
-  claim every uncast in @uncast { are_whom_to_ask(@play, @casting, uncast.role, uncast.to_ask) }
+  claim every missing in @missing_roles {
+    are_whom_to_ask(@play, @casting, missing.role, missing.to_ask)
+  }
 
 spec fn are_whom_to_ask(
   play: Play,
@@ -122,7 +131,7 @@ spec fn explains(play: Play, casting: [PerformerId?], role: RoleId, obstacles: [
 pub fn Plan.new(
   take play: Play,
   take casting: List<PerformerId?>,
-  take least_missing: Missing,
+  take least_missing: MissingCounts,
   take undecided: List<Fix> = [],
 ) -> Plan {
   claim identical(result.play, old play) and result.casting == old casting
@@ -132,10 +141,10 @@ pub fn Plan.new(
   tracks =
     List.filled_by(play.performers.size, performer => changes.track_of(play, casting, performer))
   fixes = Set.of(play.fixes)
-  var uncast = List<Uncast>()
+  var missing_roles = List<MissingRole>()
   for role, performer in casting {
     if performer is none {
-      uncast.push(Uncast {
+      missing_roles.push(MissingRole {
         role,
         obstacles: obstacles(play, fixes, casting, role),
         to_ask: whom_to_ask(play, casting, tracks, role),
@@ -143,12 +152,12 @@ pub fn Plan.new(
     }
   }
 
-  uncast.sort_by(each => Int(play.roles[each.role].rank))
+  missing_roles.sort_by(each => Int(play.roles[each.role].rank))
   Plan {
     conflicts: conflicts.find(play, casting, undecided),
     play,
     casting,
-    uncast,
+    missing_roles,
     least_missing,
     undecided,
   }
@@ -270,14 +279,14 @@ pub fn Plan.roles_of(self, performer: PerformerId) -> List<RoleId> {
 pub fn Plan.is_fixed(self, role: RoleId) -> Bool { conflicts.is_fixed(@play, @casting, role) }
 
 // Says whether a casting that's better by rank may have been missed.
-pub fn Plan.is_cut_short(self) -> Bool { @play.missing(@casting) > @least_missing }
+pub fn Plan.is_cut_short(self) -> Bool { @play.missing_counts(@casting) > @least_missing }
 
 pub fn Plan.is_complete(self) -> Bool {
   claim result
     == ((every chosen in @casting { chosen is not none })
       and every fix in @play.fixes { rules.plays(@casting, fix.performer, fix.role) })
 
-  @uncast.is_empty() and @conflicts.is_empty()
+  @missing_roles.is_empty() and @conflicts.is_empty()
 }
 
 // Says whether the play can go on as it's cast, which it can without its optional roles.
@@ -287,5 +296,6 @@ pub fn Plan.is_ready(self) -> Bool {
       chosen is not none or @play.roles[role].rank == :optional
     }) and every fix in @play.fixes { rules.plays(@casting, fix.performer, fix.role) })
 
-  @uncast.all(uncast => @play.roles[uncast.role].rank == :optional) and @conflicts.is_empty()
+  @missing_roles.all(missing => @play.roles[missing.role].rank == :optional)
+    and @conflicts.is_empty()
 }

@@ -27,8 +27,8 @@ test "an uncast role comes with what stops each willing performer" {
   plan = Plan.new(staged("{trio}\nperformer Ann: any\nperformer Bob: Angel"), [ann, none, ann], [1])
   expect plan.roles_of(ann) == [0, 2]
   expect plan.changes(ann).map(change => change.spare()) == [10]
-  expect plan.uncast.map(uncast => uncast.role) == [1]
-  [obstacle] = plan.uncast[0].obstacles else panic("only Ann is willing")
+  expect plan.missing_roles.map(missing => missing.role) == [1]
+  [obstacle] = plan.missing_roles[0].obstacles else panic("only Ann is willing")
   expect obstacle.performer == ann and obstacle.clashes.map(clash => clash.gap()) == [-60]
 }
 

@@ -69,11 +69,11 @@ pub fn Play.gives_way(
   @roles[held].rank.is_below(@roles[wanted].rank) and not fixes.has(Fix { role: held, performer })
 }
 
-// For each of a play's ranks, how many roles of that rank or higher are uncast. Of two castings,
+// For each of a play's ranks, how many roles of that rank or higher are missing. Of two castings,
 // the one whose list is less is better by rank.
-pub type Missing = List<Size>
+pub type MissingCounts = List<Size>
 
-pub fn Play.missing(self, casting: [PerformerId?]) -> Missing {
+pub fn Play.missing_counts(self, casting: [PerformerId?]) -> MissingCounts {
   var left_out = List<Rank>()
   for role, chosen in casting {
     if chosen is none { left_out.push(@roles[role].rank) }

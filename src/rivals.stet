@@ -24,7 +24,7 @@ pub fn of_each_role(play: Play) -> List<Set<RoleId>> {
 }
 
 // Splits the roles that aren't ignored into groups whose members are all rivals. A group that
-// outnumbers its performers shows that roles must go uncast, so the largest are formed first.
+// outnumbers its performers shows that some must be left out, so the largest are formed first.
 pub fn crowds(rivals: [Set<RoleId>], ignored: Set<RoleId>) -> List<List<RoleId>> {
   var overlapping = List<List<RoleId>>(), covered = copy ignored
   for seed in 0..rivals.size {

@@ -301,7 +301,7 @@ pub spec fn is_worth_asking(
     and is_playable(play, track_with(play, casting, performer, role))
 }
 
-// If giving someone an uncast role would make a valid casting, `could_add` says so.
+// If giving someone a missing role would make a valid casting, `could_add` says so.
 pub proof fn could_add_misses_nothing(
   play: Play,
   casting: [PerformerId?],
@@ -358,7 +358,7 @@ pub proof fn only_one_order_is_playable(
   )
 }
 
-// Sorting an uncast role's appearances in among a performer's tells whether they could add it.
+// Sorting a missing role's appearances in among a performer's tells whether they could add it.
 pub proof fn merging_decides(
   play: Play,
   casting: [PerformerId?],

@@ -7,13 +7,13 @@ import hint
 import ./choices { Choices }
 import ./draft { Draft }
 import ./limits { Limits }
-import ./play { Fix, Missing, PerformerId, Play, RoleId }
+import ./play { Fix, MissingCounts, PerformerId, Play, RoleId }
 import ./rivals
 
 pub data Outcome {
   casting: List<PerformerId?>,
   // No casting is better than this by rank. The one above is worse only if the search gave up.
-  least_missing: Missing,
+  least_missing: MissingCounts,
   undecided: List<Fix>,  // The search gave up before these could be pinned or ruled out.
 }
 
@@ -23,7 +23,7 @@ pub type Search {
   rivals: List<Set<RoleId>>,
   crowds: List<List<List<RoleId>>>,  // For each level.
   best: List<PerformerId?>,          // This is always valid, and keeps every pinned assignment.
-  best_missing: Missing,
+  best_counts: MissingCounts,
   undecided: List<Fix> = [],
   steps_left: Size = 0,
   looks_left: Int = 0,     // The last step may overdraw it.
@@ -32,7 +32,7 @@ pub type Search {
 
 // What one run is looking for. Nothing better than a floor is looked for, and it has just the
 // levels that are in the run.
-type Goal = any_valid | best_by_rank(floor: Missing)
+type Goal = any_valid | best_by_rank(floor: MissingCounts)
 
 // `found_one` only ends a run for any valid casting.
 type Ending = tried_all | found_one | gave_up
@@ -55,7 +55,7 @@ pub fn Search.new(play: Play) -> Search {
 
   Search {
     best: draft.casting,
-    best_missing: draft.missing,
+    best_counts: draft.missing_counts,
     draft,
     choices,
     crowds,
@@ -124,7 +124,7 @@ pub fn Search.reranked(self, play: Play) -> Search {
   }
 
   search.best = @best
-  search.best_missing = play.missing(@best)
+  search.best_counts = play.missing_counts(@best)
   search.undecided = @undecided
   search
 }
@@ -137,19 +137,19 @@ pub fn Search.adopt(edit self, casting: [PerformerId?]) {
   }
 
   @best = casting
-  @best_missing = @draft.play.missing(casting)
+  @best_counts = @draft.play.missing_counts(casting)
 }
 
 pub fn Search.find_best(edit self, limits: Limits) -> Outcome {
   @looks_left = limits.looks
   levels = @draft.ranks.size
-  var floor: Missing = [], unspent = limits.steps
+  var floor: MissingCounts = [], unspent = limits.steps
   for level in 0..levels {
-    floor.push(@least_uncast(level))
+    floor.push(@least_missing_at(level))
     share = unspent / (levels - level)
     ending = @run(:best_by_rank(copy floor), share)
     unspent -= share - @steps_left
-    if ending is :tried_all { floor = @best_missing[..=level] }
+    if ending is :tried_all { floor = @best_counts[..=level] }
   }
 
   Outcome { casting: @best, least_missing: floor, undecided: @undecided }
@@ -205,7 +205,7 @@ fn Search.next_pair(edit self, goal: Goal) -> Pair? {
       none
     }
     :best_by_rank(floor) => {
-      if @draft.missing < @best_missing { @keep_draft() }
+      if @draft.missing_counts < @best_counts { @keep_draft() }
       role = try @hardest_role(level: floor.size - 1)
       (role, @least_missed(role))
     }
@@ -231,7 +231,7 @@ fn Search.check_draft(edit self) -> Validity {
 
 fn Search.keep_draft(edit self) {
   @best = @draft.casting
-  @best_missing = @draft.missing
+  @best_counts = @draft.missing_counts
 }
 
 fn Search.is_open(self, role: RoleId) -> Bool {
@@ -239,19 +239,19 @@ fn Search.is_open(self, role: RoleId) -> Bool {
 }
 
 fn Search.could_improve(self, floors: [Size]) -> Bool {
-  if @best_missing[..floors.size] <= floors { return false }
+  if @best_counts[..floors.size] <= floors { return false }
   for level, floor in floors {
     // If the draft is already better, this saves working out the bound.
-    if max(floor, @draft.missing[level]) < @best_missing[level] { return true }
-    least = max(floor, @least_uncast(level))
-    if least != @best_missing[level] { return least < @best_missing[level] }
+    if max(floor, @draft.missing_counts[level]) < @best_counts[level] { return true }
+    least = max(floor, @least_missing_at(level))
+    if least != @best_counts[level] { return least < @best_counts[level] }
   }
 
   false
 }
 
-fn Search.least_uncast(self, level: Size) -> Size {
-  @draft.missing[level]
+fn Search.least_missing_at(self, level: Size) -> Size {
+  @draft.missing_counts[level]
     - @crowds[level].sum(crowd => @choices.most_at_once(crowd.filter(role => @is_open(role))))
 }
 

@@ -203,9 +203,9 @@ test "the sheet gives the model's reasons in plays with ranks" {
   for seed in 0..500 {
     sketch = Sketch.new(u32(seed)).with_crossing().ranked()
     expect_sheet(sketch)
-    for uncast in casting.cast(script.read(sketch.text())).uncast {
-      clashes = uncast.obstacles.flat_map(obstacle => obstacle.clashes)
-      between_others += clashes.count(clash => not clash.involves(uncast.role))
+    for missing in casting.cast(script.read(sketch.text())).missing_roles {
+      clashes = missing.obstacles.flat_map(obstacle => obstacle.clashes)
+      between_others += clashes.count(clash => not clash.involves(missing.role))
     }
   }
 
@@ -230,7 +230,7 @@ test "the sheet names the model's people to ask when few roles are offered" {
     var rng = random.new(seed)
     shy = Sketch { ..sketch, willing: sketch.willing.map(row => row.map(_ => rng.chance(0.4))) }
     expect_sheet(shy)
-    asked += casting.cast(script.read(shy.text())).uncast.sum(uncast => uncast.to_ask.size)
+    asked += casting.cast(script.read(shy.text())).missing_roles.sum(missing => missing.to_ask.size)
   }
 
   expect asked >= 100

@@ -2,7 +2,7 @@
 import ./changes { Change }
 import ./conflicts { Conflict }
 import ./nearest
-import ./plan { LaneChange, Plan, Uncast }
+import ./plan { LaneChange, MissingRole, Plan }
 import ./play { Cue, Play, Seconds, clock }
 
 // Something that the director has to sort out, or if it's a cut role, just to know of.
@@ -11,7 +11,10 @@ pub data Problem { headline: Text, reasons: List<Text>, is_cut: Bool = false }
 // With a `reason_limit`, each missing role gets just its nearest reasons.
 pub fn problems(plan: Plan, reason_limit: Size? = none) -> List<Problem> {
   var found = plan.conflicts.map(conflict => conflict_problem(plan, conflict))
-  for uncast in plan.uncast { found.push(uncast_problem(plan.play, uncast, reason_limit)) }
+  for missing in plan.missing_roles {
+    found.push(missing_problem(plan.play, missing, reason_limit))
+  }
+
   if plan.is_cut_short() {
     reason = "There were too many castings to try. Another might cover {possible_gain(plan)}."
     found.push(Problem { headline: "The search was cut short", reasons: [reason] })
@@ -22,18 +25,18 @@ pub fn problems(plan: Plan, reason_limit: Size? = none) -> List<Problem> {
 
 fn possible_gain(plan: Plan) -> Text {
   if plan.play.has_ranks() { return "more roles, or more important ones" }
-  "up to {(plan.uncast.size - plan.least_missing[0]).with_noun("more role", "more roles")}"
+  "up to {(plan.missing_roles.size - plan.least_missing[0]).with_noun("more role", "more roles")}"
 }
 
 pub fn summary(plan: Plan) -> Text {
   play = plan.play
-  cast = play.roles.size - plan.uncast.size
+  cast = play.roles.size - plan.missing_roles.size
   roles = play.roles.size.with_noun("role", "roles")
   performers = play.performers.size.with_noun("performer", "performers")
   overall = "{cast.with_commas()} of {roles} cast among {performers}"
   leads = play.roles.count(role => role.rank == :lead)
   if leads == 0 { return overall }
-  leads_cast = leads - plan.uncast.count(uncast => play.roles[uncast.role].rank == :lead)
+  leads_cast = leads - plan.missing_roles.count(missing => play.roles[missing.role].rank == :lead)
   "{overall}, including {leads_cast.with_commas()} of {leads.with_noun("lead", "leads")}"
 }
 
@@ -58,8 +61,8 @@ fn conflict_problem(plan: Plan, conflict: Conflict) -> Problem {
   Problem { headline: "Conflict: {performer} can't be fixed as {role}", reasons }
 }
 
-fn uncast_problem(play: Play, uncast: Uncast, reason_limit: Size?) -> Problem {
-  role = play.roles[uncast.role]
+fn missing_problem(play: Play, missing: MissingRole, reason_limit: Size?) -> Problem {
+  role = play.roles[missing.role]
   headline = match role.rank {
     :lead => "{role.name} (lead) is uncast"
     :ordinary => "{role.name} is uncast"
@@ -67,9 +70,9 @@ fn uncast_problem(play: Play, uncast: Uncast, reason_limit: Size?) -> Problem {
   }
 
   shown = if reason_limit is some(limit) {
-    nearest.pick(uncast.obstacles, limit)
+    nearest.pick(missing.obstacles, limit)
   } else {
-    uncast.obstacles
+    missing.obstacles
   }
 
   var reasons = shown.flat_map(obstacle => {
@@ -77,13 +80,13 @@ fn uncast_problem(play: Play, uncast: Uncast, reason_limit: Size?) -> Problem {
     obstacle.clashes.map(change => "{performer}: {clash(play, change)}.")
   })
 
-  hidden = uncast.obstacles.sum(obstacle => obstacle.clashes.size) - reasons.size
+  hidden = missing.obstacles.sum(obstacle => obstacle.clashes.size) - reasons.size
   if hidden > 0 {
     reasons.push("{hidden.with_noun("reason isn't", "reasons aren't")} shown.")
   }
 
-  if uncast.obstacles.is_empty() { reasons.push("Nobody is willing to play it.") }
-  for performer in uncast.to_ask {
+  if missing.obstacles.is_empty() { reasons.push("Nobody is willing to play it.") }
+  for performer in missing.to_ask {
     reasons.push("Ask {play.performers[performer].name}, who hasn't offered but could fit it in.")
   }
 
