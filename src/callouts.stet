@@ -1,7 +1,9 @@
 // Marks the tightest changes in their lanes.
+import colors { Color }
 import markup
 import ./lanes { Lane }
 import ./lettering { Style }
+import ./palette
 import ./plan { LaneChange }
 import ./play { clock }
 
@@ -10,8 +12,8 @@ const alarming = 60
 
 pub data Callout { number: Size, tight: LaneChange }
 
-fn Callout.color(self) -> Literal {
-  if @tight.change.spare() < alarming { "#c62f25" } else { "#9a6a08" }
+fn Callout.color(self) -> Color {
+  if @tight.change.spare() < alarming { palette.red } else { palette.amber }
 }
 
 // Shades the time off stage. This goes behind the curves.

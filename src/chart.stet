@@ -39,7 +39,7 @@ pub fn draw(plan: Plan, tightest: Size, reason_limit: Size? = none) -> Text {
 
   for missing in plan.missing_roles {
     lane = Lane.new(grid, top, marked_name(plan, missing.role))
-    parts.append(missing_lane(play, lane, missing.role))
+    parts.append(missing_lane(plan, lane, missing.role))
     top += lane.height()
   }
 
@@ -71,27 +71,22 @@ fn performer_lane(
   var parts = lane.frame(plan.play, plan.play.performers[performer].name)
   for callout in theirs { parts.push(callout.highlight(lane)) }
   for change in plan.changes(performer) { parts.push(curves.draw(plan.play, lane, change)) }
-  parts
-    + lane.segments(plan.play, plan.track(performer), is_cast: true)
-    + callouts.badges(lane, theirs)
+  parts + lane.segments(plan, plan.track(performer)) + callouts.badges(lane, theirs)
 }
 
-fn missing_lane(play: Play, lane: Lane, role: RoleId) -> List<Html> {
+fn missing_lane(plan: Plan, lane: Lane, role: RoleId) -> List<Html> {
+  play = plan.play
   width = lane.grid.width() - 2 * margin + 10
   height = lane.height()
-  color = palette.missing(play, role)
+  color = palette.missing(plan, role)
   shade: Html = """
     <rect x="{margin - 10}" y="{lane.top}" width="{width}" height="{height}" fill="{color}" opacity="0.09"/>
     <rect x="{margin - 14}" y="{lane.top}" width="4" height="{height}" fill="{color}"/>
 
     """
   var parts: List<Html> = [shade]
-  parts.append(lane.frame(play, if play.roles[role].rank == :optional { "Cut" } else { "Uncast" }))
-  parts + lane.segments(
-    play,
-    play.appearances.filter(appearance => appearance.role == role),
-    is_cast: false,
-  )
+  parts.append(lane.frame(play, if plan.is_cut(role) { "Cut" } else { "Uncast" }))
+  parts + lane.segments(plan, play.appearances.filter(appearance => appearance.role == role))
 }
 
 fn document(plan: Plan, width: Int, height: Int, parts: [Html]) -> Text {

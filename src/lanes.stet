@@ -4,6 +4,7 @@ import colors
 import markup
 import ./lettering { Style }
 import ./palette
+import ./plan { Plan }
 import ./play { Appearance, Cue, Play, Seconds, clock }
 import ./wording
 
@@ -110,9 +111,10 @@ pub fn Lane.frame(self, play: Play, name: Str) -> List<Html> {
   parts
 }
 
-pub fn Lane.segments(self, play: Play, track: [Appearance], is_cast: Bool) -> List<Html> {
+pub fn Lane.segments(self, plan: Plan, track: [Appearance]) -> List<Html> {
+  play = plan.play
   var parts = List<Html>()
-  for appearance in track { parts.push(@segment(play, appearance, is_cast)) }
+  for appearance in track { parts.push(@segment(plan, appearance)) }
 
   // A name that's too wide goes above its segment. Working backward shows how far it may run.
   var limit = @grid.width() - 4
@@ -134,11 +136,13 @@ pub fn Lane.segments(self, play: Play, track: [Appearance], is_cast: Bool) -> Li
   parts
 }
 
-fn Lane.segment(self, play: Play, appearance: Appearance, is_cast: Bool) -> Html {
+fn Lane.segment(self, plan: Plan, appearance: Appearance) -> Html {
+  play = plan.play
   Appearance { role, entrance, exit } = appearance
+  is_cast = plan.casting[role] is not none
   x = @grid.x(entrance.time)
   width = max(@grid.x(exit.time) - x, 1)
-  outline = if is_cast { palette.outline(play, role) } else { palette.missing(play, role) }
+  outline = if is_cast { palette.outline(play, role) } else { palette.missing(plan, role) }
   fill = if is_cast { palette.fill(play, role) } else { colors.rgb(255, 255, 255) }
   class: Literal = if is_cast { "role" } else { "uncast" }
   dashes: Literal = if is_cast { "none" } else { "5 3" }

@@ -1,6 +1,12 @@
-// A hue for each costume, and a shade of it for each role that wears it.
+// The colors that mean something: a hue for each costume, a shade of it for each role that wears
+// it, and the warnings.
 import colors { Color }
+import ./plan { Plan }
 import ./play { CostumeId, Play, RoleId }
+
+pub const red = colors.rgb(198, 47, 37)
+pub const amber = colors.rgb(154, 106, 8)
+const gray = colors.rgb(125, 125, 125)
 
 // Stepping by the golden angle keeps hues apart, however many there are.
 const hue_step = 137.508
@@ -19,12 +25,8 @@ pub fn fill(play: Play, role: RoleId) -> Color {
 }
 
 // An uncast role is red. A cut one is gray, since nothing has to be done about it.
-pub fn missing(play: Play, role: RoleId) -> Color {
-  if play.roles[role].rank == :optional {
-    colors.rgb(125, 125, 125)
-  } else {
-    colors.rgb(198, 47, 37)
-  }
+pub fn missing(plan: Plan, role: RoleId) -> Color {
+  if plan.is_cut(role) { gray } else { red }
 }
 
 pub fn outline(play: Play, role: RoleId) -> Color { tint(play.roles[role].costume, 0.55, 0.12) }

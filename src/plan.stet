@@ -278,6 +278,11 @@ pub fn Plan.roles_of(self, performer: PerformerId) -> List<RoleId> {
 
 pub fn Plan.is_fixed(self, role: RoleId) -> Bool { conflicts.is_fixed(@play, @casting, role) }
 
+// Says whether a role is missing, but the play can do without it.
+pub fn Plan.is_cut(self, role: RoleId) -> Bool {
+  @casting[role] is none and @play.roles[role].rank == :optional
+}
+
 // Says whether a casting that's better by rank may have been missed.
 pub fn Plan.is_cut_short(self) -> Bool { @play.missing_counts(@casting) > @least_missing }
 
@@ -296,6 +301,5 @@ pub fn Plan.is_ready(self) -> Bool {
       chosen is not none or @play.roles[role].rank == :optional
     }) and every fix in @play.fixes { rules.plays(@casting, fix.performer, fix.role) })
 
-  @missing_roles.all(missing => @play.roles[missing.role].rank == :optional)
-    and @conflicts.is_empty()
+  @missing_roles.all(missing => @is_cut(missing.role)) and @conflicts.is_empty()
 }

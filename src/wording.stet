@@ -11,9 +11,7 @@ pub data Problem { headline: Text, reasons: List<Text>, is_cut: Bool = false }
 // With a `reason_limit`, each missing role gets just its nearest reasons.
 pub fn problems(plan: Plan, reason_limit: Size? = none) -> List<Problem> {
   var found = plan.conflicts.map(conflict => conflict_problem(plan, conflict))
-  for missing in plan.missing_roles {
-    found.push(missing_problem(plan.play, missing, reason_limit))
-  }
+  for missing in plan.missing_roles { found.push(missing_problem(plan, missing, reason_limit)) }
 
   if plan.is_cut_short() {
     reason = "There were too many castings to try. Another might cover {possible_gain(plan)}."
@@ -61,14 +59,12 @@ fn conflict_problem(plan: Plan, conflict: Conflict) -> Problem {
   Problem { headline: "Conflict: {performer} can't be fixed as {role}", reasons }
 }
 
-fn missing_problem(play: Play, missing: MissingRole, reason_limit: Size?) -> Problem {
+fn missing_problem(plan: Plan, missing: MissingRole, reason_limit: Size?) -> Problem {
+  play = plan.play
   role = play.roles[missing.role]
-  headline = match role.rank {
-    :lead => "{role.name} (lead) is uncast"
-    :ordinary => "{role.name} is uncast"
-    :optional => "{role.name} is cut"
-  }
-
+  is_cut = plan.is_cut(missing.role)
+  name = if role.rank == :lead { "{role.name} (lead)" } else { role.name }
+  headline = if is_cut { "{name} is cut" } else { "{name} is uncast" }
   shown = if reason_limit is some(limit) {
     nearest.pick(missing.obstacles, limit)
   } else {
@@ -90,7 +86,7 @@ fn missing_problem(play: Play, missing: MissingRole, reason_limit: Size?) -> Pro
     reasons.push("Ask {play.performers[performer].name}, who hasn't offered but could fit it in.")
   }
 
-  Problem { headline, reasons, is_cut: role.rank == :optional }
+  Problem { headline, reasons, is_cut }
 }
 
 fn clash(play: Play, change: Change) -> Text {
