@@ -8,7 +8,7 @@ import ./lettering { Style }
 import ./palette
 import ./plan { Plan }
 import ./play { PerformerId, Play, RoleId, clock }
-import ./wording
+import ./wording { Problem }
 
 const scenes_top = 92
 const lanes_top = 144
@@ -22,7 +22,7 @@ const print_style: Html = """
   </style>
   """
 
-pub fn draw(plan: Plan, tightest: Size, reason_limit: Size? = none) -> Text {
+pub fn draw(plan: Plan, tightest: Size, problems: [Problem]) -> Text {
   play = plan.play
   role_lists = List.filled_by(play.performers.size, performer => role_list(plan, performer))
   grid =
@@ -43,7 +43,7 @@ pub fn draw(plan: Plan, tightest: Size, reason_limit: Size? = none) -> Text {
     top += lane.height()
   }
 
-  (notes, corner) = footer.draw(plan, grid, called_out, reason_limit, top)
+  (notes, corner) = footer.draw(plan, grid, called_out, problems, top)
   width = max(grid.width(), corner.x + margin)
   document(plan, width, corner.y + margin, scene_bands(play, grid, top) + parts + notes)
 }

@@ -1,5 +1,5 @@
 import ./casting
-import ./fixtures { ox_and_lamb, stage, staged, trio }
+import ./fixtures { drawn, ox_and_lamb, stage, staged, trio }
 import ./model { Sketch }
 import ./script
 import ./shapes { printed }
@@ -7,7 +7,7 @@ import ./sheet
 
 const pair = "{trio}\nperformer Ann: Angel, Shepherd\nperformer Bob: Ox"
 
-fn chart_of(lines: Str) -> Text { draw(casting.cast(staged(lines)), 5) }
+fn chart_of(lines: Str) -> Text { drawn(casting.cast(staged(lines))) }
 
 // The play takes 20:00 over 1,100 pixels, from x = 250. Lanes are 84 high, from y = 144.
 test "a segment is drawn at its time, in its performer's lane" {
@@ -41,7 +41,7 @@ test "a walk-on at the very end keeps its whole name" {
 test "doors and performers whose names begin alike can be told apart" {
   people = pair.replace("Ann", "Sunday school child 1").replace("Bob", "Sunday school child 2")
   text = "{stage}\n{people}".replace("Left", "Downstage Left").replace("Right", "Downstage Right")
-  svg = draw(casting.cast(script.read(text)), 5)
+  svg = drawn(casting.cast(script.read(text)))
   expect svg.count(">Downstage Left</text>") == 2 and svg.count(">Downstage Right</text>") == 2
   expect svg.contains(">Sunday school child 1<") and svg.contains(">Sunday school child 2<")
 }
@@ -69,7 +69,7 @@ test "a run of walk-ons is listed in full under its performer's name" {
     40:00 exit Left: Narrator
     """
   villagers = ["Lantern", "Basket", "Goose", "Drum", "Loaf"].map(prop => "Villager with a {prop}")
-  expect printed(draw(casting.cast(script.read(play)), 5))
+  expect printed(drawn(casting.cast(script.read(play))))
     .contains(" Ann {villagers.join(", ")} Left ")
 }
 
@@ -83,8 +83,9 @@ test "a name that's one long word is printed in full, in its lane and in the rea
 test "only the chart marks which way an arrow runs, and only beside right-to-left names" {
   mark = "\u{200e}"
   hebrew = casting.cast(staged(pair.replace("Angel", "מרדכי").replace("Shepherd", "המן")))
-  expect draw(hebrew, 5).contains("מרדכי {mark}→{mark} המן")
-  expect sheet.write(hebrew, 5).contains(" for Ann: מרדכי → המן in Night\n")
+  expect drawn(hebrew).contains("מרדכי {mark}→{mark} המן")
+  expect sheet.write(hebrew, 5, wording.problems(hebrew))
+    .contains(" for Ann: מרדכי → המן in Night\n")
   expect not chart_of(pair.replace("Angel", "Ангел")).contains(mark)
 }
 
@@ -95,7 +96,7 @@ test "names are escaped" {
 
 test "each appearance is drawn once, as cast or uncast" (seed: u32) {
   plan = casting.cast(script.read(Sketch.new(seed).text()))
-  svg = draw(plan, 5)
+  svg = drawn(plan)
   expect svg.count(`class="role"`) + svg.count(`class="uncast"`) == plan.play.appearances.size
   expect svg.count(`class="role"`)
     == plan.play.appearances.count(appearance => plan.casting[appearance.role] is not none)
@@ -104,7 +105,7 @@ test "each appearance is drawn once, as cast or uncast" (seed: u32) {
 test "the chart spells out every problem and callout, and marks just the fixed roles" (seed: u32) {
   sketch = Sketch.new(seed).with_crossing()
   plan = casting.cast(script.read(sketch.text()))
-  words = printed(draw(plan, 3))
+  words = printed(drawn(plan, 3))
   for problem in wording.problems(plan) {
     expect words.contains(" {problem.headline} {problem.reasons.join(" ")} ")
   }
@@ -127,11 +128,11 @@ test "a damaged play is refused or drawn, and never crashes" (position: u16, new
   at = Int(position) % bytes.size
   if new_byte is some(byte) { bytes[at] = byte } else { bytes.truncate(at) }
   play = script.read(bytes.utf8_lossy()) catch _ { return }
-  expect draw(casting.cast(play), 5).ends_with("</svg>\n")
+  expect drawn(casting.cast(play)).ends_with("</svg>\n")
 }
 
 test "cut roles have their own lanes, and the chart doesn't say that every role is cast" {
-  words = printed(draw(casting.cast(script.read(ox_and_lamb)), 5))
+  words = printed(drawn(casting.cast(script.read(ox_and_lamb))))
   expect words.contains(" 2 of 4 roles cast among 2 performers ")
   expect words.contains(" Cut Ox Left ") and words.contains(" Cut Lamb Left ")
   expect words.contains(

@@ -2,7 +2,7 @@
 // give the time axis, a shape belongs to the lane that it lies in, and the rails are the doors.
 import random
 import ./casting
-import ./chart
+import ./fixtures { drawn }
 import ./lettering { Style }
 import ./model { Sketch, Stint, Switch, clock }
 import ./script
@@ -35,7 +35,7 @@ fn Picture.of(take sketch: Sketch, tightest: Size, renamed: [(Text, Text)] = [])
   var text = sketch.text()
   for (name, longer) in renamed { text = text.replace(name, longer) }
   plan = casting.cast(script.read(text))
-  shapes = shapes_in(chart.draw(plan, tightest))
+  shapes = shapes_in(drawn(plan, tightest))
   scenes = shapes.filter(shape => shape.tag == "rect" and shape.text.starts_with("s"))
   dividers = shapes.filter(shape => shape.get("stroke") == "#d9d0bf").map(line => line.y())
   edges = dividers + [scenes[0].y() + scenes[0].int("height")]
@@ -252,7 +252,7 @@ test "the problems are printed on the page in the sheet's words, however long th
 
   plan = casting.cast(script.read(text))
   reason_limit: Size? = each(none, 1)
-  shapes = shapes_in(chart.draw(plan, each(0, 5), reason_limit))
+  shapes = shapes_in(drawn(plan, each(0, 5), reason_limit))
   rows = problem_rows(shapes)
   if not plan.is_complete() {
     problems = wording.problems(plan, reason_limit)
@@ -270,7 +270,7 @@ test "a limit on reasons changes nothing that's drawn before the problems" (seed
   plan = casting.cast(script.read(paced(seed).text()))
   limits: List<Size?> = [none, 0, 1]
   drawings = limits.map(limit => {
-    shapes = shapes_in(chart.draw(plan, 5, limit))
+    shapes = shapes_in(drawn(plan, 5, limit))
 
     // The page itself may be smaller.
     page = shapes.find_where(shape => shape.tag == "rect") else panic("there's a background")
@@ -287,7 +287,7 @@ fn Shape.is_red(self) -> Bool {
 test "an uncast role's lane and entry are red, and a cut one's aren't" (seed: u32) {
   sketch = Sketch.new(seed).with_crossing().ranked()
   picture = Picture.of(sketch, 5)
-  shapes = shapes_in(chart.draw(casting.cast(script.read(sketch.text())), 5))
+  shapes = shapes_in(drawn(casting.cast(script.read(sketch.text()))))
   for at, role in sketch.left_out(picture.casting) {
     lane = picture.lanes[sketch.willing.size + at]
     boxes = lane.shapes.filter(shape => shape.tag == "rect" or shape.tag == "circle")
@@ -332,8 +332,8 @@ test "each curve undresses, walks, dresses and waits, from the exit to the next 
       if dress > 0 { hop_colors.push(segments[at + 1].outline) }
     }
 
-    drawn = lane.shapes.filter(shape => shape.group == "change" and shape.tag == "path")
-    expect drawn.map(leg => (leg.ends(), leg.get("stroke-width"))).sorted()
+    paths = lane.shapes.filter(shape => shape.group == "change" and shape.tag == "path")
+    expect paths.map(leg => (leg.ends(), leg.get("stroke-width"))).sorted()
       == legs.filter((((from, to), _)) => from != to).sorted()
     expect lane.with_attribute("stroke-width", hop).map(leg => leg.get("stroke")) == hop_colors
   }

@@ -1,8 +1,11 @@
-// Small plays for the other tests.
+// Small plays for the other tests, and short ways to their sheets and charts.
 import ./casting
+import ./chart
+import ./plan { Plan }
 import ./play { Play }
 import ./script
 import ./sheet
+import ./wording
 
 // A building with two doors and two costumes, to which a test adds people and cues.
 pub const stage = """
@@ -16,7 +19,12 @@ pub const stage = """
 pub fn staged(lines: Str) -> Play { script.read("{stage}\n{lines}") }
 
 pub fn sheet_of(play: Str, tightest: Size = 5, reason_limit: Size? = none) -> Text {
-  sheet.write(casting.cast(script.read(play)), tightest, reason_limit)
+  plan = casting.cast(script.read(play))
+  sheet.write(plan, tightest, wording.problems(plan, reason_limit))
+}
+
+pub fn drawn(plan: Plan, tightest: Size = 5, reason_limit: Size? = none) -> Text {
+  chart.draw(plan, tightest, wording.problems(plan, reason_limit))
 }
 
 // The Ox is on with the Angel, who has 0:10 to spare for becoming the Shepherd.

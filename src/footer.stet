@@ -7,7 +7,7 @@ import ./lanes { Grid, margin }
 import ./lettering { Style }
 import ./plan { Plan }
 import ./play { Play, clock }
-import ./wording
+import ./wording { Problem }
 
 const row_height = 16
 
@@ -47,7 +47,7 @@ pub fn draw(
   plan: Plan,
   grid: Grid,
   called_out: [Callout],
-  reason_limit: Size?,
+  problems: [Problem],
   top: Int,
 ) -> (List<Html>, Point) {
   width = min((grid.width() - 3 * margin) / 2, 680)
@@ -59,7 +59,7 @@ pub fn draw(
     bottom: top + 48,
   }
 
-  list_problems(edit right, plan, reason_limit)
+  list_problems(edit right, plan, problems)
   corner = Point { x: right.left + width + right.overhang, y: max(left.bottom, right.bottom) }
   (key(grid.time_left, top + 24) + left.parts + right.parts, corner)
 }
@@ -77,13 +77,13 @@ fn list_callouts(edit column: Column, play: Play, called_out: [Callout]) {
   }
 }
 
-fn list_problems(edit column: Column, plan: Plan, reason_limit: Size?) {
+fn list_problems(edit column: Column, plan: Plan, problems: [Problem]) {
   column.heading("To sort out")
   if plan.is_complete() {
     column.paragraph(:body, "Nothing. Every role is cast, with no conflicts.")
   }
 
-  for problem in wording.problems(plan, reason_limit) {
+  for problem in problems {
     column.whole_paragraph(if problem.is_cut { :label } else { :alarm }, problem.headline)
     for reason in problem.reasons { column.whole_paragraph(:body, reason, 12) }
     column.bottom += 8

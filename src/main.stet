@@ -54,10 +54,11 @@ fn run(options: Options) -> Bool {
   input = read_input(options.play)
   if options.out is some(out) { refuse_to_overwrite_play(out.path(), input) }
   plan = casting.cast(parse_play(options.play, input))
+  problems = wording.problems(plan, options.reasons)
   output = if options.sheet {
-    sheet.write(plan, options.tightest, options.reasons)
+    sheet.write(plan, options.tightest, problems)
   } else {
-    chart.draw(plan, options.tightest, options.reasons)
+    chart.draw(plan, options.tightest, problems)
   }
 
   io.save_or_print(options.out?.path(), add => add(output)) catch e {
@@ -66,7 +67,7 @@ fn run(options: Options) -> Bool {
 
   // Whoever ran the command may not have these in front of them.
   if not options.sheet or options.out is not none {
-    for problem in wording.problems(plan) {
+    for problem in problems {
       if not problem.is_cut { io.print_error("doubling: {problem.headline}") }
     }
   }

@@ -1,9 +1,9 @@
 // The plan as plain text, with a running order for each performer.
 import ./plan { Plan }
 import ./play { Appearance, PerformerId, Play, clock }
-import ./wording
+import ./wording { Problem }
 
-pub fn write(plan: Plan, tightest: Size, reason_limit: Size? = none) -> Text {
+pub fn write(plan: Plan, tightest: Size, problems: [Problem]) -> Text {
   var sections: List<Text> = ["{plan.play.title}\n{wording.summary(plan)}\n"]
   for performer in 0..plan.play.performers.size { sections.push(running_order(plan, performer)) }
   tight_lines = plan.tightest(tightest).map(tight => {
@@ -11,7 +11,7 @@ pub fn write(plan: Plan, tightest: Size, reason_limit: Size? = none) -> Text {
   })
 
   if not tight_lines.is_empty() { sections.push("Tightest changes\n" + tight_lines.join("")) }
-  for problem in wording.problems(plan, reason_limit) {
+  for problem in problems {
     sections.push("{problem.headline}\n" + problem.reasons.map(reason => "  {reason}\n").join(""))
   }
 

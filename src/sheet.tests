@@ -187,8 +187,8 @@ fn expect_sheet(sketch: Sketch) {
   limits: List<Size?> = [none, 0, 1, 2, 3]
   for limit in limits {
     missing = sketch.left_out(chosen).map(role => sketch.why_uncast(chosen, role, limit))
-    expect write(plan, 3, limit).trim_end().split_text("\n\n").map(section => copy section)
-      == expected + missing
+    written = write(plan, 3, wording.problems(plan, limit))
+    expect written.trim_end().split_text("\n\n").map(section => copy section) == expected + missing
   }
 }
 
