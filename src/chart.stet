@@ -8,6 +8,7 @@ import ./lettering { Style }
 import ./palette
 import ./plan { Plan }
 import ./play { PerformerId, Play, RoleId, clock }
+import ./segments
 import ./wording { Problem }
 
 const scenes_top = 92
@@ -71,7 +72,7 @@ fn performer_lane(
   var parts = lane.frame(plan.play, plan.play.performers[performer].name)
   for callout in theirs { parts.push(callout.highlight(lane)) }
   for change in plan.changes(performer) { parts.push(curves.draw(plan.play, lane, change)) }
-  parts + lane.segments(plan, plan.track(performer)) + callouts.badges(lane, theirs)
+  parts + segments.draw(plan, lane, plan.track(performer)) + callouts.badges(lane, theirs)
 }
 
 fn missing_lane(plan: Plan, lane: Lane, role: RoleId) -> List<Html> {
@@ -86,7 +87,7 @@ fn missing_lane(plan: Plan, lane: Lane, role: RoleId) -> List<Html> {
     """
   var parts: List<Html> = [shade]
   parts.append(lane.frame(play, if plan.is_cut(role) { "Cut" } else { "Uncast" }))
-  parts + lane.segments(plan, play.appearances.filter(appearance => appearance.role == role))
+  parts + segments.draw(plan, lane, play.appearances.filter(appearance => appearance.role == role))
 }
 
 fn document(plan: Plan, width: Int, height: Int, parts: [Html]) -> Text {

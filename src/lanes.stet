@@ -1,12 +1,8 @@
 // One row of the chart. Time runs across it, and each door has a rail along it, so the height at
 // which a segment begins or ends shows the side of the stage.
-import colors
 import markup
 import ./lettering { Style }
-import ./palette
-import ./plan { Plan }
-import ./play { Appearance, Cue, Play, Seconds, clock }
-import ./wording
+import ./play { Play, Seconds }
 
 pub const margin = 32
 
@@ -106,72 +102,6 @@ pub fn Lane.frame(self, play: Play, name: Str) -> List<Html> {
     y = @rail(door)
     parts.push("<path d='M{left} {y}H{right}' stroke='#e6dfd0' stroke-dasharray='2 3'/>\n")
     parts.push(Style.faint.draw(place.name, left - 8, y + 3, :end))
-  }
-
-  parts
-}
-
-pub fn Lane.segments(self, plan: Plan, track: [Appearance]) -> List<Html> {
-  play = plan.play
-  var parts = List<Html>()
-  for appearance in track { parts.push(@segment(plan, appearance)) }
-
-  // A name that's too wide goes above its segment. Working backward shows how far it may run.
-  var limit = @grid.width() - 4
-  for at, appearance in reverse track {
-    if @label_inside(play, appearance) is some(label) {
-      parts.extend(label)
-      continue
-    }
-
-    // If it's short of room, it may start up to halfway back to the previous segment.
-    name = play.roles[appearance.role].name
-    start = @grid.x(appearance.entrance.time)
-    previous_end = @grid.x(if at == 0 { 0 } else { track[at - 1].exit.time })
-    x = (limit - Style.label.width(name)).clamp((previous_end + start) / 2, start)
-    parts.push(Style.label.draw(Style.label.shorten(name, limit - x), x, @segment_top() - 4))
-    limit = x - 4
-  }
-
-  parts
-}
-
-fn Lane.segment(self, plan: Plan, appearance: Appearance) -> Html {
-  play = plan.play
-  Appearance { role, entrance, exit } = appearance
-  is_cast = plan.casting[role] is not none
-  x = @grid.x(entrance.time)
-  width = max(@grid.x(exit.time) - x, 1)
-  outline = if is_cast { palette.outline(play, role) } else { palette.missing(plan, role) }
-  fill = if is_cast { palette.fill(play, role) } else { colors.rgb(255, 255, 255) }
-  class: Literal = if is_cast { "role" } else { "uncast" }
-  dashes: Literal = if is_cast { "none" } else { "5 3" }
-  tip = "{play.roles[role].name}: on at {cue_text(play, entrance)}, off at {cue_text(play, exit)}"
-  """
-    <g class="{class}" stroke="{outline}"><title>{tip}</title>
-    <rect x="{x}" y="{@segment_top()}" width="{width}" height="{@grid.segment_height}" rx="5" fill="{fill}" stroke-dasharray="{dashes}"/>
-    <circle cx="{x}" cy="{@rail(entrance.door)}" r="3" fill="#fff" stroke-width="1.5"/>
-    <circle cx="{x + width}" cy="{@rail(exit.door)}" r="3" fill="#fff" stroke-width="1.5"/></g>
-
-    """
-}
-
-fn cue_text(play: Play, cue: Cue) -> Text { "{clock(cue.time)} by {wording.door(play, cue)}" }
-
-// Returns the role's name, with its costume if there's room, or none if the name doesn't fit.
-fn Lane.label_inside(self, play: Play, appearance: Appearance) -> List<Html>? {
-  left = @grid.x(appearance.entrance.time)
-  right = @grid.x(appearance.exit.time)
-  room = right - left - 10
-  role = play.roles[appearance.role]
-  var rows = Style.label.wrap(role.name, room).map(row => (Style.label, row))
-  if rows.size > 2 or rows.any(((style, row)) => style.width(row) > room) { return none }
-  costume = play.costumes[role.costume].name
-  if Style.small.width(costume) <= room { rows.push((Style.small, costume)) }
-  first = @segment_top() + (@grid.segment_height - 12 * rows.size) / 2 + 10
-  var parts = List<Html>()
-  for at, (style, row) in rows {
-    parts.push(style.draw(row, (left + right) / 2, first + 12 * at, :middle))
   }
 
   parts
