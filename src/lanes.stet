@@ -14,9 +14,25 @@ const footroom = 24
 const caption_top = 43
 const caption_row_height = 13
 
+// Time is drawn at this scale, except that a short play is stretched and a long one is squeezed. So
+// it holds for plays from about 33 minutes to two and a quarter hours.
+const pixels_per_minute = 33
+const min_time_width = 1100
+const max_time_width = 4400
+
+// Left of the times is a column for headings and captions, and then one for the doors.
+const min_wrap_width = 156
+const gap_before_doors = 4
+const min_door_width = 50
+const gap_after_doors = 8
+
+// A segment is tall enough for a label of three rows, and for each door's name beside its rail.
+const min_segment_height = 42
+const height_per_door = 14
+
 // The sizes that all lanes share, in pixels.
 pub data Grid {
-  name_width: Int,
+  wrap_width: Int,  // Captions are wrapped to this.
   time_left: Int,
   time_width: Int,
   duration: Seconds,
@@ -28,17 +44,21 @@ pub fn Grid.new(play: Play, captions: [Text]) -> Grid {
   duration = (play.scenes.last() else panic("a play has a scene")).end
 
   // Performers and doors are named in full, since two names may differ only at the end.
-  name_width = column_width(:heading, play.performers.map(performer => performer.name), 156)
-  door_width = column_width(:faint, play.doors.map(door => door.name), 50)
-  caption_width =
-    captions.map(caption => Style.faint.room_for(caption, name_width)).max() else name_width
+  wrap_width =
+    column_width(:heading, play.performers.map(performer => performer.name), min_wrap_width)
+  door_width = column_width(:faint, play.doors.map(door => door.name), min_door_width)
+
+  // A word that's too long to wrap makes the column wider. The other rows don't spread into that
+  // room, since a text's estimated width is only safe for a short row (see `Style.room_for`).
+  first_column_width =
+    captions.map(caption => Style.faint.room_for(caption, wrap_width)).max() else wrap_width
   Grid {
-    name_width,
-    time_left: margin + caption_width + 4 + door_width + 8,
-    time_width: (duration * 33 / 60).clamp(1100, 4400),
+    wrap_width,
+    time_left: margin + first_column_width + gap_before_doors + door_width + gap_after_doors,
+    time_width: (duration * pixels_per_minute / 60).clamp(min_time_width, max_time_width),
     duration,
     doors: play.doors.size,
-    segment_height: max(42, 14 * play.doors.size),
+    segment_height: max(min_segment_height, height_per_door * play.doors.size),
   }
 }
 
@@ -55,12 +75,12 @@ pub data Lane { grid: Grid, top: Int, caption: List<Text> }
 
 pub fn Lane.new(grid: Grid, top: Int, caption: Str) -> Lane {
   // `fit` packs its last row a little tighter than `wrap`, which may save a fourth.
-  rows = Style.faint.fit(caption, grid.name_width, 3)
+  rows = Style.faint.fit(caption, grid.wrap_width, 3)
   is_whole = rows.join(" ") == caption
   Lane {
     grid,
     top,
-    caption: if is_whole { rows } else { Style.faint.wrap(caption, grid.name_width) },
+    caption: if is_whole { rows } else { Style.faint.wrap(caption, grid.wrap_width) },
   }
 }
 
@@ -80,7 +100,7 @@ pub fn Lane.footroom_left(self) -> Int {
   for at, row in @caption {
     if @caption_y(at) < @segment_bottom() { continue }
     width = Style.faint.width(row)
-    left = max(left, if width > @grid.name_width { @grid.time_left } else { margin + width + 1 })
+    left = max(left, if width > @grid.wrap_width { @grid.time_left } else { margin + width + 1 })
   }
 
   left
@@ -101,7 +121,7 @@ pub fn Lane.frame(self, play: Play, name: Str) -> List<Html> {
   for door, place in play.doors {
     y = @rail(door)
     parts.push("<path d='M{left} {y}H{right}' stroke='#e6dfd0' stroke-dasharray='2 3'/>\n")
-    parts.push(Style.faint.draw(place.name, left - 8, y + 3, :end))
+    parts.push(Style.faint.draw(place.name, left - gap_after_doors, y + 3, :end))
   }
 
   parts
