@@ -34,8 +34,8 @@ A role that nobody plays is *missing*. It's *cut* if it's optional, and otherwis
 - Names ignore case. Only the title and a scene's name may have a comma.
 - A colon in a name is reported before any other mistake, at the line that declares the name. If no
   line declares it, a line that uses it gets the same message.
-- A scene's cues may be listed in any order, but a role that steps out and back in at the same moment
-  needs its exit listed first.
+- A scene's cues may be listed in any order, but a role that steps out and back in at the same
+  moment needs its exit listed first.
 - A role that never comes on stage, or never exits, is a mistake in the play.
 - A role may be given its rank more than once. An empty list of leads or optional roles, or an
   unknown role in one, is a mistake at its line. So is a role that's both, at the first line that
