@@ -40,7 +40,7 @@ pub fn Choices.undo(edit self, mark: Size) {
 }
 
 pub fn Choices.are_alike(self, first: PerformerId, second: PerformerId) -> Bool {
-  @allowed.all(row => row[first] == row[second])
+  first == second or @allowed.all(row => row[first] == row[second])
 }
 
 // Returns how many of these roles could be cast if each needed a performer of its own. That's a

@@ -3,7 +3,6 @@
 //
 // It runs once for each *level*, which is one of the play's ranks along with those above it. What
 // one run shows to be the best for its level lets the next cut off far more.
-import hint
 import ./choices { Choices }
 import ./draft { Draft }
 import ./limits { Limits }
@@ -30,8 +29,8 @@ pub type Search {
   ending: Ending? = none,  // This is set to stop a run early.
 }
 
-// What one run is looking for. Nothing better than a floor is looked for, and it has just the
-// levels that are in the run.
+// What one run is looking for. A floor is a bound that no casting can beat, so a run that reaches
+// it stops. It has a count for just the levels that are in the run.
 type Goal = any_valid | best_by_rank(floor: MissingCounts)
 
 // `found_one` only ends a run for any valid casting.
@@ -274,8 +273,6 @@ fn Search.least_missed(self, role: RoleId) -> PerformerId {
 // Returns this performer and those who could swap places with them, whom there's no point in
 // trying.
 fn Search.stand_ins(self, performer: PerformerId) -> List<PerformerId> {
-  hint.no_inline()  // Inside `explore`, this loop is short of registers and a little slower.
-
   if not @draft.tracks[performer].is_empty() { return [performer] }
   var found = List<PerformerId>()
   for other, track in @draft.tracks {
