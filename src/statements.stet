@@ -45,6 +45,8 @@ pub fn read(text: Str) -> List<Line> {
 // Says whether a text has a `doors:` line, whatever is wrong with that line or the others.
 pub fn has_doors_line(text: Str) -> Bool {
   with_plain_breaks(text).lines().any(line => {
+    // This only saves splitting every line of a large chart.
+    if not unicode.trim(line).starts_with_no_case_ascii(Kind.doors.name) { return false }
     parts = Parts.of(line)
     parts.kind == :doors and parts.subject.is_empty() and parts.body is not none
   })
